@@ -18,6 +18,12 @@ pub spec fn Fraction.is_at_most(self, other: Fraction) -> Bool {
   @top() * other.bottom() <= other.top() * @bottom()
 }
 
+// Two ratios that equal the same fraction equal each other.
+pub proof fn equal_ratios(both: Fraction, a: Int, b: Int, c: Int, d: Int) {
+  require both.is_ratio(a, b) and both.is_ratio(c, d)
+  claim a * d == c * b
+}
+
 // A few lines that each square the one before would otherwise use up all time and memory.
 pub const max_digits = 5_000
 const max_bits = 16_610  // This is enough for every number of `max_digits` digits.
@@ -91,6 +97,7 @@ pub fn Fraction.is_below(self, other: Fraction) -> Bool {
 }
 
 pub fn Fraction.is_negative(self) -> Bool { @numerator.negative }
+pub fn Fraction.is_positive(self) -> Bool { @numerator.sign() > 0 }
 
 pub fn Fraction.is_too_long(self) -> Bool {
   max(@numerator.magnitude.bit_length(), @denominator.magnitude.bit_length()) > max_bits

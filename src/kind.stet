@@ -17,9 +17,9 @@ pub const pressure_dimension = Dimension { kg: 1, m: -1, s: -2 }
 
 // The scales whose zero matters, with the dimension of the difference between two readings.
 pub table Scale | difference: Dimension | description: Str {
-  temperature | temperature_dimension | "a temperature"
-  absolute    | pressure_dimension    | "an absolute pressure"
-  gauge       | pressure_dimension    | "a gauge pressure"
+  temperature   | temperature_dimension | "a temperature"
+  absolute      | pressure_dimension    | "an absolute pressure"
+  gauge         | pressure_dimension    | "a gauge pressure"
 }
 
 // A reading is a point on a scale. Everything else is an amount, which includes the difference
@@ -52,7 +52,9 @@ pub fn Dimension.times(self, other: Dimension, power: Exponent) -> Dimension? {
 
 // How many temperatures, or pressures of one sort, a value of this kind stands for. Counting them
 // on both sides of a formula shows that none appears from nowhere or turns into another.
-pub spec fn Kind.readings(self, scale: Scale) -> Int { if self == :reading(scale) { 1 } else { 0 } }
+pub spec fn Kind.readings(self, scale: Scale) -> Int {
+  if self == :reading(scale) { 1 } else { 0 }
+}
 
 pub spec fn Kind.dimension(self) -> Dimension {
   match self {

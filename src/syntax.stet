@@ -1,0 +1,63 @@
+// The pieces of text that settings and templates have in common: names and numbers.
+import big { Integer }
+import scan { Scanner }
+import ./fraction { Fraction }
+import ./kind { Exponent }
+import ./quantity { Refusal }
+
+// What's wrong with one line.
+pub data Mistake { message: Text }
+
+pub fn mistake(refusal: Refusal) -> Mistake { Mistake { message: refusal.message() } }
+
+pub fn expected(input: Scanner, wanted: Str) -> Mistake {
+  rest = input.rest.trim()
+  found = if rest.is_empty() { "the end of the line" } else { "`{rest.first_bytes(40)}`" }
+  Mistake { message: "expected {wanted}, but found {found}" }
+}
+
+pub fn expect_token(edit input: Scanner, token: Str) {
+  if not input.eat_token(token) { fail expected(input, "`{token}`") }
+}
+
+const digits = ascii_set("0123456789")
+
+pub fn is_at_number(edit input: Scanner) -> Bool { input.skip_to_token() is some('0'..='9') }
+
+// Reads a number such as 12, 0.5 or 2.5e-3, with no sign.
+pub fn read_number(edit input: Scanner) -> Fraction {
+  if not is_at_number(edit input) { fail expected(input, "a number") }
+  var all_digits: Text = input.eat_while(digits), exponent = 0
+  if input.eat(".") {
+    decimals = input.eat_while(digits)
+    if decimals.is_empty() { fail expected(input, "a digit after the point") }
+    all_digits += decimals
+    exponent = -decimals.size
+  }
+
+  if input.eat("e") or input.eat("E") {
+    written = read_signed_digits(edit input, "a power of ten").to_int()
+    exponent = written?.checked_add(exponent) else fail mistake(:too_many_digits)
+  }
+
+  whole = Integer.parse_decimal(all_digits, fraction.max_digits) else fail mistake(:too_many_digits)
+  fraction.scientific(whole, exponent) else fail mistake(:too_many_digits)
+}
+
+fn read_signed_digits(edit input: Scanner, wanted: Str) -> Text {
+  start = input.offset()
+  _ = input.eat("-") or input.eat("+")
+  if input.eat_while(digits).is_empty() { fail expected(input, wanted) }
+  input.text_since(start)
+}
+
+// Reads what follows a ^.
+pub fn read_exponent(edit input: Scanner) -> Exponent {
+  if read_signed_digits(edit input, "a whole exponent").to_int() is some(number)
+      and Exponent.of(number) is some(exponent)
+      and input.peek_byte() != '.' {
+    return exponent
+  }
+
+  fail Mistake { message: "an exponent has to be a whole number from -99 to 99" }
+}

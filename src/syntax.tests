@@ -1,0 +1,20 @@
+fn number(text: Str) -> Text {
+  var input = scan.new(text)
+  value = read_number(edit input) catch problem { return problem.message }
+  value.text() + input.rest
+}
+
+test "numbers are read exactly" {
+  expect number("12.50 bar") == "12.5 bar"
+  expect number("2.5e-3") == "0.0025"
+  expect number("1E+3m") == "1000m"
+}
+
+test "a broken or enormous number is refused" {
+  expect number("1.") == "expected a digit after the point, but found the end of the line"
+  expect number(".5") == "expected a number, but found `.5`"
+  expect number("1e x") == "expected a power of ten, but found `x`"
+  for text in ["1e999999999", "1e99999999999999999999", "0.5e-9223372036854775808"] {
+    expect number(text) == "the exact value has more than 5,000 digits"
+  }
+}
