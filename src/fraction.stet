@@ -74,6 +74,10 @@ pub fn Fraction.minus(self, other: Fraction) -> Fraction {
   reduced(top, @denominator.mul(other.denominator))
 }
 
+pub fn Fraction.negated(self) -> Fraction {
+  Fraction { numerator: @numerator.neg(), denominator: @denominator }
+}
+
 pub fn Fraction.times(self, other: Fraction) -> Fraction {
   claim result.is_ratio(@top() * other.top(), @bottom() * other.bottom())
 

@@ -61,3 +61,17 @@ pub fn read_exponent(edit input: Scanner) -> Exponent {
 
   fail Mistake { message: "an exponent has to be a whole number from -99 to 99" }
 }
+
+const name_letters = ascii_set_where(c => c is 'a'..='z' | 'A'..='Z' | '0'..='9' | '_')
+
+pub fn read_name(edit input: Scanner, wanted: Str) -> Text {
+  if input.skip_to_token() is not some('a'..='z' | 'A'..='Z' | '_') { fail expected(input, wanted) }
+  input.eat_while(name_letters)
+}
+
+// Reads names that are joined by dots, as in wells.north.w1.
+pub fn read_path(edit input: Scanner, wanted: Str) -> Text {
+  var path = read_name(edit input, wanted)
+  while input.eat(".") { path += "." + read_name(edit input, "a name after the dot") }
+  path
+}

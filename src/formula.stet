@@ -1,0 +1,147 @@
+// The right-hand side of a setting, such as `min(design_pressure - 2 bar, wells.w1.pressure)`.
+import scan { Scanner }
+import ./fraction { Fraction }
+import ./kind { Exponent }
+import ./quantity { Quantity }
+import ./syntax { Mistake }
+import ./unit { AirPressure, Unit }
+import ./unit_names
+
+type Operator = add | subtract | multiply | divide | minimum | maximum
+
+type Step = literal(Fraction, Unit) | reference(Size) | negate | power(Exponent) | combine(Operator)
+
+// The steps are in postfix order, so that a sum of any length is worked out without recursion.
+pub type Formula { steps: List<Step> = [], pub readonly references: List<Text> = [] }
+
+pub fn read_formula(edit input: Scanner) -> Formula {
+  var formula = Formula {}
+  formula.read_sum(edit input) catch TooDeep(_) {
+    fail Mistake { message: "the formula is nested too deeply" }
+  }
+
+  formula
+}
+
+fn Formula.read_sum(edit self, edit input: Scanner) {
+  @read_product(edit input)
+  while input.skip_to_token() is some('+' | '-') {
+    operator: Operator = if input.next() == '+' { :add } else { :subtract }
+    @read_product(edit input)
+    @steps.push(:combine(operator))
+  }
+}
+
+fn Formula.read_product(edit self, edit input: Scanner) {
+  @read_factor(edit input)
+  while input.skip_to_token() is some('*' | '/') {
+    operator: Operator = if input.next() == '*' { :multiply } else { :divide }
+    @read_factor(edit input)
+    @steps.push(:combine(operator))
+  }
+}
+
+fn Formula.read_factor(edit self, edit input: Scanner) {
+  max_depth 200
+
+  is_negative = input.eat_token("-")
+  if not is_negative { _ = input.eat_token("+") }
+  if syntax.is_at_number(edit input) {
+    number = syntax.read_number(edit input)
+    if unit_names.is_at_unit(edit input) {
+      // The sign belongs to the number, since -5 degC isn't the negation of a temperature.
+      signed = if is_negative { number.negated() } else { number }
+      return @read_unit_of(edit input, signed)
+    }
+
+    @steps.push(:literal(number, unit.no_unit()))
+  } else if input.eat_token("(") {
+    @read_sum(edit input)
+    syntax.expect_token(edit input, ")")
+  } else {
+    @read_named(edit input)
+  }
+
+  if input.eat_token("^") {
+    _ = input.skip_to_token()
+    @steps.push(:power(syntax.read_exponent(edit input)))
+  }
+
+  if is_negative { @steps.push(:negate) }
+}
+
+fn Formula.read_unit_of(edit self, edit input: Scanner, take number: Fraction) {
+  @steps.push(:literal(number, unit_names.read_unit(edit input)))
+
+  // 3 m^2 and (3 m)^2 have the same dimension, so no later check would catch a mix-up.
+  if input.eat_token("^") {
+    fail Mistake { message: "this power is unclear; write it as in `3 m^2` or `(3 m)^2`" }
+  }
+}
+
+fn Formula.read_named(edit self, edit input: Scanner) {
+  name = syntax.read_path(edit input, "a number, a setting or `(`")
+  if not input.eat_token("(") {
+    @steps.push(:reference(@references.size))
+    @references.push(name)
+    return
+  }
+
+  operator: Operator = match name {
+    "min" => :minimum
+    "max" => :maximum
+    else => fail Mistake { message: "there's no function named `{name}`, only min and max" }
+  }
+
+  @read_sum(edit input)
+  syntax.expect_token(edit input, ",")
+  loop {
+    @read_sum(edit input)
+    @steps.push(:combine(operator))
+    if not input.eat_token(",") { break }
+  }
+
+  syntax.expect_token(edit input, ")")
+}
+
+pub fn Formula.needs_air(self) -> Bool {
+  @steps.any(step => step is :literal(_, written) and written.needs_air())
+}
+
+fn Operator.apply(self, left: Quantity, right: Quantity) -> Quantity {
+  match self {
+    :add => left.plus(right)
+    :subtract => left.minus(right)
+    :multiply => left.times(right)
+    :divide => left.divided_by(right)
+    :minimum => if left.is_below(right) { left } else { right }
+    :maximum => if left.is_below(right) { right } else { left }
+  }
+}
+
+fn pop(edit stack: List<Quantity>) -> Quantity {
+  stack.pop() else panic("the parser puts each step after its operands")
+}
+
+// `inputs` has the value of each of the formula's references, in order.
+pub fn Formula.evaluate(self, inputs: [Quantity], air: AirPressure?) -> Quantity {
+  require inputs.size == @references.size
+
+  var stack = List<Quantity>()
+  for step in @steps {
+    value = match step {
+      :literal(number, written) => written.in_air(air).quantity(number)
+      :reference(index) => inputs[index]
+      :negate => pop(edit stack).negated()
+      :power(exponent) => pop(edit stack).power(exponent)
+      :combine(operator) => {
+        right = pop(edit stack)
+        operator.apply(pop(edit stack), right)
+      }
+    }
+
+    stack.push(value)
+  }
+
+  pop(edit stack)
+}
