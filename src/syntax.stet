@@ -1,4 +1,4 @@
-// The pieces of text that settings and templates have in common: names and numbers.
+// The pieces of text that settings and templates have in common: lines, names and numbers.
 import big { Integer }
 import scan { Scanner }
 import ./fraction { Fraction }
@@ -7,6 +7,30 @@ import ./quantity { Refusal }
 
 // What's wrong with one line.
 pub data Mistake { message: Text }
+
+pub type Source = settings | template
+
+// A mistake, and where it is.
+pub data Problem { source: Source, line: Int, message: Text }
+
+// Passes on each line that has more than a comment, with its number, and collects their mistakes.
+pub fn read_lines(
+  text: Str,
+  source: Source,
+  read_line: fn(edit Scanner, Int) fails Mistake,
+) -> List<Problem> {
+  var problems = List<Problem>()
+  for index, line in text.trim_prefix("\u{feff}").lines() {
+    (code, _) = line.cut('#')
+    if code.is_blank() { continue }
+    var input = scan.new(code)
+    read_line(edit input, index + 1) catch found {
+      problems.push(Problem { source, line: index + 1, message: found.message })
+    }
+  }
+
+  problems
+}
 
 pub fn mistake(refusal: Refusal) -> Mistake { Mistake { message: refusal.message() } }
 
@@ -18,6 +42,15 @@ pub fn expected(input: Scanner, wanted: Str) -> Mistake {
 
 pub fn expect_token(edit input: Scanner, token: Str) {
   if not input.eat_token(token) { fail expected(input, "`{token}`") }
+}
+
+pub fn expect_end(edit input: Scanner) {
+  if input.skip_to_token() is not none { fail expected(input, "the end of the line") }
+}
+
+// Returns what has been read since `start`, to show in the review.
+pub fn written_since(input: Scanner, start: Size) -> Text {
+  input.text_since(start).words().list().join(" ")
 }
 
 const digits = ascii_set("0123456789")

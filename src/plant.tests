@@ -1,0 +1,49 @@
+fn problems_in(text: Str) -> List<Text> {
+  parse(text).1.map(problem => "{problem.line}: {problem.message}")
+}
+
+fn Plant.written(self, path: Str, name: Str) -> Text? {
+  @setting(try @find_setting(try @find_section(path), name)).written
+}
+
+test "a section's own setting wins, and then the nearest default" {
+  (plant, problems) = parse("""
+    a = 1
+    b = 1
+    c = 1
+    [wells.north.w1]
+    a = 3
+    [wells]  # A default may come after the sections that inherit it.
+    a = 2
+    b = 2
+    [pumps]
+    d = 4
+    """)
+  expect problems.is_empty()
+  expect plant.written("wells.north.w1", "a") == "3"
+  expect plant.written("wells.north.w1", "b") == "2"
+  expect plant.written("wells.north.w1", "c") == "1"
+  expect plant.written("wells.north", "a") == "2"
+  expect plant.written("wells.north.w1", "d") is none
+  expect plant.find_section("north") is none
+  expect plant.setting_ids().map(id => plant.full_name(id))
+    == ["a", "b", "c", "wells.north.w1.a", "wells.a", "wells.b", "pumps.d"]
+}
+
+test "a file from another editor reads the same" {
+  (plant, problems) = parse("\u{feff}[w]\r\n\tflow =\t3  kg/s # rated\r\n\r\n")
+  expect problems.is_empty()
+  expect plant.written("w", "flow") == "3 kg/s"
+}
+
+test "every wrong line is reported" {
+  text = "a = 1\na = 2\n[w]\nb = 1,5 bar\nc = 1\n[w]\nc = 2\n[x.]\n3 = 4\nd 5"
+  expect problems_in(text) == [
+    "2: a is already set on line 1",
+    "4: expected the end of the line, but found `,5 bar`",
+    "6: [w] already began on line 3",
+    "8: expected a name after the dot, but found `]`",
+    "9: expected a setting's name or a [section], but found `3 = 4`",
+    "10: expected `=`, but found `5`",
+  ]
+}
