@@ -8,6 +8,9 @@ pub type SettingId = distinct Int
 
 pub data Setting { name: Text, section: SectionId, line: Int, written: Text, formula: Formula }
 
+// A setting as one section has it. The same formula can have another value in each section.
+pub data Place { section: SectionId, setting: SettingId }
+
 type Section {
   name: Text,
   parent: SectionId?,
@@ -103,6 +106,16 @@ pub fn Plant.find_setting(self, section: SectionId, name: Str) -> SettingId? {
     if @section(id).own_settings.get(name) is some(found) { return found }
     id = try @section(id).parent
   }
+}
+
+// Finds what a name means in a section. A dotted name starts from the top, wherever it's written.
+pub fn Plant.locate(self, from: SectionId, reference: Str) -> Place? {
+  (section, name) = match reference.cut_last('.') {
+    (path, some(name)) => (try @find_section(path), name)
+    (name, none) => (from, name)
+  }
+
+  Place { section, setting: try @find_setting(section, name) }
 }
 
 pub fn Plant.path(self, section: SectionId) -> Text {

@@ -101,11 +101,23 @@ pub fn Quantity.impossibility(self) -> Str? {
   }
 }
 
+fn mixes_gauge_and_absolute(first: Kind, second: Kind) -> Bool {
+  (first, second) is (:reading(:gauge), :reading(:absolute))
+    | (:reading(:absolute), :reading(:gauge))
+}
+
+pub fn Refusal.is_for_lack_of_air(self) -> Bool {
+  self is :cannot_subtract(left, right) | :cannot_compare(left, right)
+    and mixes_gauge_and_absolute(left, right)
+}
+
 // Returns advice to add to a message about two kinds that don't match, or "" if there's none.
 pub fn advice(first: Kind, second: Kind) -> Text {
+  if mixes_gauge_and_absolute(first, second) {
+    return "; the section with the gauge pressure has no air_pressure"
+  }
+
   match (first, second) {
-    (:reading(:gauge), :reading(:absolute)) | (:reading(:absolute), :reading(:gauge)) =>
-      "; the gauge pressure's section has no air_pressure"
     (:reading(scale), :amount(dimension)) | (:amount(dimension), :reading(scale))
       if dimension == scale.difference => if scale is :temperature {
         "; degC is a temperature, and delta_degC a difference"

@@ -1,0 +1,121 @@
+// Works out the value of a setting in a section, after all that it refers to.
+import ./plant { Place, Plant, SectionId, SettingId }
+import ./quantity { Quantity }
+import ./unit { AirPressure }
+
+pub const air_name = "air_pressure"
+
+// Why a setting has no value. `place` is where the trouble began, which may be another setting.
+pub data Fault {
+  place: Place,
+  message: Text,
+  is_incomplete: Bool = false,  // Something is missing, which a subsection could still supply.
+}
+
+// A place that's waiting knows its position in the chain of places that wait for one another.
+type State = waiting(Size) | solved(Quantity) | failed(Fault)
+
+pub type Resolver { pub readonly plant: read Plant, states: Map<Place, State> = Map() }
+
+pub fn Resolver.new(plant: Plant) -> Resolver { Resolver { plant } }
+
+// A formula that's waiting for the values of its inputs.
+type Pending { place: Place, air: Place?, inputs: List<Place>, values: List<Quantity> = [] }
+
+// This keeps its own stack, because a chain of references can be as long as the file.
+pub fn Resolver.value(edit self, place: Place) -> Quantity {
+  var chain = List<Pending>()
+  if not @states.has(place) { @begin(place, edit chain) }
+  while not chain.is_empty() { @advance(edit chain) }
+  match @states.get(place) {
+    some(:solved(value)) => value
+    some(:failed(fault)) => fail fault
+    some(:waiting(_)) | none => panic("every place in the chain has been settled")
+  }
+}
+
+// Returns none if the section neither sets nor inherits an air pressure.
+pub fn Resolver.air(edit self, section: SectionId) -> AirPressure? {
+  AirPressure { pascals: @value(try @plant.locate(section, air_name)).value }
+}
+
+fn Resolver.begin(edit self, place: Place, edit chain: List<Pending>) {
+  pending = find_inputs(@plant, place) catch fault {
+    @states[place] = :failed(fault)
+    return
+  }
+
+  @states[place] = :waiting(chain.size)
+  chain.push(pending)
+}
+
+fn find_inputs(plant: Plant, place: Place) -> Pending {
+  setting = plant.setting(place.setting)
+  var inputs = List<Place>()
+  for reference in setting.formula.references {
+    inputs.push(plant.locate(place.section, reference) else fail Fault {
+      place,
+      message: "there's no setting named `{reference}`",
+      is_incomplete: not reference.has('.'),
+    })
+  }
+
+  needs_air = setting.formula.needs_air() and setting.name != air_name
+  air = if needs_air { plant.locate(place.section, air_name) } else { none }
+  Pending { place, air, inputs }
+}
+
+// The air pressure, if there is one, is needed after the formula's own inputs.
+fn Pending.next_need(self) -> Place? {
+  if @values.size == @inputs.size { @air } else { @inputs.get(@values.size) }
+}
+
+// Takes one step for the last formula in the chain, and removes it once it's settled.
+fn Resolver.advance(edit self, edit chain: List<Pending>) {
+  last = chain.size - 1
+  place = chain[last].place
+  state: State = if chain[last].next_need() is some(need) {
+    match @states.get(need) {
+      none => return @begin(need, edit chain)
+      some(:solved(value)) => return chain[last].values.push(value)
+      some(:failed(fault)) => :failed(fault)
+      some(:waiting(start)) => :failed(circle_fault(@plant, place, chain[start..]))
+    }
+  } else {
+    State.solved(evaluate(@plant, chain[last])) catch fault { :failed(fault) }
+  }
+
+  @states[place] = state
+  chain.truncate(last)
+}
+
+fn circle_fault(plant: Plant, place: Place, circle: [Pending]) -> Fault {
+  var names = circle.first_items(8).map(pending => plant.full_name(pending.place.setting))
+  if names.size < circle.size { names.push("...") }
+  names.push(plant.full_name(circle[0].place.setting))
+  Fault { place, message: "the formulas refer to themselves: {names.join(" -> ")}" }
+}
+
+fn evaluate(plant: Plant, pending: Pending) -> Quantity {
+  place = pending.place
+  setting = plant.setting(place.setting)
+  count = pending.inputs.size
+  air = pending.values.get(count).map(known => AirPressure { pascals: known.value })
+  value = setting.formula.evaluate(pending.values[..count], air) catch refusal {
+    fail Fault { place, message: refusal.message(), is_incomplete: refusal.is_for_lack_of_air() }
+  }
+
+  if value.impossibility() is some(why) { fail Fault { place, message: "the value is {why}" } }
+  if setting.name == air_name {
+    if value.kind is not :reading(:absolute) or not value.value.is_positive() {
+      fail Fault { place, message: "it has to be an absolute pressure above 0, as in 0.97 bara" }
+    }
+  }
+
+  value
+}
+
+// The settings that have been needed so far, in any section.
+pub fn Resolver.needed_settings(self) -> Set<SettingId> {
+  Set.of(@states.map((place, _) => place.setting))
+}

@@ -1,0 +1,74 @@
+// Gives a setting's value in SI units, or the line and the message of its fault.
+fn outcome(text: Str, reference: Str) -> Text {
+  (parsed, problems) = plant.parse(text)
+  expect problems.is_empty()
+  var resolver = Resolver(parsed)
+  place = parsed.locate(plant.top, reference) else panic("the test names a setting")
+  value = resolver.value(place) catch fault {
+    return "{parsed.setting(fault.place.setting).line}: {fault.message}"
+  }
+
+  value.value.text()
+}
+
+test "an inherited formula uses the values of the section that inherits it" {
+  text = "[w]\ntrip = rated + margin\nmargin = 1\nrated = 10\n[w.a]\nrated = 20\n[w.b]\nmargin = 5"
+  expect outcome(text, "w.trip") == "11"
+  expect outcome(text, "w.a.trip") == "21"
+  expect outcome(text, "w.b.trip") == "15"
+}
+
+test "a dotted name has the value that it has in its own section" {
+  text = "[w]\nx = 1\ny = x * 10\n[w.a]\nx = w.x + 1\n[p]\nx = 7\nz = w.y + w.a.y + x"
+  expect outcome(text, "p.z") == "37"
+}
+
+test "a gauge pressure is measured from the air of its own section" {
+  text = """
+    air_pressure = 1 bara
+    [hill]
+    air_pressure = 0.9 bara
+    p = 5 barg
+    [valley]
+    p = 5 barg
+    gap = p - hill.p
+    """
+  expect outcome(text, "valley.gap") == "10000"
+}
+
+test "another section's air pressure isn't borrowed" {
+  text = "[a]\np = 5 barg\n[b]\nair_pressure = 1 bara\ngap = a.p - 1 bara"
+  expect outcome(text, "b.gap").ends_with("has no air_pressure")
+}
+
+test "an air pressure has to be absolute" {
+  for written in ["1 bar", "1 barg", "0 bara", "1"] {
+    expect outcome("air_pressure = {written}\np = 1 barg", "p")
+      == "1: it has to be an absolute pressure above 0, as in 0.97 bara"
+  }
+}
+
+test "impossible readings are refused" {
+  expect outcome("t = -273.15 degC", "t") == "0"
+  expect outcome("t = -273.16 degC", "t") == "1: the value is below absolute zero"
+  expect outcome("air_pressure = 0.9 bara\np = -0.95 barg", "p") == "2: the value is below vacuum"
+}
+
+test "a fault points to where it began" {
+  expect outcome("a = b\nb = c", "a") == "2: there's no setting named `c`"
+  expect outcome("a = a", "a") == "1: the formulas refer to themselves: a -> a"
+  expect outcome("a = w.b\n[w]\nb = c\nc = b", "a")
+    == "4: the formulas refer to themselves: w.b -> w.c -> w.b"
+}
+
+test "a long chain is solved, and each link only once" {
+  var text = "x0 = 1\n"
+  for n in 0..5000 { text.add("x{n + 1} = max(x{n}, x{n}) + 1\n") }
+  expect outcome(text, "x5000") == "5001"
+}
+
+test "repeated squaring stops at the longest number" {
+  var text = "x0 = 10\n"
+  for n in 0..60 { text.add("x{n + 1} = x{n} * x{n}\n") }
+  expect outcome(text, "x60") == "14: the exact value has more than 5,000 digits"
+}
