@@ -102,6 +102,10 @@ pub fn read_name(edit input: Scanner, wanted: Str) -> Text {
   input.eat_while(name_letters)
 }
 
+pub fn eat_keyword(edit input: Scanner, keyword: Str) -> Bool {
+  input.eat_keyword(keyword, name_letters)
+}
+
 // Reads names that are joined by dots, as in wells.north.w1.
 pub fn read_path(edit input: Scanner, wanted: Str) -> Text {
   var path = read_name(edit input, wanted)
