@@ -1,0 +1,77 @@
+// Checks every setting, whether or not a controller uses it, and words the faults.
+import ./plant { Place, Plant, SectionId, SettingId }
+import ./resolver { Fault, Resolver }
+import ./syntax { Problem }
+
+pub fn find_faults(edit values: Resolver) -> List<Fault> {
+  var faults = List<Fault>()
+  for setting in values.plant.setting_ids() {
+    if find_fault(edit values, setting) is some(fault) { faults.push(fault) }
+  }
+
+  faults
+}
+
+// A setting has to work where it's written. The exception is a default that needs something from
+// the sections that inherit it, which has to work in at least one of those.
+fn find_fault(edit values: Resolver, setting: SettingId) -> Fault? {
+  written = values.plant.setting(setting)
+  var fault = try fault_at(edit values, Place { section: written.section, setting })
+  if not fault.is_incomplete { return fault }
+
+  // This goes level by level, so the last fault is from the deepest section, which lacks the least.
+  var sections: List<SectionId> = [written.section], next = 0
+  while next < sections.size {
+    for section in values.plant.children(sections[next]) {
+      if values.plant.find_setting(section, written.name) != setting { continue }
+      fault = try fault_at(edit values, Place { section, setting })
+      sections.push(section)
+    }
+
+    next += 1
+  }
+
+  fault
+}
+
+fn fault_at(edit values: Resolver, place: Place) -> Fault? {
+  _ = values.value(place) catch fault { return fault }
+  none
+}
+
+// Makes one problem of each mistake, however many formulas and sections it spoils.
+pub fn problems(settings: Plant, faults: [Fault]) -> List<Problem> {
+  var spoiled = Map<(SettingId, Text), Set<SectionId>>()
+  for fault in faults {
+    spoiled.get_or_insert((fault.place.setting, fault.message), Set()).add(fault.place.section)
+  }
+
+  var found = List<Problem>()
+  for (id, message), sections in spoiled {
+    setting = settings.setting(id)
+    heirs = if sections.has(setting.section) { "" } else { name_heirs(settings, sections.keys()) }
+    found.push(Problem {
+      source: :settings,
+      line: setting.line,
+      message: "{setting.name}{heirs}: {message}",
+    })
+  }
+
+  found
+}
+
+fn name_heirs(settings: Plant, sections: [SectionId]) -> Text {
+  in_file_order = sections.sorted_by(section => Int(section))
+  labels = in_file_order.first_items(3).map(section => settings.label(section))
+  more = if labels.size < sections.size { " and {sections.size - labels.size} more" } else { "" }
+  " in {labels.join(", ")}{more}"
+}
+
+// A misspelled override leaves the default in force, and shows only as a setting that's unused.
+pub fn unused(settings: Plant, used: Set<SettingId>) -> List<Problem> {
+  settings.setting_ids().filter(id => not used.has(id)).map(id => Problem {
+    source: :settings,
+    line: settings.setting(id).line,
+    message: "no controller uses {settings.full_name(id)}",
+  })
+}

@@ -1,0 +1,29 @@
+fn problems_in(text: Str) -> List<Text> {
+  (parsed, unreadable) = plant.parse(text)
+  expect unreadable.is_empty()
+  var values = Resolver(parsed)
+  problems(parsed, find_faults(edit values)).map(problem => "{problem.line}: {problem.message}")
+}
+
+test "a mistake is reported once, and not again for the formulas that use it" {
+  expect problems_in("a = 1 m + 1 s\nb = a\nc = 1 / 0\n[w]\nd = b")
+    == ["1: a: can't add a time to a length", "3: c: division by zero"]
+}
+
+test "a default may need what only its subsections have" {
+  expect problems_in("[w]\ntrip = rated + 1\n[w.spare]\n[w.north.a]\nrated = 2").is_empty()
+  expect problems_in("[w]\np = min(5 barg, 7 bara)\n[w.a]\nair_pressure = 1 bara").is_empty()
+}
+
+test "a default that works nowhere is reported with what's really missing" {
+  expect problems_in("[w]\ntrip = rated + margn\n[w.a]\nrated = 2\nmargin = 1")
+    == ["2: trip in [w.a]: there's no setting named `margn`"]
+  expect problems_in("[w]\ntrip = rated\n[w.a]\ntrip = 2\nrated = 1")
+    == ["2: trip: there's no setting named `rated`"]
+}
+
+test "a mistake that spoils many sections names the first few" {
+  var text = "[w]\nshare = 1 / count\n"
+  for n in 0..5 { text.add("[w.s{n}]\ncount = 0\nmine = share\n") }
+  expect problems_in(text) == ["2: share in [w.s0], [w.s1], [w.s2] and 2 more: division by zero"]
+}
