@@ -93,3 +93,6 @@ fn Encoding.compare(self, count: Integer, limit: Fraction) -> Int {
 }
 
 pub fn Exported.text(self) -> Text { fraction.fixed_text(@count, @encoding.decimals) }
+
+// Shows an unrounded number with enough digits to see how it rounds.
+pub fn Encoding.show(self, number: Fraction) -> Text { number.text(places: @decimals + 4) }

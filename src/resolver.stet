@@ -27,10 +27,11 @@ pub fn Resolver.value(edit self, place: Place) -> Quantity {
   var chain = List<Pending>()
   if not @states.has(place) { @begin(place, edit chain) }
   while not chain.is_empty() { @advance(edit chain) }
-  match @states.get(place) {
-    some(:solved(value)) => value
-    some(:failed(fault)) => fail fault
-    some(:waiting(_)) | none => panic("every place in the chain has been settled")
+  state = @states.get(place) else panic("the place has been begun")
+  match state {
+    :solved(value) => value
+    :failed(fault) => fail fault
+    :waiting(_) => panic("every place in the chain has been settled")
   }
 }
 
