@@ -120,3 +120,10 @@ fn evaluate(plant: Plant, pending: Pending) -> Quantity {
 pub fn Resolver.needed_settings(self) -> Set<SettingId> {
   Set.of(@states.map((place, _) => place.setting))
 }
+
+// Lists what a setting's formula reads, including the air pressure. The setting must have a value.
+pub fn inputs_of(plant: Plant, place: Place) -> List<Place> {
+  var pending = find_inputs(plant, place) catch _ { panic("a setting with a value has its inputs") }
+  if pending.air is some(air) { pending.inputs.push(air) }
+  take pending.inputs
+}

@@ -1,0 +1,108 @@
+// The review copy, which shows what was written beside what each controller gets.
+import unicode
+import ./conversion
+import ./plan { Controller, Plan, Row }
+import ./plant { Place, Plant }
+import ./resolver
+import ./template { Field }
+
+const title = "Review copy from plantset"
+
+const columns: List<Text> = [
+  "Field", "Setting", "Original", "Converted", "Exported", "Unit", "Rounding", "Min", "Max", "From",
+]
+
+pub fn text(made: Plan) -> Text {
+  var review = "{title}\n"
+  for controller in made.controllers {
+    review.add("\n== {controller.file_name}, for {made.plant.label(controller.section)}\n\n")
+    rows = controller.rows.map(row => cells(made.plant, row))
+    review.add(unicode.format_table([copy columns] + rows, [:left, :left, :left, :right, :right]))
+    review.add(inputs_text(made.plant, controller))
+  }
+
+  if not made.warnings.is_empty() { review.add("\nWarnings\n\n") }
+  for warning in made.warnings { review.add("line {warning.line}: {warning.message}\n") }
+  review
+}
+
+fn cells(settings: Plant, row: Row) -> List<Text> {
+  field = row.field
+  exported = row.converted.exported
+  rules = exported.encoding
+  [
+    field.name,
+    field.reference,
+    settings.setting(row.converted.place.setting).written,
+    rules.show(exported.exact),
+    exported.text(),
+    if field.unit_text.is_empty() { "-" } else { field.unit_text },
+    rules.rounding?.name else "-",
+    conversion.limit_text(rules, rules.minimum, field.minimum),
+    conversion.limit_text(rules, rules.maximum, field.maximum),
+    origin(settings, row.converted.place),
+  ]
+}
+
+fn origin(settings: Plant, place: Place) -> Text {
+  setting = settings.setting(place.setting)
+  if setting.section == place.section { return "line {setting.line}" }
+  "line {setting.line}, inherited from {settings.label(setting.section)}"
+}
+
+// Lists the other settings that a controller's numbers and limits were worked out from.
+fn inputs_text(settings: Plant, controller: Controller) -> Text {
+  var rows = List<List<Text>>()
+  for place in inputs(settings, controller) {
+    setting = settings.setting(place.setting)
+    is_local = place.section == controller.section
+    where_from = if is_local { "" } else { " in {settings.label(place.section)}" }
+    rows.push(["  {setting.name}{where_from}", setting.written, origin(settings, place)])
+  }
+
+  if rows.is_empty() { "" } else { "\nUsing\n" + unicode.format_table(rows, []) }
+}
+
+fn inputs(settings: Plant, controller: Controller) -> List<Place> {
+  exported = Set.of(controller.rows.map(row => row.converted.place))
+  var seen = copy exported, found = exported.keys()
+  for row in controller.rows {
+    for name in names_in_template(row.field) {
+      if settings.locate(controller.section, name) is some(place) and not seen.has(place) {
+        seen.add(place)
+        found.push(place)
+      }
+    }
+  }
+
+  // An input from another section is listed but not followed, or every controller that uses a
+  // total would list the whole plant.
+  var next = 0
+  while next < found.size {
+    place = found[next]
+    next += 1
+    if place.section != controller.section and not exported.has(place) { continue }
+    for input in resolver.inputs_of(settings, place) {
+      if seen.has(input) { continue }
+      seen.add(input)
+      found.push(input)
+    }
+  }
+
+  found.split_off(exported.size)
+}
+
+// The settings that a field's unit and limits depend on.
+fn names_in_template(field: Field) -> List<Text> {
+  var names = List<Text>()
+  if field.unit.needs_air() { names.push(resolver.air_name) }
+  for limit in [field.minimum, field.maximum] {
+    match limit?.bound {
+      some(:setting(name)) => names.push(name)
+      some(:measured(_, written)) => if written.needs_air() { names.push(resolver.air_name) }
+      some(:bare(_)) | none => {}
+    }
+  }
+
+  names
+}
