@@ -1,8 +1,10 @@
-// The command line, and all that the program reads and prints.
+// The command line, and all that the program prints.
 import cli
+import error
 import io
 import system
-import ./plan { Blocked }
+import ./output
+import ./plan { Blocked, Plan }
 import ./plant
 import ./review
 import ./syntax { Problem }
@@ -12,15 +14,21 @@ import ./template
 data Options { command: Command }
 
 type Command =
-  | check(Inputs)  // check everything and print the review copy, without writing any file
+  | check(Inputs)                // check everything and print the review copy, but write no file
+  | export(Inputs, Destination)  // check everything, and write the controller files and the review
 
 data Inputs {
   settings: cli.File,  // the sections of settings
   template: cli.File,  // each controller's fields, units, roundings and limits
 }
 
+data Destination {
+  out: cli.File,  // a new or empty folder, or an earlier export to replace
+}
+
 Options is cli.Cli { command as "COMMAND" }
 Inputs is cli.Cli { settings as "SETTINGS", template as "TEMPLATE" }
+Destination is cli.Cli { out as "-o --out FOLDER" }
 
 type Failure = unreadable(Text) | unwritten(Text)
 
@@ -36,6 +44,10 @@ fn print_problems(inputs: Inputs, severity: Str, problems: [Problem]) {
 }
 
 fn run(command: Command, inputs: Inputs) {
+  // Nothing is saved unless every check has passed, and never by the check command.
+  claim before output.save(_, _, _) { plan.make returned _ and command is :export(_, _) }
+  claim never uses files except [files.read, output.save]
+
   (settings, in_settings) = plant.parse(read_input(inputs.settings))
   (blocks, in_template) = template.parse(read_input(inputs.template))
   unparsed = in_settings + in_template
@@ -47,7 +59,22 @@ fn run(command: Command, inputs: Inputs) {
     :check(_) => io.write_stdout(review.text(made)) catch e {
       fail Failure.unwritten("the review is incomplete: {e.text()}")
     }
+    :export(_, destination) => export(made, inputs, destination.out.path())
   }
+}
+
+fn export(made: Plan, inputs: Inputs, folder: Path) {
+  output.save(made, folder, [inputs.settings.path(), inputs.template.path()]) catch failure {
+    fail Failure.unwritten(match failure {
+      output.InUse(:holds_input) => "won't replace {folder}, since it holds an input"
+      output.InUse(:holds_other(name)) => "won't replace {folder}, since no export wrote its {name}"
+      io.Error(e) => "can't export: {e.unquoted()}"
+      error.Error(e) => "can't export: {e.operator_message()}"
+    })
+  }
+
+  count = made.controllers.size.with_noun("controller file", "controller files")
+  Console.print("exported {count} and {review.file_name} to {folder}")
 }
 
 fn report(exit_code: u8, message: Str) -> u8 {
@@ -56,7 +83,7 @@ fn report(exit_code: u8, message: Str) -> u8 {
 
 fn main() -> u8 {
   options = cli.read<Options>("plantset") catch e { return cli.report(e) }
-  :check(inputs) = options.command
+  :check(inputs) | :export(inputs, _) = options.command
   run(options.command, inputs) catch failure {
     return match failure {
       Blocked(blocked) => {

@@ -1,6 +1,8 @@
 // These tests run the real main on a simulated machine.
 import tasks
-import server/scenarios { CommandResult, run_command, write_file }
+import server/scenarios {
+  CommandResult, check_all_or_nothing, check_concurrent, read_file, run_command, write_file,
+}
 
 const example_settings: Str = embed "../example/station.settings"
 const example_template: Str = embed "../example/station.template"
@@ -65,5 +67,93 @@ test "damaged input never crashes or hangs" (is_template: Bool, position: u16, c
     (settings, _) = plant.parse(settings_text)
     (blocks, _) = template.parse(template_text)
     review.text(plan.make(settings, blocks)).size catch _ { 0 }
+  })
+}
+
+const export_example = "export settings template --out out"
+
+test "export writes each controller's file and the review copy" with scenarios {
+  with_example(() => {
+    expect run_command(export_example)
+      == CommandResult { stdout: "exported 4 controller files and review.txt to out\n" }
+    expect read_file("out/wellhead-w1.conf") == "TRIP_PRESSURE=1347\nALARM_TEMP=2317\n"
+    expect read_file("out/wellhead-w2.conf") == "TRIP_PRESSURE=1529\nALARM_TEMP=2239\n"
+    expect read_file("out/separator.conf") == "INFLOW=62.7\nSTEAM=18\n"
+    expect read_file("out/pump.conf") == "FLOW=890\nWARM_UP=216\n"
+    expect read_file("out/review.txt") == example_review
+  })
+}
+
+test "a blocked export writes nothing, and leaves the last one alone" with scenarios {
+  with_example(() => {
+    write_file("hot", example_settings.replace("450 degF", "550 degF").replace("14 barg", "9 barg"))
+    expect run_command("export hot template --out out") == CommandResult {
+      exit_code: 1,
+      stderr: "template:3: error: ALARM_TEMP for [wells.w2]: 2794.4444... rounds to 2794, "
+        + "which is above the maximum of 2600 (260 degC)\n"
+        + "plantset: the export is blocked by 1 error\n",
+    }
+
+    expect read_file("out/wellhead-w1.conf") is none
+
+    expect run_command(export_example).exit_code == 0
+    expect run_command("export hot template --out out").exit_code == 1
+    expect read_file("out/wellhead-w1.conf") == "TRIP_PRESSURE=1347\nALARM_TEMP=2317\n"
+    expect read_file("out/review.txt") == example_review
+  })
+}
+
+const other_template =
+  "[pump for pumps.reinjection]\nR = warm_up_rate in K/h\n[new]\nA = air_pressure in Paa"
+
+test "a new export leaves no file of the one before" with scenarios {
+  with_example(() => {
+    write_file("other", other_template)
+    expect run_command(export_example).exit_code == 0
+    expect run_command("export settings other --out out").exit_code == 0
+    expect read_file("out/pump.conf") == "R=120\n"
+    expect read_file("out/separator.conf") is none
+  })
+}
+
+test "a folder with someone else's file isn't replaced" with scenarios {
+  name = each("notes.txt", "mine.conf", "review.txt")
+  with_example(() => {
+    expect run_command(export_example).exit_code == 0
+    write_file("out/{name}", "mine")
+    outcome = run_command(export_example)
+    expect outcome.exit_code == 3
+    expect outcome.stderr.starts_with("plantset: won't replace out, since no export wrote its ")
+    expect read_file("out/{name}") == "mine"
+  })
+}
+
+test "an export never replaces its own input" with scenarios {
+  with_example(() => {
+    expect run_command(export_example).exit_code == 0
+    write_file("out/pump.conf", example_settings)
+    expect run_command("export out/pump.conf template --out out") == CommandResult {
+      exit_code: 3,
+      stderr: "plantset: won't replace out, since it holds an input\n",
+    }
+
+    expect run_command("export settings template --out settings").exit_code == 3
+    expect read_file("settings") == example_settings
+  })
+}
+
+test "whatever fails, the folder holds the old export or the new one" with scenarios {
+  with_example(() => {
+    write_file("other", other_template)
+    if each(false, true) { expect run_command(export_example).exit_code == 0 }
+    check_all_or_nothing("export settings other --out out")
+  })
+}
+
+test "two exports at once act as if one ran after the other" with scenarios {
+  with_example(() => {
+    write_file("other", other_template)
+    if each(false, true) { expect run_command(export_example).exit_code == 0 }
+    check_concurrent(export_example, "export settings other --out out", busy: ["it's busy"])
   })
 }

@@ -6,6 +6,8 @@ import ./plant { Place, Plant }
 import ./resolver
 import ./template { Field }
 
+pub const file_name = "review.txt"
+
 const title = "Review copy from plantset"
 
 const columns: List<Text> = [
@@ -24,6 +26,18 @@ pub fn text(made: Plan) -> Text {
   if not made.warnings.is_empty() { review.add("\nWarnings\n\n") }
   for warning in made.warnings { review.add("line {warning.line}: {warning.message}\n") }
   review
+}
+
+// Lists the files of the export that a review copy came with, which is nothing for other text.
+pub fn files_named(review: Str) -> Set<Text> {
+  var names = Set<Text>()
+  if not review.starts_with(title) { return names }
+  names.add(file_name)
+  for line in review.lines() {
+    if line.strip_prefix("== ") is some(heading) { names.add(heading.cut(',').0) }
+  }
+
+  names
 }
 
 fn cells(settings: Plant, row: Row) -> List<Text> {

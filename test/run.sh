@@ -32,3 +32,16 @@ expect_text err 'no such file or folder'
 
 expect_exit 0 "$PROGRAM" --help
 expect_text out usage
+
+expect_exit 0 "$PROGRAM" export settings template --out site
+test "$(cat site/plc.conf)" = P=500
+
+# An input may be a pipe, even when there's an earlier export to compare it with.
+printf '[w]\np = 4 barg\n' | expect_exit 0 "$PROGRAM" export /dev/fd/3 template --out site 3<&0
+test "$(cat site/plc.conf)" = P=400
+
+expect_exit 1 "$PROGRAM" export too_high template --out site
+test "$(cat site/plc.conf)" = P=400
+
+expect_exit 3 "$PROGRAM" export settings template --out .
+test -f settings

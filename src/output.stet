@@ -1,0 +1,46 @@
+// Saves an export. The folder is replaced as a whole, so that it never mixes two exports, or keeps
+// the file of a controller that's no longer in the template.
+import file_trees
+import io
+import system
+import ./plan { Plan }
+import ./review
+
+// Why replacing the folder would destroy something.
+pub type InUse = holds_input | holds_other(Text)
+
+pub fn save(made: Plan, folder: Path, inputs: [Path]) {
+  options = system.TreeOptions {
+    max_total_bytes: Size.largest(),
+    max_entries: Size.largest(),
+    mode: 0o666,
+    replace_target: true,
+  }
+
+  file_trees.save_tree_with(folder, options, (edit tree) => {
+    // Other exports to this folder are kept out here, so none can change it while it's examined.
+    refuse_other_files(folder, inputs)
+    for controller in made.controllers {
+      tree.add_file(controller.file_name, fill: add => add(controller.text()))
+    }
+
+    tree.add_file(review.file_name, fill: add => add(review.text(made)))
+  })
+}
+
+// An earlier export's review copy names all of its files.
+fn refuse_other_files(folder: Path, inputs: [Path]) {
+  entries = io.list(folder) catch io.Error { reason: :missing, .. } { return }
+  has_review = entries.any(entry => entry.name == review.file_name and entry.stat.kind is :file)
+  earlier = if has_review { io.read("{folder}/{review.file_name}").utf8_lossy() } else { "" }
+  exported = review.files_named(earlier)
+  for entry in entries {
+    if entry.stat.kind is not :file or not exported.has(entry.name) {
+      fail InUse.holds_other(entry.name)
+    }
+
+    for input in inputs {
+      if io.is_same_file(input, "{folder}/{entry.name}") { fail InUse.holds_input }
+    }
+  }
+}
