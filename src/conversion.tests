@@ -54,3 +54,149 @@ test "a limit is a bare number, a number with a unit, or a setting" {
   expect outcome("t = 30 degC", "t in degC, max 50 delta_degC")
     .starts_with("the limit 50 delta_degC is a temperature difference, but")
 }
+
+// A model of inheritance, units and rounding, which shares no code with the program.
+
+table Part | path: Str | prefix: Str {
+  top      | ""        | ""
+  wells    | "w"       | "w."
+  a        | "w.a"     | "w.a."
+  valve    | "w.a.v"   | "w.a.v."
+  b        | "w.b"     | "w.b."
+}
+
+type Name = x | y
+type Sort = heat | warming | absolute | gauge | drop
+
+// The model counts in 900ths of a kelvin and in pascals, so that every value is whole.
+table ModelUnit    | text: Str    | sort: Sort | size: Int | zero: Int {
+  kelvin           | "K"          | :heat      | 900       | 0
+  celsius          | "degC"       | :heat      | 900       | 245_835
+  fahrenheit       | "degF"       | :heat      | 500       | 229_835
+  delta_celsius    | "delta_degC" | :warming   | 900       | 0
+  delta_fahrenheit | "delta_degF" | :warming   | 500       | 0
+  bara             | "bara"       | :absolute  | 100_000   | 0
+  kpaa             | "kPaa"       | :absolute  | 1000      | 0
+  barg             | "barg"       | :gauge     | 100_000   | 0
+  kpag             | "kPag"       | :gauge     | 1000      | 0
+  kpa              | "kPa"        | :drop      | 1000      | 0
+}
+
+type Term = number(i8, ModelUnit) | local(Name) | dotted(Part, Name)
+type Right = single(Term) | sum(Term, Term) | difference(Term, Term)
+type AirKilopascals = Int where 80 <= it <= 105
+data World { settings: Map<(Part, Name), Right>, air: Map<Part, AirKilopascals> }
+
+fn Term.text(self) -> Text {
+  match self {
+    :number(n, written) => "{n} {written.text}"
+    :local(name) | :dotted(:top, name) => name.name
+    :dotted(part, name) => "{part.prefix}{name.name}"
+  }
+}
+
+fn World.text(self) -> Text {
+  var text = ""
+  for part in Part.all {
+    if part is not :top { text.add("[{part.path}]\n") }
+    if @air.get(part) is some(air) { text.add("air_pressure = {air} kPaa\n") }
+    for name in Name.all {
+      written = match @settings.get((part, name)) else continue {
+        :single(term) => term.text()
+        :sum(left, right) => "{left.text()} + {right.text()}"
+        :difference(left, right) => "{left.text()} - {right.text()}"
+      }
+
+      text.add("{name.name} = {written}\n")
+    }
+  }
+
+  text
+}
+
+// The nearest section is the one with the longest path that this one's begins with.
+fn nearest(part: Part, has_it: fn(Part) -> Bool) -> Part? {
+  Part.all
+    .filter(other => part.prefix.starts_with(other.prefix) and has_it(other))
+    .max_by(other => other.prefix.size)
+}
+
+fn World.sort_and_zero(self, part: Part, written: ModelUnit) -> (Sort, Int) {
+  if written.sort is :gauge and nearest(part, other => @air.has(other)) is some(owner) {
+    return (:absolute, 1000 * (@air.get(owner) else panic("it has one")))
+  }
+
+  (written.sort, written.zero)
+}
+
+table sum_sort(left: Sort, right: Sort) -> Sort? {
+  :heat or :warming            | :warming            => left
+  :warming                     | :heat               => right
+  :absolute or :gauge or :drop | :drop               => left
+  :drop                        | :absolute or :gauge => right
+  _                            | _                   => none
+}
+
+table difference_sort(left: Sort, right: Sort) -> Sort? {
+  :heat or :warming            | :warming  => left
+  :heat                        | :heat     => :warming
+  :absolute or :gauge or :drop | :drop     => left
+  :absolute                    | :absolute => :drop
+  :gauge                       | :gauge    => :drop
+  _                            | _         => none
+}
+
+fn World.term(self, part: Part, term: Term, visiting: [(Part, Name)]) -> (Sort, Int)? {
+  match term {
+    :number(n, written) => {
+      (sort, zero) = @sort_and_zero(part, written)
+      (sort, zero + Int(n) * written.size)
+    }
+    :local(name) | :dotted(:top, name) => @value(part, name, visiting)
+    :dotted(other, name) => @value(other, name, visiting)
+  }
+}
+
+fn World.value(self, part: Part, name: Name, visiting: [(Part, Name)]) -> (Sort, Int)? {
+  if visiting.has((part, name)) { return none }
+  deeper = visiting + [(part, name)]
+  owner = try nearest(part, other => @settings.has((other, name)))
+  (sort, value) = match try @settings.get((owner, name)) {
+    :single(term) => try @term(part, term, deeper)
+    :sum(left, right) => {
+      (a, b) = (try @term(part, left, deeper), try @term(part, right, deeper))
+      (try sum_sort(a.0, b.0), a.1 + b.1)
+    }
+    :difference(left, right) => {
+      (a, b) = (try @term(part, left, deeper), try @term(part, right, deeper))
+      (try difference_sort(a.0, b.0), a.1 - b.1)
+    }
+  }
+
+  if value < 0 and sort is :heat | :absolute { none } else { (sort, value) }
+}
+
+fn World.floored(self, part: Part, name: Name, wanted: ModelUnit) -> Int? {
+  (sort, value) = try @value(part, name, [])
+  (wanted_sort, zero) = @sort_and_zero(part, wanted)
+  if sort == wanted_sort { (value - zero).floor_div(wanted.size) } else { none }
+}
+
+test "each setting of each section, in each unit, matches the model" (world: World, limit: i16) {
+  (parsed, unreadable) = plant.parse(world.text())
+  expect unreadable.is_empty()
+  var values = Resolver(parsed)
+  for name in Name.all {
+    for wanted in ModelUnit.all {
+      (blocks, _) =
+        template.parse("[c]\nF = {name.name} in {wanted.text}, round floor, max {limit}")
+      field = blocks[0].fields.values()[0]
+      for part in Part.all {
+        section = parsed.find_section(part.path) else plant.top
+        actual = convert(edit values, section, field).exported.text().to_int() catch _ { none }
+        modeled = world.floored(part, name, wanted)
+        expect actual == if modeled is some(number) and number <= limit { modeled } else { none }
+      }
+    }
+  }
+}
