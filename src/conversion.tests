@@ -182,7 +182,8 @@ fn World.floored(self, part: Part, name: Name, wanted: ModelUnit) -> Int? {
   if sort == wanted_sort { (value - zero).floor_div(wanted.size) } else { none }
 }
 
-test "each setting of each section, in each unit, matches the model" (world: World, limit: i16) {
+// Compares each setting of each section, in each unit.
+fn expect_as_modeled(world: World, limit: Int) {
   (parsed, unreadable) = plant.parse(world.text())
   expect unreadable.is_empty()
   var values = Resolver(parsed)
@@ -198,5 +199,27 @@ test "each setting of each section, in each unit, matches the model" (world: Wor
         expect actual == if modeled is some(number) and number <= limit { modeled } else { none }
       }
     }
+  }
+}
+
+test "any plant matches the model" (world: World, limit: i16) { expect_as_modeled(world, limit) }
+
+// Few random plants have a valid formula that's inherited by a section with other values.
+test "a default formula matches the model in sections with their own inputs" (
+  inputs: [(i8, ModelUnit)?; 5],
+  air: Map<Part, AirKilopascals>,
+  owner: Part,
+  margin: i8,
+) {
+  var world = World { settings: Map(), air }
+  for index, part in Part.all {
+    if inputs[index] is some((n, written)) {
+      world.settings[(part, :x)] = :single(:number(n, written))
+    }
+  }
+
+  for written in [ModelUnit.delta_fahrenheit, ModelUnit.kpa, ModelUnit.barg] {
+    world.settings[(owner, :y)] = :difference(:local(:x), :number(margin, written))
+    expect_as_modeled(world, Int.max_value())
   }
 }
