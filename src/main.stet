@@ -2,6 +2,7 @@
 import cli
 import error
 import io
+import printf
 import system
 import ./output
 import ./plan { Blocked, Plan }
@@ -39,7 +40,8 @@ fn read_input(file: cli.File) -> Text {
 fn print_problems(inputs: Inputs, severity: Str, problems: [Problem]) {
   for problem in problems {
     file = if problem.source is :settings { inputs.settings } else { inputs.template }
-    io.print_error("{file.path()}:{problem.line}: {severity}: {problem.message}")
+    message = printf.replace_control_chars(problem.message)  // It may quote the file.
+    io.print_error("{file.path()}:{problem.line}: {severity}: {message}")
   }
 }
 

@@ -32,6 +32,14 @@ test "lines that can't be read are reported for both files" with scenarios {
   })
 }
 
+test "a file's control characters don't reach the terminal" with scenarios {
+  with_example(() => {
+    write_file("settings", "a = \u{1b}[8m")
+    outcome = run_command("check settings template")
+    expect outcome.stderr.contains("[8m") and not outcome.stderr.contains("\u{1b}")
+  })
+}
+
 test "a warning is printed and is in the review, but blocks nothing" with scenarios {
   with_example(() => {
     write_file("settings", "a = 1\nb = 2")
