@@ -24,3 +24,31 @@
    inherited formula uses the values of the section that inherits it.
 6. The review copy shows the very numbers that are in the controller files, each beside what I wrote.
 7. An export is never half old and half new, and never destroys a file that it didn't write.
+
+## Other rules
+
+- A name has ASCII letters, digits and underscores, doesn't start with a digit, and is
+  case-sensitive. Two controller files can't differ only in case. Both inputs are UTF-8.
+- The order of lines and sections doesn't matter, but a section, a setting or a field can't be given
+  twice.
+- Lines that can't be parsed are reported first, and the other checks wait until there are none.
+- A setting has to work where it's written, even if nothing uses it. But a default that lacks a name
+  or an air pressure there need only work in one section that inherits it, and wherever it's used.
+- An override can't refer to itself. To build on a default, name its section, as in `wells.flow`.
+- A gauge pressure is measured from the air of the section that has it, even when another uses it.
+- `air_pressure` has to be an absolute pressure above 0.
+- A setting below absolute zero or below vacuum is an error. A gauge pressure can be tested for that
+  only if its section has an air pressure.
+- `rpm` is one per minute, with no factor of 2π. `Btu` is the International Table's.
+- An exact value can have about 5,000 digits above and below its fraction line, an exponent is from
+  -99 to 99, and parentheses nest about 200 deep in a formula and 100 in a unit. The spec has no
+  such limits, but without them a few lines could hang or crash the program.
+- A template with no controllers, a controller with no fields, and a `*` that matches no section are
+  errors.
+- The review cuts a converted value four digits after the exported ones, and marks the cut with
+  `...`. It lists inputs from other sections, but not their own inputs.
+- `--out` names a new folder in an existing one, an empty folder, or an earlier export, and not `.`
+  or a link. An earlier export is replaced whole, even if its files were edited by hand. It's
+  refused if it holds an input, or any file that its review copy doesn't name.
+- A blocked export leaves the earlier one in place. Of two exports to one folder at once, one may
+  fail as busy.
