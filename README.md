@@ -78,8 +78,8 @@ subsection, and `[name]` reads from the top level. After a field's setting, ever
 Proved:
 
 - A value is converted only to a unit of its own kind, and exactly, by that unit's size and zero. So
-  a temperature is never exported as a difference, nor a gauge pressure as an absolute one, except
-  that a supplied air pressure turns a gauge unit into an absolute one with that zero.
+  a temperature is never exported as a difference, nor a gauge pressure as an absolute one. A
+  field's gauge unit takes an absolute pressure only if its section has an `air_pressure`.
 - Adding, subtracting, multiplying and dividing give the right dimension. A sum or a difference
   never turns a temperature into a difference or a gauge pressure into an absolute one, except that
   two of a kind subtract to a difference. No temperature or pressure is ever multiplied.
@@ -88,10 +88,10 @@ Proved:
   outside them, or needs a rounding that wasn't declared.
 - Files are written only by `export`, and only after the checks have returned without an error.
 
-Only tested: reading both files, the units' sizes, inheritance, the values of formulas, which air
-pressure applies, converting the limits, that the checks cover every setting and field, and the
-text of the files and the review. Generated plants are compared with an independent model. Kills,
-power cuts, failing disks and two exports at once are simulated, to test that the folder holds one
-whole export.
+Only tested: reading both files, the units' sizes, inheritance, evaluating a formula with those
+operations, which air pressure applies, converting the limits, that the checks cover every setting
+and field, and the text of the files and the review. Generated plants are compared with an
+independent model. Kills, power cuts, failing disks and two exports at once are simulated, to test
+that the folder holds one whole export.
 
 Checked at run time: that reducing a fraction leaves no remainder.

@@ -29,7 +29,13 @@ pub fn convert(edit values: Resolver, section: SectionId, field: Field) -> Conve
       and (rules.maximum is none) == (field.maximum is none)
   }
 
-  claim if succeeds and field.unit.kind != :reading(:gauge) { result.unit == field.unit }
+  // The unit is the field's own, unless it's a gauge unit and the section has an air pressure.
+  claim if succeeds and result.unit != field.unit {
+    field.unit.kind == :reading(:gauge)
+      and result.unit.kind == :reading(:absolute)
+      and result.unit.size == field.unit.size
+      and (old values).plant.locate(section, resolver.air_name) is not none
+  }
 
   place = locate(values, section, field.reference)
   value = values.value(place)

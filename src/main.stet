@@ -33,6 +33,10 @@ Destination is cli.Cli { out as "-o --out FOLDER" }
 
 type Failure = unreadable(Text) | unwritten(Text)
 
+// The program has one way to write, and uses it only after every check has passed.
+claim never uses files except [files.read, output.save]
+claim before output.save(_, _, _) { plan.make returned _ }
+
 fn read_input(file: cli.File) -> Text {
   io.read_text(file.path()) catch e { fail Failure.unreadable(e.unquoted()) }
 }
@@ -46,9 +50,7 @@ fn print_problems(inputs: Inputs, severity: Str, problems: [Problem]) {
 }
 
 fn run(command: Command, inputs: Inputs) {
-  // Nothing is saved unless every check has passed, and never by the check command.
-  claim before output.save(_, _, _) { plan.make returned _ and command is :export(_, _) }
-  claim never uses files except [files.read, output.save]
+  claim if command is :check(_) { output.save never called }
 
   (settings, in_settings) = plant.parse(read_input(inputs.settings))
   (blocks, in_template) = template.parse(read_input(inputs.template))
