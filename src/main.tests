@@ -32,6 +32,21 @@ test "lines that can't be read are reported for both files" with scenarios {
   })
 }
 
+test "a comment can't hide what an editor shows as the next line" with scenarios {
+  line_break = each("\r", "\u{85}", "\u{2028}", "\u{2029}")
+  with_example(() => {
+    write_file("settings", "p = 1\n[w] # a well{line_break}p = 2")
+    write_file("template", "[plc for w]\nP = p # rated{line_break}Q = p, max 0")
+    message = "this comment has a line break that isn't LF or CR LF"
+    expect run_command("check settings template") == CommandResult {
+      exit_code: 1,
+      stderr: "settings:2: error: {message}\n"
+        + "template:2: error: {message}\n"
+        + "plantset: the export is blocked by 2 errors\n",
+    }
+  })
+}
+
 test "a file's control characters don't reach the terminal" with scenarios {
   with_example(() => {
     write_file("settings", "a = \u{1b}[8m")

@@ -21,7 +21,12 @@ pub fn read_lines(
 ) -> List<Problem> {
   var problems = List<Problem>()
   for index, line in text.trim_prefix("\u{feff}").lines() {
-    (code, _) = line.cut('#')
+    (code, comment) = line.cut('#')
+    if hides_a_line(comment else "") {
+      message = "this comment has a line break that isn't LF or CR LF"
+      problems.push(Problem { source, line: index + 1, message })
+    }
+
     if code.is_blank() { continue }
     var input = scan.new(code)
     read_line(edit input, index + 1) catch found {
@@ -30,6 +35,11 @@ pub fn read_lines(
   }
 
   problems
+}
+
+// Some editors break a line at these characters, so what follows one may not look like a comment.
+fn hides_a_line(comment: Str) -> Bool {
+  comment.trim_end().chars.any(c => c is '\r' | '\u{85}' | '\u{2028}' | '\u{2029}')
 }
 
 pub fn mistake(refusal: Refusal) -> Mistake { Mistake { message: refusal.message() } }
