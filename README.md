@@ -7,6 +7,7 @@ exactly, rounds as declared and tests limits.
 Build it with `stet release -o out/plantset`. Then:
 
     out/plantset check example/station.settings example/station.template
+    mkdir -p tmp
     out/plantset export example/station.settings example/station.template --out tmp/export
 
 `check` prints the review copy, which has each original beside its converted value, as in
