@@ -79,20 +79,21 @@ subsection, and `[name]` reads from the top level. After a field's setting, ever
 Proved:
 
 - A value is converted only to a unit of its own kind, and exactly, by that unit's size and zero. So
-  a temperature is never exported as a difference, nor a gauge pressure as an absolute one. A
-  field's gauge unit takes an absolute pressure only if its section has an `air_pressure`.
+  a temperature is never exported as a difference, or the other way around.
+- A gauge unit measures an absolute pressure only when it's given an air pressure, and then its zero
+  is exactly that pressure.
 - Adding, subtracting, multiplying and dividing give the right dimension. A sum or a difference
   never turns a temperature into a difference or a gauge pressure into an absolute one, except that
   two of a kind subtract to a difference. No temperature or pressure is ever multiplied.
 - Each exported number is the converted value, rounded as its field declares, and lies within the
   limits that were worked out for it. The step that rounds and tests refuses a number only if it's
   outside them, or needs a rounding that wasn't declared.
-- Files are written only by `export`, and only after the checks have returned without an error.
+- `check` writes no file, and `export` writes only after the checks have returned without an error.
 
 Only tested: reading both files, the units' sizes, inheritance, evaluating a formula with those
-operations, which air pressure applies, converting the limits, that the checks cover every setting
-and field, and the text of the files and the review. Generated plants are compared with an
-independent model. Kills, power cuts, failing disks and two exports at once are simulated, to test
-that the folder holds one whole export.
+operations, which air pressure applies (if any), converting the limits, that the checks cover every
+setting and field, that valid settings are accepted, and the text of the files and the review.
+Generated plants are compared with an independent model. Kills, power cuts, failing disks and two
+exports at once are simulated, to test that the folder holds one whole export.
 
 Checked at run time: that reducing a fraction leaves no remainder.
