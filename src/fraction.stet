@@ -1,6 +1,7 @@
 // Exact fractions of any size. Floats won't do here: 0.29 bar would floor to 28 kPa, and a value
 // that's exactly on its limit could land on either side of it.
 import big { Integer }
+import ./ratio { Ratio }
 
 // It's kept in lowest terms, so `==` compares values.
 pub type Fraction { pub readonly numerator: Integer, pub readonly denominator: Integer }
@@ -13,6 +14,7 @@ pub spec fn Fraction.is_ratio(self, top: Int, bottom: Int) -> Bool {
 
 pub spec fn Fraction.top(self) -> Int { @numerator.value() }
 pub spec fn Fraction.bottom(self) -> Int { @denominator.value() }
+pub spec fn Fraction.ratio(self) -> Ratio { Ratio { top: @top(), bottom: @bottom() } }
 
 pub spec fn Fraction.is_at_most(self, other: Fraction) -> Bool {
   @top() * other.bottom() <= other.top() * @bottom()
@@ -75,6 +77,8 @@ pub fn Fraction.minus(self, other: Fraction) -> Fraction {
 }
 
 pub fn Fraction.negated(self) -> Fraction {
+  claim result.ratio() == @ratio().negated()
+
   Fraction { numerator: @numerator.neg(), denominator: @denominator }
 }
 

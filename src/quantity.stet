@@ -1,10 +1,13 @@
 // Exact values that know what they measure.
 import ./fraction { Fraction }
 import ./kind { Dimension, Exponent, Kind }
+import ./ratio { Ratio }
 
 // `value` is in SI units. A temperature is counted from absolute zero, an absolute pressure from
 // vacuum, and a gauge pressure from an air pressure that nobody has supplied.
 pub data Quantity { kind: Kind, value: Fraction }
+
+pub spec fn Quantity.ratio(self) -> Ratio { @value.ratio() }
 
 pub type Refusal =
   | cannot_add(Kind, Kind)
@@ -24,6 +27,7 @@ fn checked(measured: Kind, take value: Fraction) -> Quantity {
 
 pub fn Quantity.plus(self, other: Quantity) -> Quantity {
   claim if succeeds { @kind.plus(other.kind) == result.kind }
+  claim if succeeds { result.ratio().is_same(@ratio().plus(other.ratio())) }
 
   sum = @kind.plus(other.kind) else fail Refusal.cannot_add(@kind, other.kind)
   checked(sum, @value.plus(other.value))
@@ -31,6 +35,9 @@ pub fn Quantity.plus(self, other: Quantity) -> Quantity {
 
 pub fn Quantity.minus(self, other: Quantity) -> Quantity {
   claim if succeeds { @kind.minus(other.kind) == result.kind }
+  claim if succeeds {
+    result.ratio().is_same(@ratio().plus(other.ratio().negated()))
+  }
 
   difference = @kind.minus(other.kind) else fail Refusal.cannot_subtract(@kind, other.kind)
   checked(difference, @value.minus(other.value))
@@ -57,6 +64,8 @@ pub fn Quantity.times(self, other: Quantity) -> Quantity {
       and kind.is_combined(product, left, right, 1)
   }
 
+  claim if succeeds { result.ratio().is_same(@ratio().times(other.ratio())) }
+
   checked(product_kind(self, other, 1), @value.times(other.value))
 }
 
@@ -68,17 +77,46 @@ pub fn Quantity.divided_by(self, other: Quantity) -> Quantity {
       and kind.is_combined(quotient, left, right, -1)
   }
 
+  claim if succeeds {
+    result.ratio().is_same(@ratio().times(other.ratio().inverse()))
+  }
+
   quotient = product_kind(self, other, -1)
   checked(quotient, @value.divided_by(other.value) else fail Refusal.division_by_zero)
 }
 
-pub fn Quantity.negated(self) -> Quantity { @times(plain(fraction.of(-1))) }
+pub fn Quantity.negated(self) -> Quantity {
+  claim if succeeds { @kind is :amount(_) and result.kind == @kind }
+  claim if succeeds { result.ratio().is_same(@ratio().negated()) }
+
+  @times(plain(fraction.of(-1)))
+}
 
 pub fn Quantity.power(self, exponent: Exponent) -> Quantity {
+  claim if succeeds {
+    @kind is :amount(base)
+      and result.kind is :amount(raised)
+      and kind.is_combined(raised, Dimension {}, base, exponent)
+  }
+
+  claim if succeeds { result.ratio().is_same(@ratio().power(exponent)) }
+
   _ = @dimension_to_scale()  // A reading is refused even if the exponent is 0.
   var product = plain(fraction.of(1))
-  for _ in 0..exponent.abs() {
+  for count in 0..exponent.abs() {
+    spec done = if exponent > 0 { count } else { -count }
+
+    invariant product.kind is :amount(raised)
+      and kind.is_combined(raised, Dimension {}, @kind.dimension(), done)
+    invariant product.ratio().is_same(@ratio().power(done))
+
+    spec before = product.ratio()
     product = if exponent > 0 { product.times(self) } else { product.divided_by(self) }
+    proof {
+      factor = if exponent > 0 { @ratio() } else { @ratio().inverse() }
+      ratio.same_answers(before, factor, @ratio().power(done), factor)
+      ratio.same_in_turn(product.ratio(), before.times(factor), @ratio().power(done).times(factor))
+    }
   }
 
   product
@@ -86,6 +124,7 @@ pub fn Quantity.power(self, exponent: Exponent) -> Quantity {
 
 pub fn Quantity.is_below(self, other: Quantity) -> Bool {
   claim fails == (@kind != other.kind)
+  claim if succeeds { result == @ratio().is_below(other.ratio()) }
 
   if @kind != other.kind { fail Refusal.cannot_compare(@kind, other.kind) }
   @value.is_below(other.value)
