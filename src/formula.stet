@@ -1,7 +1,11 @@
 // The right-hand side of a setting, such as `min(design_pressure - 2 bar, wells.w1.pressure)`.
+part formula_meaning
+
 import scan { Scanner }
 import ./fraction { Fraction }
 import ./kind { Exponent }
+import ./meaning { Measure }
+import ./ratio
 import ./quantity { Quantity }
 import ./syntax { Mistake }
 import ./unit { AirPressure, Unit }
@@ -109,6 +113,10 @@ pub fn Formula.needs_air(self) -> Bool {
 }
 
 fn Operator.apply(self, left: Quantity, right: Quantity) -> Quantity {
+  spec meant = @meaning(meaning.of(left), meaning.of(right))
+  claim if succeeds { meant is some(measure) and measure.describes(result) }
+  claim if fails refusal and refusal.is_for_sense() { meant is none }
+
   match self {
     :add => left.plus(right)
     :subtract => left.minus(right)
@@ -123,23 +131,58 @@ fn pop(edit stack: List<Quantity>) -> Quantity {
   stack.pop() else panic("the parser puts each step after its operands")
 }
 
+// Takes the step's operands off the stack, and returns its value.
+fn Step.evaluate(
+  self,
+  edit stack: List<Quantity>,
+  inputs: [Quantity],
+  air: AirPressure?,
+) -> Quantity {
+  spec meant = @meaning((old stack).map(exact => meaning.of(exact)), inputs, air)
+  claim if succeeds { agree(meaning.of(result), meant) }
+  claim if succeeds { stack == (old stack)[..(old stack).size - @operand_count()] }
+  claim if fails refusal and refusal.is_for_sense() { meant is none }
+
+  proof unfold @meaning(stack.map(exact => meaning.of(exact)), inputs, air)
+  match self {
+    :literal(number, written) => written.in_air(air).quantity(number)
+    :reference(index) => inputs[index]
+    :negate => pop(edit stack).negated()
+    :power(exponent) => pop(edit stack).power(exponent)
+    :combine(operator) => {
+      right = pop(edit stack)
+      operator.apply(pop(edit stack), right)
+    }
+  }
+}
+
 // `inputs` has the value of each of the formula's references, in order.
 pub fn Formula.evaluate(self, inputs: [Quantity], air: AirPressure?) -> Quantity {
   require inputs.size == @references.size
+  claim if succeeds {
+    @meaning(inputs, air) is some(meant) and meant.describes(result)
+  }
+
+  claim if fails refusal and refusal.is_for_sense() { @meaning(inputs, air) is none }
 
   var stack = List<Quantity>()
-  for step in @steps {
-    value = match step {
-      :literal(number, written) => written.in_air(air).quantity(number)
-      :reference(index) => inputs[index]
-      :negate => pop(edit stack).negated()
-      :power(exponent) => pop(edit stack).power(exponent)
-      :combine(operator) => {
-        right = pop(edit stack)
-        operator.apply(pop(edit stack), right)
-      }
+  for done, step in @steps {
+    invariant stack_after(@steps[..done], inputs, air) is some(meant)
+      and meant.size == stack.size
+      and every at in 0..stack.size { meant[at].describes(stack[at]) }
+
+    spec meant = stack_after(@steps[..done], inputs, air) else []
+    spec actual = stack.map(exact => meaning.of(exact))
+    proof steps_agree(step, actual, meant, inputs, air)
+    proof nonsense_lasts(@steps, done + 1, inputs, air)
+    prove @steps[..done + 1][..done] == @steps[..done]
+    value = step.evaluate(edit stack, inputs, air)
+    proof if (step.meaning(actual, inputs, air), step.meaning(meant, inputs, air))
+        is (some(a), some(b)) {
+      ratio.same_in_turn(value.ratio(), a.value, b.value)
     }
 
+    prove step.meaning(meant, inputs, air) is some(next) and next.describes(value)
     stack.push(value)
   }
 

@@ -18,6 +18,11 @@ pub type Refusal =
   | too_many_digits
   | exponent_too_large
 
+// Whether the operation makes no sense, as opposed to being too large for the program.
+pub spec fn Refusal.is_for_sense(self) -> Bool {
+  self is not :too_many_digits | :exponent_too_large
+}
+
 pub fn plain(take value: Fraction) -> Quantity { Quantity { kind: kind.plain, value } }
 
 fn checked(measured: Kind, take value: Fraction) -> Quantity {
@@ -100,6 +105,9 @@ pub fn Quantity.power(self, exponent: Exponent) -> Quantity {
   }
 
   claim if succeeds { result.ratio().is_same(@ratio().power(exponent)) }
+  claim if fails refusal and refusal.is_for_sense() {
+    @kind is :reading(_) or (exponent < 0 and @value.top() == 0)
+  }
 
   _ = @dimension_to_scale()  // A reading is refused even if the exponent is 0.
   var product = plain(fraction.of(1))

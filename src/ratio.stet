@@ -57,3 +57,20 @@ pub proof fn same_opposites(a: Ratio, like_a: Ratio) {
   claim (a.top == 0) == (like_a.top == 0)
   claim if a.top != 0 { a.inverse().is_same(like_a.inverse()) }
 }
+
+pub proof fn same_powers(a: Ratio, like_a: Ratio, exponent: Int) {
+  require a.is_same(like_a)
+  decreases max(exponent, -exponent)
+  claim if exponent >= 0 or a.top != 0 { a.power(exponent).is_same(like_a.power(exponent)) }
+
+  if exponent > 0 {
+    same_powers(a, like_a, exponent - 1)
+    same_answers(a.power(exponent - 1), a, like_a.power(exponent - 1), like_a)
+  }
+
+  if exponent < 0 and a.top != 0 {
+    same_opposites(a, like_a)
+    same_powers(a, like_a, exponent + 1)
+    same_answers(a.power(exponent + 1), a.inverse(), like_a.power(exponent + 1), like_a.inverse())
+  }
+}

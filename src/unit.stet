@@ -2,6 +2,7 @@
 import ./fraction { Fraction }
 import ./kind { Kind }
 import ./quantity { Quantity }
+import ./ratio
 
 // A number n in this unit stands for `zero + n * size` in SI units.
 pub data Unit { kind: Kind, size: Fraction, zero: Fraction } where size.is_positive()
@@ -39,8 +40,17 @@ pub spec fn Unit.reads_as(self, number: Fraction, value: Fraction) -> Bool {
 pub fn Unit.quantity(self, number: Fraction) -> Quantity {
   claim result.kind == @kind
   claim @reads_as(number, result.value)
+  claim result.ratio().is_same(@zero.ratio().plus(number.ratio().times(@size.ratio())))
 
-  Quantity { kind: @kind, value: @zero.plus(number.times(@size)) }
+  above_zero = number.times(@size)
+  value = @zero.plus(above_zero)
+  proof {
+    (zero, product) = (@zero.ratio(), number.ratio().times(@size.ratio()))
+    ratio.same_answers(zero, above_zero.ratio(), zero, product)
+    ratio.same_in_turn(value.ratio(), zero.plus(above_zero.ratio()), zero.plus(product))
+  }
+
+  Quantity { kind: @kind, value }
 }
 
 // Returns none if the unit measures something else.

@@ -1,0 +1,104 @@
+// The meaning of a whole formula, which `Formula.evaluate` is proved to give.
+part of formula
+
+spec fn Operator.meaning(self, left: Measure, right: Measure) -> Measure? {
+  match self {
+    :add => left.plus(right)
+    :subtract => left.minus(right)
+    :multiply => left.times(right)
+    :divide => left.divided_by(right)
+    :minimum => left.lesser(right)
+    :maximum => left.greater(right)
+  }
+}
+
+spec fn Step.operand_count(self) -> Int {
+  match self {
+    :literal(_, _) | :reference(_) => 0
+    :negate | :power(_) => 1
+    :combine(_) => 2
+  }
+}
+
+spec fn Step.meaning(self, stack: [Measure], inputs: [Quantity], air: AirPressure?) -> Measure? {
+  opaque
+
+  claim if result is not none { @operand_count() <= stack.size }
+
+  match self {
+    :literal(number, written) => meaning.of_written(number, written, air)
+    :reference(index) => meaning.of(try inputs.get(index))
+    :negate => stack.last()?.negated()
+    :power(exponent) => stack.last()?.power(exponent)
+    :combine(operator) => operator.meaning(try stack.get(stack.size - 2), try stack.last())
+  }
+}
+
+// The values that these steps leave for later ones, or none if one of them makes no sense.
+spec fn stack_after(steps: [Step], inputs: [Quantity], air: AirPressure?) -> List<Measure>? {
+  step = steps.last() else return []
+  stack = try stack_after(steps[..steps.size - 1], inputs, air)
+  value = try step.meaning(stack, inputs, air)
+  stack[..stack.size - step.operand_count()] + [value]
+}
+
+// Returns none if the formula makes no sense, as when it adds two temperatures or divides by zero.
+pub spec fn Formula.meaning(self, inputs: [Quantity], air: AirPressure?) -> Measure? {
+  stack_after(@steps, inputs, air)?.last()
+}
+
+proof fn nonsense_lasts(steps: [Step], count: Int, inputs: [Quantity], air: AirPressure?) {
+  require 0 <= count <= steps.size
+  claim if stack_after(steps[..count], inputs, air) is none {
+    stack_after(steps, inputs, air) is none
+  }
+
+  if count < steps.size { nonsense_lasts(steps[..steps.size - 1], count, inputs, air) }
+}
+
+// Whether these differ only in how far their fractions are reduced.
+spec fn agree(first: Measure?, second: Measure?) -> Bool {
+  (some(a), some(b)) = (first, second) else return first is none and second is none
+  a.powers == b.powers and a.scale == b.scale and a.value.is_same(b.value)
+}
+
+proof fn operators_agree(
+  operator: Operator,
+  a: Measure,
+  b: Measure,
+  like_a: Measure,
+  like_b: Measure,
+) {
+  require agree(a, like_a), agree(b, like_b)
+  claim agree(operator.meaning(a, b), operator.meaning(like_a, like_b))
+
+  ratio.same_opposites(b.value, like_b.value)
+  ratio.same_answers(a.value, b.value, like_a.value, like_b.value)
+  ratio.same_answers(a.value, b.value.negated(), like_a.value, like_b.value.negated())
+  if b.value.top != 0 {
+    ratio.same_answers(a.value, b.value.inverse(), like_a.value, like_b.value.inverse())
+  }
+}
+
+proof fn steps_agree(
+  step: Step,
+  stack: [Measure],
+  like: [Measure],
+  inputs: [Quantity],
+  air: AirPressure?,
+) {
+  require stack.size == like.size, every at in 0..stack.size { agree(stack[at], like[at]) }
+  claim agree(step.meaning(stack, inputs, air), step.meaning(like, inputs, air))
+
+  unfold step.meaning(stack, inputs, air)
+  unfold step.meaning(like, inputs, air)
+  top = stack.size - 1
+  if step is :power(exponent) and top >= 0 {
+    ratio.same_opposites(stack[top].value, like[top].value)
+    ratio.same_powers(stack[top].value, like[top].value, exponent)
+  }
+
+  if step is :combine(operator) and top >= 1 {
+    operators_agree(operator, stack[top - 1], stack[top], like[top - 1], like[top])
+  }
+}
