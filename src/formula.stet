@@ -3,7 +3,7 @@ part formula_meaning
 
 import scan { Scanner }
 import ./fraction { Fraction }
-import ./kind { Exponent }
+import ./kind { Exponent, Scale }
 import ./meaning { Measure }
 import ./ratio
 import ./quantity { Quantity }

@@ -102,3 +102,79 @@ proof fn steps_agree(
     operators_agree(operator, stack[top - 1], stack[top], like[top - 1], like[top])
   }
 }
+
+// No answer depends on where a scale's zero is. If every temperature that a formula reads is
+// shifted, an answer that's a temperature shifts as much, and any other answer stays as it was.
+// That would be false if a temperature were ever taken for a difference, or the other way around.
+// For gauge pressures, it says that no answer rests on a guess at the air pressure.
+pub proof fn zero_does_not_matter(
+  written: Formula,
+  inputs: [Quantity],
+  air: AirPressure?,
+  scale: Scale,
+  shift: Int,
+) {
+  claim shifted_stack_after(written.steps, inputs, air, scale, shift)?.last()
+    == written.meaning(inputs, air)?.shifted(scale, shift)
+
+  stack_shifts(written.steps, inputs, air, scale, shift)
+}
+
+// Works the steps out with each number and each input shifted.
+spec fn shifted_stack_after(
+  steps: [Step],
+  inputs: [Quantity],
+  air: AirPressure?,
+  scale: Scale,
+  shift: Int,
+) -> List<Measure>? {
+  step = steps.last() else return []
+  stack = try shifted_stack_after(steps[..steps.size - 1], inputs, air, scale, shift)
+  value = try step.meaning(stack, inputs, air)
+  stack[..stack.size - step.operand_count()]
+    + [if step.operand_count() == 0 { value.shifted(scale, shift) } else { value }]
+}
+
+proof fn operator_shifts(operator: Operator, a: Measure, b: Measure, scale: Scale, shift: Int) {
+  claim operator.meaning(a.shifted(scale, shift), b.shifted(scale, shift))
+    == operator.meaning(a, b)?.shifted(scale, shift)
+}
+
+proof fn step_shifts(
+  step: Step,
+  stack: [Measure],
+  inputs: [Quantity],
+  air: AirPressure?,
+  scale: Scale,
+  shift: Int,
+) {
+  spec shifted = stack.map(each => each.shifted(scale, shift))
+  spec meant = step.meaning(stack, inputs, air)
+  claim step.meaning(shifted, inputs, air)
+    == if step.operand_count() == 0 { meant } else { meant?.shifted(scale, shift) }
+
+  unfold step.meaning(stack, inputs, air)
+  unfold step.meaning(shifted, inputs, air)
+  if step is :combine(operator) and stack.size >= 2 {
+    operator_shifts(operator, stack[stack.size - 2], stack[stack.size - 1], scale, shift)
+  }
+}
+
+proof fn stack_shifts(
+  steps: [Step],
+  inputs: [Quantity],
+  air: AirPressure?,
+  scale: Scale,
+  shift: Int,
+) {
+  claim shifted_stack_after(steps, inputs, air, scale, shift)
+    == stack_after(steps, inputs, air)?.map(each => each.shifted(scale, shift))
+
+  if steps.last() is some(step) {
+    earlier = steps[..steps.size - 1]
+    stack_shifts(earlier, inputs, air, scale, shift)
+    if stack_after(earlier, inputs, air) is some(stack) {
+      step_shifts(step, stack, inputs, air, scale, shift)
+    }
+  }
+}

@@ -89,3 +89,12 @@ pub spec fn Measure.power(self, exponent: Int) -> Measure? {
   if @scale is not none or (exponent < 0 and @value.top == 0) { return none }
   Measure { powers: Powers {}.times(@powers, exponent), scale: none, value: @value.power(exponent) }
 }
+
+// The same thing, on a scale whose zero is lower by that many kelvins or pascals.
+pub spec fn Measure.shifted(self, scale: Scale, shift: Int) -> Measure {
+  if @scale != scale { return self }
+  Measure {
+    ..self,
+    value: Ratio { top: @value.top + shift * @value.bottom, bottom: @value.bottom },
+  }
+}
