@@ -20,6 +20,77 @@ type Section {
 }
 
 pub type Plant { sections: List<Section>, settings: List<Setting> = [] }
+  // The sections are a tree, in which each is listed under its name by its parent, and by no other.
+  claim @sections.size > 0
+  claim every id, section in @sections {
+    if section.parent is some(parent) {
+      0 <= Int(parent) < id and @sections[Int(parent)].children.get(section.name) == SectionId(id)
+    } else {
+      id == 0
+    }
+  }
+  claim every id, section in @sections {
+    every name, child in section.children {
+      @sections.get(Int(child)) is some(inner)
+        and inner.parent == SectionId(id)
+        and inner.name == name
+    }
+  }
+  // Each setting is listed under its name by its section, and by no other.
+  claim every id, setting in @settings {
+    @sections.get(Int(setting.section)) is some(section)
+      and section.own_settings.get(setting.name) == SettingId(id)
+  }
+  claim every id, section in @sections {
+    every name, own in section.own_settings {
+      @settings.get(Int(own)) is some(setting)
+        and setting.section == SectionId(id)
+        and setting.name == name
+    }
+  }
+
+spec fn Plant.parent(self, id: SectionId) -> SectionId? { @sections.get(Int(id))?.parent }
+
+// Whether `inner` is `outer`, or is nested in it at any depth.
+spec fn Plant.is_within(self, inner: SectionId, outer: SectionId) -> Bool {
+  decreases max(Int(inner), 0)
+
+  inner == outer or (@parent(inner) is some(parent) and @is_within(parent, outer))
+}
+
+// The setting of that name that's in force in a section. `find_setting` claims what that means.
+pub spec fn Plant.in_force(self, id: SectionId, name: Str) -> SettingId? {
+  decreases max(Int(id), 0)
+
+  section = try @sections.get(Int(id))
+  section.own_settings.get(name) else @in_force(try section.parent, name)
+}
+
+// The section that these names lead to, from the top.
+pub spec fn Plant.section_at(self, names: [[u8]]) -> SectionId? {
+  name = names.last() else return top
+  parent = try @section_at(names[..names.size - 1])
+  SectionId(try @sections.find_where(section => section.parent == parent and section.name == name))
+}
+
+proof fn missing_stays_missing(plant: Plant, names: [[u8]], count: Int) {
+  require 0 <= count <= names.size
+  claim if plant.section_at(names[..count]) is none { plant.section_at(names) is none }
+
+  if count < names.size { missing_stays_missing(plant, names[..names.size - 1], count) }
+}
+
+pub spec fn Plant.place_of(self, from: SectionId, reference: Str) -> Place? {
+  opaque
+
+  match reference.cut_last('.') {
+    (name, none) => Place { section: from, setting: try @in_force(from, name) }
+    (path, some(name)) => {
+      section = try @section_at(path.parts('.'))
+      Place { section, setting: try @in_force(section, name) }
+    }
+  }
+}
 
 // The settings that come before any header are in this section, which has no name.
 pub const top = SectionId(0)
@@ -89,20 +160,65 @@ pub fn Plant.setting_ids(self) -> List<SettingId> {
   List.filled_by(@settings.size, index => SettingId(index))
 }
 
-pub fn Plant.children(self, id: SectionId) -> List<SectionId> { @section(id).children.values() }
+pub fn Plant.children(self, id: SectionId) -> List<SectionId> {
+  claim every other: SectionId { result.has(other) == (@parent(other) == id) }
+
+  @section(id).children.values()
+}
 
 pub fn Plant.section_name(self, id: SectionId) -> Str { @section(id).name }
 
 pub fn Plant.find_section(self, path: Str) -> SectionId? {
+  claim result == @section_at(path.parts('.'))
+
   var id = top
-  for name in path.split('.') { id = try @section(id).children.get(name) }
+  spec names = path.parts('.')
+  spec var done = 0
+  for name in path.split('.') {
+    invariant 0 <= done <= names.size and _rest.remaining() == names[done..]
+    invariant @section_at(names[..done]) == id
+
+    spec done += 1
+    proof missing_stays_missing(self, names, done)
+    prove names[..done][..done - 1] == names[..done - 1] and names[done - 1] == name
+    id = try @section(id).children.get(name)
+  }
+
   id
 }
 
 // Finds the section's own setting of that name, or else the nearest default.
 pub fn Plant.find_setting(self, section: SectionId, name: Str) -> SettingId? {
+  claim result == @in_force(section, name)
+
+  // It's a setting of that name, from this section or one around it.
+  claim if result is some(id) {
+    @settings.get(Int(id)) is some(found)
+      and found.name == name
+      and @is_within(section, found.section)
+  }
+
+  // Any other such setting is farther out, so no override is ever passed over.
+  claim every index, other in @settings {
+    if other.name == name and @is_within(section, other.section) and result != SettingId(index) {
+      result is some(id)
+        and @settings.get(Int(id)) is some(found)
+        and @parent(found.section) is some(around)
+        and @is_within(around, other.section)
+    }
+  }
+
   var id = section
   loop {
+    invariant @in_force(id, name) == @in_force(section, name)
+    invariant every outer: SectionId {
+      if @is_within(id, outer) { @is_within(section, outer) }
+    }
+
+    invariant every other in @settings {
+      if other.name == name and @is_within(section, other.section) { @is_within(id, other.section) }
+    }
+
     if @section(id).own_settings.get(name) is some(found) { return found }
     id = try @section(id).parent
   }
@@ -110,6 +226,8 @@ pub fn Plant.find_setting(self, section: SectionId, name: Str) -> SettingId? {
 
 // Finds what a name means in a section. A dotted name starts from the top, wherever it's written.
 pub fn Plant.locate(self, from: SectionId, reference: Str) -> Place? {
+  claim result == @place_of(from, reference)
+
   (section, name) = match reference.cut_last('.') {
     (path, some(name)) => (try @find_section(path), name)
     (name, none) => (from, name)
