@@ -108,7 +108,15 @@ fn Formula.read_named(edit self, edit input: Scanner) {
   syntax.expect_token(edit input, ")")
 }
 
+pub spec fn Formula.has_gauge_number(self) -> Bool {
+  any step in @steps {
+    step is :literal(_, written) and written.kind == :reading(:gauge)
+  }
+}
+
 pub fn Formula.needs_air(self) -> Bool {
+  claim result == @has_gauge_number()
+
   @steps.any(step => step is :literal(_, written) and written.needs_air())
 }
 

@@ -49,7 +49,9 @@ pub type Plant { sections: List<Section>, settings: List<Setting> = [] }
     }
   }
 
-spec fn Plant.parent(self, id: SectionId) -> SectionId? { @sections.get(Int(id))?.parent }
+pub spec fn Plant.setting_at(self, id: SettingId) -> Setting? { @settings.get(Int(id)) }
+
+pub spec fn Plant.parent(self, id: SectionId) -> SectionId? { @sections.get(Int(id))?.parent }
 
 // Whether `inner` is `outer`, or is nested in it at any depth.
 spec fn Plant.is_within(self, inner: SectionId, outer: SectionId) -> Bool {
@@ -193,16 +195,14 @@ pub fn Plant.find_setting(self, section: SectionId, name: Str) -> SettingId? {
 
   // It's a setting of that name, from this section or one around it.
   claim if result is some(id) {
-    @settings.get(Int(id)) is some(found)
-      and found.name == name
-      and @is_within(section, found.section)
+    @setting_at(id) is some(found) and found.name == name and @is_within(section, found.section)
   }
 
   // Any other such setting is farther out, so no override is ever passed over.
   claim every index, other in @settings {
     if other.name == name and @is_within(section, other.section) and result != SettingId(index) {
       result is some(id)
-        and @settings.get(Int(id)) is some(found)
+        and @setting_at(id) is some(found)
         and @parent(found.section) is some(around)
         and @is_within(around, other.section)
     }

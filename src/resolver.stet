@@ -1,4 +1,6 @@
 // Works out the value of a setting in a section, after all that it refers to.
+part resolver_rules
+
 import ./plant { Place, Plant, SectionId, SettingId }
 import ./quantity { Quantity }
 import ./unit { AirPressure }
@@ -16,6 +18,11 @@ pub data Fault {
 type State = waiting(Size) | solved(Quantity) | failed(Fault)
 
 pub type Resolver { pub readonly plant: read Plant, states: Map<Place, State> = Map() }
+  // Each value is what its formula means, given the values and the air pressure of its own section.
+  claim every place, state in @states {
+    if state is :solved(value) { is_worked_out(@plant, @states, place, value) }
+  }
+  claim every method { @extends(old self) }
 
 pub fn Resolver.new(plant: Plant) -> Resolver { Resolver { plant } }
 
@@ -24,9 +31,16 @@ type Pending { place: Place, air: Place?, inputs: List<Place>, values: List<Quan
 
 // This keeps its own stack, because a chain of references can be as long as the file.
 pub fn Resolver.value(edit self, place: Place) -> Quantity {
+  claim if succeeds { solved_at(@states, place) == result }
+
   var chain = List<Pending>()
   if not @states.has(place) { @begin(place, edit chain) }
-  while not chain.is_empty() { @advance(edit chain) }
+  while not chain.is_empty() {
+    invariant @is_waiting_for(chain) and @extends(old self)
+
+    @advance(edit chain)
+  }
+
   state = @states.get(place) else panic("the place has been begun")
   match state {
     :solved(value) => value
@@ -37,10 +51,15 @@ pub fn Resolver.value(edit self, place: Place) -> Quantity {
 
 // Returns none if the section neither sets nor inherits an air pressure.
 pub fn Resolver.air(edit self, section: SectionId) -> AirPressure? {
+  claim if succeeds { @has_air(section, result) }
+
   AirPressure { pascals: @value(try @plant.locate(section, air_name)).value }
 }
 
 fn Resolver.begin(edit self, place: Place, edit chain: List<Pending>) {
+  proved require @is_waiting_for(chain) and not @states.has(place)
+  claim @is_waiting_for(chain)
+
   pending = find_inputs(@plant, place) catch fault {
     @states[place] = :failed(fault)
     return
@@ -51,6 +70,10 @@ fn Resolver.begin(edit self, place: Place, edit chain: List<Pending>) {
 }
 
 fn find_inputs(plant: Plant, place: Place) -> Pending {
+  claim if succeeds {
+    result.place == place and result.lists_needs(plant) and result.values.is_empty()
+  }
+
   setting = plant.setting(place.setting)
   var inputs = List<Place>()
   for reference in setting.formula.references {
@@ -73,6 +96,9 @@ fn Pending.next_need(self) -> Place? {
 
 // Takes one step for the last formula in the chain, and removes it once it's settled.
 fn Resolver.advance(edit self, edit chain: List<Pending>) {
+  proved require @is_waiting_for(chain)
+  claim @is_waiting_for(chain)
+
   last = chain.size - 1
   place = chain[last].place
   state: State = if chain[last].next_need() is some(need) {
@@ -98,6 +124,10 @@ fn circle_fault(plant: Plant, place: Place, circle: [Pending]) -> Fault {
 }
 
 fn evaluate(plant: Plant, pending: Pending) -> Quantity {
+  proved require pending.values.size
+    == pending.inputs.size + if pending.air is none { 0 } else { 1 }
+  claim if succeeds { pending.comes_to(plant, result) }
+
   place = pending.place
   setting = plant.setting(place.setting)
   count = pending.inputs.size
