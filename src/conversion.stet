@@ -6,7 +6,10 @@ import ./quantity { Quantity }
 import ./resolver { Resolver }
 import ./syntax { Mistake }
 import ./template { Field, Limit }
-import ./unit { Unit }
+import ./unit { AirPressure, Unit }
+
+// What a conversion was made from.
+pub spec data Basis { values: Resolver, section: SectionId, field: Field }
 
 // Only this module can make one. `unit` is the field's, with its section's air pressure applied.
 pub type Conversion {
@@ -14,27 +17,57 @@ pub type Conversion {
   pub readonly value: Quantity,
   pub readonly unit: Unit,
   pub readonly exported: Exported,
+  pub readonly basis: ProofOnly<Basis>,
 }
   // The unit measures just what the value is, and the number that was rounded is that value.
   claim @value.kind == @unit.kind
   claim @unit.reads_as(@exported.exact, @value.value)
+  // That's the value of the setting that the field names, as its section has it.
+  claim @basis.values.plant.place_of(@basis.section, @basis.field.reference) == @place
+  claim @basis.values.named(@basis.section, @basis.field.reference) == @value
+  // The unit, the rounding and the limits are the ones that the field declares.
+  claim in_section(@basis.values, @basis.section, @basis.field.unit) == @unit
+  claim @exported.encoding.rounding == @basis.field.rounding
+  claim @exported.encoding.decimals == (@basis.field.decimals else 0)
+  claim @basis.is_limit(@exported.encoding.minimum, @basis.field.minimum, @unit)
+  claim @basis.is_limit(@exported.encoding.maximum, @basis.field.maximum, @unit)
+
+// A unit is as it's written, except that a gauge unit counts from its section's air pressure, if
+// the section sets or inherits one. This is none if that air pressure hasn't been worked out.
+spec fn in_section(values: Resolver, section: SectionId, written: Unit) -> Unit? {
+  has_air = values.plant.place_of(section, resolver.air_name) is not none
+  if written.kind != :reading(:gauge) or not has_air { return written }
+  air = try values.named(section, resolver.air_name)
+  Unit { kind: :reading(:absolute), size: written.size, zero: air.value }
+}
+
+// Whether this number is exactly the declared limit, in the field's unit.
+spec fn Basis.is_limit(self, limit: Fraction?, declared: Limit?, field_unit: Unit) -> Bool {
+  (some(number), some(bound)) =
+    (limit, declared?.bound) else return limit is none and declared is none
+  match bound {
+    :bare(written) => number == written
+    :setting(reference) =>
+      @values.named(@section, reference) is some(value) and field_unit.measures(value, number)
+    :measured(written, written_unit) => in_section(@values, @section, written_unit)
+        is some(limit_unit)
+      and any value: Quantity {
+        limit_unit.measures(value, written) and field_unit.measures(value, number)
+      }
+  }
+}
 
 // Fails with a Mistake of the field's, or with the Fault of a setting that it needs.
 pub fn convert(edit values: Resolver, section: SectionId, field: Field) -> Conversion {
-  claim if succeeds {
-    rules = result.exported.encoding
-    rules.rounding == field.rounding
-      and rules.decimals == (field.decimals else 0)
-      and (rules.minimum is none) == (field.minimum is none)
-      and (rules.maximum is none) == (field.maximum is none)
-  }
+  claim values.extends(old values)
+  claim if succeeds { identical(result.basis, Basis { values, section, field }) }
 
   // The unit is the field's own, unless it's a gauge unit and the section has an air pressure.
   claim if succeeds and result.unit != field.unit {
     field.unit.kind == :reading(:gauge)
       and result.unit.kind == :reading(:absolute)
       and result.unit.size == field.unit.size
-      and (old values).plant.locate(section, resolver.air_name) is not none
+      and values.plant.place_of(section, resolver.air_name) is not none
   }
 
   place = locate(values, section, field.reference)
@@ -48,7 +81,13 @@ pub fn convert(edit values: Resolver, section: SectionId, field: Field) -> Conve
     maximum: limit_number(edit values, section, field, field.maximum),
   }
 
-  Conversion { place, value, unit: local_unit, exported: encode(rules, number, field) }
+  Conversion {
+    place,
+    value,
+    unit: local_unit,
+    exported: encode(rules, number, field),
+    basis: proof_only(Basis { values, section, field }),
+  }
 }
 
 fn locate(values: Resolver, section: SectionId, reference: Str) -> Place {
@@ -57,6 +96,9 @@ fn locate(values: Resolver, section: SectionId, reference: Str) -> Place {
 }
 
 fn localize(edit values: Resolver, section: SectionId, written: Unit) -> Unit {
+  claim values.extends(old values)
+  claim if succeeds { in_section(values, section, written) == result }
+
   written.in_air(if written.needs_air() { values.air(section) } else { none })
 }
 
@@ -77,6 +119,11 @@ fn limit_number(
   field: Field,
   limit: Limit?,
 ) -> Fraction? {
+  claim values.extends(old values)
+  claim if succeeds and in_section(old values, section, field.unit) is some(field_unit) {
+    Basis { values, section, field }.is_limit(result, limit, field_unit)
+  }
+
   declared = try limit
   value = match declared.bound {
     :bare(number) => return number

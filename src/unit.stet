@@ -37,6 +37,11 @@ pub spec fn Unit.reads_as(self, number: Fraction, value: Fraction) -> Bool {
     == number.top() * @size.top() * value.bottom() * @zero.bottom()
 }
 
+// Whether the quantity is that many of this unit.
+pub spec fn Unit.measures(self, measured: Quantity, number: Fraction) -> Bool {
+  measured.kind == @kind and @reads_as(number, measured.value)
+}
+
 pub fn Unit.quantity(self, number: Fraction) -> Quantity {
   claim result.kind == @kind
   claim @reads_as(number, result.value)
