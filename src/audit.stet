@@ -41,6 +41,8 @@ fn fault_at(edit values: Resolver, place: Place) -> Fault? {
 
 // Makes one problem of each mistake, however many formulas and sections it spoils.
 pub fn problems(settings: Plant, faults: [Fault]) -> List<Problem> {
+  claim result.is_empty() == faults.is_empty()
+
   var spoiled = Map<(SettingId, Text), Set<SectionId>>()
   for fault in faults {
     spoiled.get_or_insert((fault.place.setting, fault.message), Set()).add(fault.place.section)

@@ -1,4 +1,6 @@
 // Decides what each controller gets, or else lists everything that blocks the export.
+part plan_rules
+
 import ./audit
 import ./conversion { Conversion }
 import ./plant { Plant, SectionId }
@@ -16,6 +18,7 @@ pub type Plan {
   pub readonly controllers: List<Controller>,
   pub readonly warnings: List<Problem>,
 }
+  claim every controller in @controllers { controller.is_from(@plant) }
 
 pub data Blocked { problems: List<Problem> }
 
@@ -30,8 +33,50 @@ fn Findings.add(edit self, line: Int, take message: Text) {
 }
 
 pub fn make(settings: Plant, blocks: [Block]) -> Plan {
+  claim if succeeds { identical(result.plant, settings) }
+
+  // One field that can't be converted, or is outside its limits, blocks the whole plan.
+  claim if succeeds { conversion.convert never failed }
+
+  // It has every controller that the template asks for, and no other.
+  claim if succeeds {
+    every block in blocks {
+      every section: SectionId {
+        if file_asked(settings, block, section) is not none {
+          any made in result.controllers {
+            made.section == section and made.answers(settings, block)
+          }
+        }
+      }
+    }
+  }
+
+  claim if succeeds {
+    every made in result.controllers {
+      any block in blocks { made.answers(settings, block) }
+    }
+  }
+
+  // A block that matches no section isn't passed over.
+  claim if succeeds {
+    every block in blocks {
+      any made in result.controllers { made.answers(settings, block) }
+    }
+  }
+
   var values = Resolver(settings), findings = Findings {}, controllers = List<Controller>()
-  for request in take requests(settings, blocks, edit findings) {
+  wanted = requests(settings, blocks, edit findings)
+  spec all_wanted = wanted
+  spec count_before = findings.count()
+  for done, request in take wanted {
+    invariant identical(values.plant, settings)
+    invariant findings.count() >= count_before
+    invariant every made in controllers { made.is_from(settings) }
+    invariant if findings.count() == 0 { conversion.convert never failed }
+    invariant if findings.count() == 0 {
+      controllers.size == done and every at, made in controllers { made.fills(all_wanted[at]) }
+    }
+
     if fill(request, edit values, edit findings) is some(controller) {
       controllers.push(controller)
     }
@@ -47,15 +92,38 @@ pub fn make(settings: Plant, blocks: [Block]) -> Plan {
 }
 
 fn requests(settings: Plant, blocks: [Block], edit findings: Findings) -> List<Request> {
+  claim every request in result {
+    any block in blocks { request.is_for(settings, block) }
+  }
+
+  claim if findings.count() == 0 {
+    every block in blocks { has_all_for(result, settings, block) }
+  }
+
   // Names are compared in lower case, as the disk that they're copied to may do.
   var found = List<Request>(), line_of_file = Map<Text, Int>()
-  for block in blocks {
+  for done, block in blocks {
+    invariant every request in found {
+      any earlier in blocks { request.is_for(settings, earlier) }
+    }
+
+    invariant if findings.count() == 0 {
+      every at in 0..done { has_all_for(found, settings, blocks[at]) }
+    }
+
     named = name_sections(settings, block) catch mistake {
       findings.add(block.line, mistake.message)
       continue
     }
 
-    for (name, section) in named {
+    spec before = found
+    spec count_before = findings.count()
+    for added, (name, section) in named {
+      invariant findings.count() >= count_before
+      invariant found.size == before.size + added and before.is_prefix_of(found)
+      invariant every at in before.size..found.size { found[at].is_for(settings, block) }
+      invariant every at in 0..added { found[before.size + at].section == named[at].1 }
+
       file_name = "{name}.conf"
       if line_of_file.get(file_name.lower_ascii()) is some(first) {
         findings.add(block.line, "{file_name} clashes with a file from line {first}")
@@ -64,6 +132,12 @@ fn requests(settings: Plant, blocks: [Block], edit findings: Findings) -> List<R
       line_of_file[file_name.lower_ascii()] = block.line
       found.push(Request { file_name, section, block })
     }
+
+    prove found[before.size].is_for(settings, block)
+    prove has_all_for(found, settings, block)
+    prove every earlier in blocks {
+      if has_all_for(before, settings, earlier) { has_all_for(found, settings, earlier) }
+    }
   }
 
   found
@@ -71,6 +145,20 @@ fn requests(settings: Plant, blocks: [Block], edit findings: Findings) -> List<R
 
 // Lists the name and the section of each of a block's controllers.
 fn name_sections(settings: Plant, block: Block) -> List<(Text, SectionId)> {
+  claim if succeeds {
+    result.size > 0 and every named in result {
+      file_asked(settings, block, named.1) == "{named.0}.conf".bytes
+    }
+  }
+
+  claim if succeeds {
+    every section: SectionId {
+      if file_asked(settings, block, section) is not none {
+        any named in result { named.1 == section }
+      }
+    }
+  }
+
   match block.target {
     :top => [(block.name, plant.top)]
     :section(path) => [(block.name, find_section(settings, path))]
@@ -88,8 +176,29 @@ fn find_section(settings: Plant, path: Str) -> SectionId {
 
 // Returns none if any field is wrong.
 fn fill(take request: Request, edit values: Resolver, edit findings: Findings) -> Controller? {
+  claim identical(values.plant, old values.plant)
+  claim findings.count() >= (old findings).count()
+  claim match result {
+    some(made) => made.fills(request) and made.is_from(values.plant)
+    none => findings.count() > 0
+  }
+
+  claim if findings.count() == 0 { conversion.convert never failed }
+
   var rows = List<Row>()
+  spec fields = request.block.fields.entry_list()
   for _, field in request.block.fields {
+    spec done = fields.size - _rest.size()
+
+    invariant rows.size <= done and _rest.entry_list() == fields[done..]
+    invariant if rows.size == done {
+      every at, row in rows { row.field == fields[at].value }
+    } else {
+      findings.count() > 0
+    }
+
+    invariant every row in rows { row.is_from(values.plant, request.section) }
+
     converted = conversion.convert(edit values, request.section, field) catch failure {
       match failure {
         Fault(fault) => findings.faults.push(fault)

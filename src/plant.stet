@@ -51,6 +51,8 @@ pub type Plant { sections: List<Section>, settings: List<Setting> = [] }
 
 pub spec fn Plant.setting_at(self, id: SettingId) -> Setting? { @settings.get(Int(id)) }
 
+pub spec fn Plant.name_at(self, id: SectionId) -> Text? { @sections.get(Int(id))?.name }
+
 pub spec fn Plant.parent(self, id: SectionId) -> SectionId? { @sections.get(Int(id))?.parent }
 
 // Whether `inner` is `outer`, or is nested in it at any depth.

@@ -21,6 +21,11 @@ pub spec fn Resolver.extends(self, earlier: Resolver) -> Bool {
   identical(@plant, earlier.plant) and keeps_solved(earlier.states, @states)
 }
 
+pub proof fn extends_in_turn(first: Resolver, second: Resolver, third: Resolver) {
+  about second.extends(first), third.extends(second)
+  claim if second.extends(first) and third.extends(second) { third.extends(first) }
+}
+
 spec fn keeps_solved(earlier: Map<Place, State>, later: Map<Place, State>) -> Bool {
   every place, state in earlier {
     if state is :solved(_) { later.get(place) == state }
