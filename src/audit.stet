@@ -3,7 +3,22 @@ import ./plant { Place, Plant, SectionId, SettingId }
 import ./resolver { Fault, Resolver }
 import ./syntax { Problem }
 
+// Whether the setting has a value in its own section, or in one that inherits it.
+spec fn works_somewhere(values: Resolver, setting: SettingId) -> Bool {
+  values.plant.setting_at(setting) is some(written) and any section: SectionId {
+    values.plant.in_force(section, written.name) == setting
+      and values.has_solved(Place { section, setting })
+  }
+}
+
 pub fn find_faults(edit values: Resolver) -> List<Fault> {
+  claim values.extends(old values)
+  claim if result.is_empty() {
+    every id: SettingId {
+      if values.plant.setting_at(id) is not none { works_somewhere(values, id) }
+    }
+  }
+
   var faults = List<Fault>()
   for setting in values.plant.setting_ids() {
     if find_fault(edit values, setting) is some(fault) { faults.push(fault) }
@@ -15,6 +30,9 @@ pub fn find_faults(edit values: Resolver) -> List<Fault> {
 // A setting has to work where it's written. The exception is a default that needs something from
 // the sections that inherit it, which has to work in at least one of those.
 fn find_fault(edit values: Resolver, setting: SettingId) -> Fault? {
+  claim values.extends(old values)
+  claim if result is none { works_somewhere(values, setting) }
+
   written = values.plant.setting(setting)
   var fault = try fault_at(edit values, Place { section: written.section, setting })
   if not fault.is_incomplete { return fault }

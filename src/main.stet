@@ -37,6 +37,17 @@ type Failure = unreadable(Text) | unwritten(Text)
 claim never uses files except [files.read, output.save]
 claim before output.save(_, _, _) { plan.make returned _ }
 
+// What's saved is the plan for the two inputs, and every line of both could be read.
+claim before output.save(saved, _, _) {
+  last plant.parse returned (settings, in_settings)
+    and last template.parse returned (blocks, in_template)
+    and in_settings.is_empty()
+    and in_template.is_empty()
+    and any plan.make(planned, asked) returned made {
+      identical(planned, settings) and identical(asked, blocks) and identical(made, saved)
+    }
+}
+
 fn read_input(file: cli.File) -> Text {
   io.read_text(file.path()) catch e { fail Failure.unreadable(e.unquoted()) }
 }

@@ -38,6 +38,13 @@ pub fn make(settings: Plant, blocks: [Block]) -> Plan {
   // One field that can't be converted, or is outside its limits, blocks the whole plan.
   claim if succeeds { conversion.convert never failed }
 
+  // So does a setting that works nowhere, even if no controller uses it.
+  claim if succeeds {
+    any audit.find_faults(values) returned faults {
+      identical(values.plant, settings) and faults.is_empty()
+    }
+  }
+
   // It has every controller that the template asks for, and no other.
   claim if succeeds {
     every block in blocks {

@@ -5,6 +5,10 @@ spec fn solved_at(states: Map<Place, State>, place: Place?) -> Quantity? {
   if states.get(try place) is some(:solved(value)) { value } else { none }
 }
 
+pub spec fn Resolver.has_solved(self, place: Place) -> Bool {
+  solved_at(@states, place) is not none
+}
+
 // The value that a name has in a section, if that has been worked out.
 pub spec fn Resolver.named(self, section: SectionId, reference: Str) -> Quantity? {
   solved_at(@states, @plant.place_of(section, reference))
