@@ -1,6 +1,7 @@
 // Rounds a number for a controller, and tests its limits.
 import big { Integer }
 import ./fraction { Fraction }
+import ./numeral
 
 pub type Decimals = Int where 0 <= it <= fraction.max_digits
 
@@ -92,7 +93,14 @@ fn Encoding.compare(self, count: Integer, limit: Fraction) -> Int {
   count.mul(limit.denominator).compare(limit.numerator.mul(fraction.power_of_ten(@decimals)))
 }
 
-pub fn Exported.text(self) -> Text { fraction.fixed_text(@count, @encoding.decimals) }
+pub spec fn Exported.numeral(self) -> [u8] { numeral.of(@count.value(), @encoding.decimals) }
+
+pub fn Exported.text(self) -> Text {
+  claim result == @numeral()
+  claim numeral.reads_as(result, @count.value(), @encoding.decimals)
+
+  fraction.fixed_text(@count, @encoding.decimals)
+}
 
 // Shows an unrounded number with enough digits to see how it rounds.
 pub fn Encoding.show(self, number: Fraction) -> Text { number.text(places: @decimals + 4) }

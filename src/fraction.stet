@@ -1,6 +1,7 @@
 // Exact fractions of any size. Floats won't do here: 0.29 bar would floor to 28 kPa, and a value
 // that's exactly on its limit could land on either side of it.
 import big { Integer }
+import ./numeral
 import ./ratio { Ratio }
 
 // It's kept in lowest terms, so `==` compares values.
@@ -136,8 +137,14 @@ pub fn scientific(digits: Integer, exponent: Int) -> Fraction? {
 
 // Writes a count of tenths, hundredths and so on, as in "-0.050" for -50 with three places.
 pub fn fixed_text(count: Integer, places: Size) -> Text {
+  claim result == numeral.of(count.value(), places)
+
   sign = if count.negative { "-" } else { "" }
   digits = count.magnitude.decimal().pad_start(places + 1, '0')
+  proof numeral.digits_are_characters(decimal(count.magnitude.value()))
+  prove digits == zero_padded(count.magnitude.value(), places + 1)
+  prove count.negative == (count.value() < 0)
+  proof unfold numeral.of(count.value(), places)
   point = digits.size - places
   if places == 0 { "{sign}{digits}" } else { "{sign}{digits[..point]}.{digits[point..]}" }
 }

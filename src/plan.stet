@@ -227,5 +227,8 @@ fn fill(take request: Request, edit values: Resolver, edit findings: Findings) -
 
 // The whole of the file that the controller reads.
 pub fn Controller.text(self) -> Text {
+  claim result
+    == @rows.flat_map(row => row.field.name.bytes + "=" + row.converted.exported.numeral() + "\n")
+
   @rows.map(row => "{row.field.name}={row.converted.exported.text()}\n").join("")
 }
