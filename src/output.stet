@@ -10,6 +10,20 @@ import ./review
 pub type InUse = holds_input | holds_other(Text)
 
 pub fn save(made: Plan, folder: Path, inputs: [Path]) {
+  // It writes each controller's file and the review, from this one plan, and nothing else.
+  claim before add_file(_, name, text) {
+    (name == review.file_name and text == review.text(made)) or any controller in made.controllers {
+      name == controller.file_name and text == controller.text()
+    }
+  }
+
+  claim if succeeds {
+    add_file(name: review.file_name) returned _
+      and every controller in made.controllers { add_file(name: controller.file_name) returned _ }
+  }
+
+  claim never uses file_trees.TreeWriter.add_file except [add_file]
+
   options = system.TreeOptions {
     max_total_bytes: Size.largest(),
     max_entries: Size.largest(),
@@ -21,11 +35,15 @@ pub fn save(made: Plan, folder: Path, inputs: [Path]) {
     // Other exports to this folder are kept out here, so none can change it while it's examined.
     refuse_other_files(folder, inputs)
     for controller in made.controllers {
-      tree.add_file(controller.file_name, fill: add => add(controller.text()))
+      add_file(edit tree, controller.file_name, controller.text())
     }
 
-    tree.add_file(review.file_name, fill: add => add(review.text(made)))
+    add_file(edit tree, review.file_name, review.text(made))
   })
+}
+
+fn add_file(edit tree: file_trees.TreeWriter, name: Str, text: Str) {
+  tree.add_file(name, fill: add => add(text))
 }
 
 // An earlier export's review copy names all of its files.

@@ -14,12 +14,14 @@ const columns: List<Text> = [
   "Field", "Setting", "Original", "Converted", "Exported", "Unit", "Rounding", "Min", "Max", "From",
 ]
 
+const alignments: List<unicode.Align> = [:left, :left, :left, :right, :right]
+
 pub fn text(made: Plan) -> Text {
+  claim every controller in made.controllers { result.contains(table_text(made.plant, controller)) }
+
   var review = "{title}\n"
   for controller in made.controllers {
-    review.add("\n== {controller.file_name}, for {made.plant.label(controller.section)}\n\n")
-    rows = controller.rows.map(row => cells(made.plant, row))
-    review.add(unicode.format_table([copy columns] + rows, [:left, :left, :left, :right, :right]))
+    review.add(table_text(made.plant, controller))
     review.add(inputs_text(made.plant, controller))
   }
 
@@ -38,6 +40,35 @@ pub fn files_named(review: Str) -> Set<Text> {
   }
 
   names
+}
+
+fn table_text(settings: Plant, controller: Controller) -> Text {
+  claim result.starts_with("\n== {controller.file_name}, ")
+  claim result.ends_with(unicode.format_table(grid(settings, controller), alignments))
+
+  "\n== {controller.file_name}, for {settings.label(controller.section)}\n\n"
+    + unicode.format_table(grid(settings, controller), alignments)
+}
+
+// Whether a line of the table has this text under that heading.
+spec fn shows(headings: [Text], line: [Text], heading: Str, cell: [u8]) -> Bool {
+  any at in 0..min(headings.size, line.size) { headings[at] == heading and line[at] == cell }
+}
+
+// The headings, and then a line for each field.
+fn grid(settings: Plant, controller: Controller) -> List<List<Text>> {
+  claim result.size == 1 + controller.rows.size
+
+  // Each has the very text that's in the controller's file, beside what was written.
+  claim every at, row in controller.rows {
+    (headings, line) = (result[0], result[1 + at])
+    settings.setting_at(row.converted.place.setting) is some(setting)
+      and shows(headings, line, "Field", row.field.name)
+      and shows(headings, line, "Original", setting.written)
+      and shows(headings, line, "Exported", row.converted.exported.numeral())
+  }
+
+  [copy columns] + controller.rows.map(row => cells(settings, row))
 }
 
 fn cells(settings: Plant, row: Row) -> List<Text> {
