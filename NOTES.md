@@ -10,6 +10,10 @@
   to say `delta_K`.
 - **Is 1.1 times a pressure measured from the air or from vacuum?** The two differ, so the program
   refuses to guess, and the formula has to say which zero it means.
+- **May another program write in the export's folder during an export?** The folder is examined
+  before the new files are written and again after, but a file that arrives between that second look
+  and the swap is lost, against rule 7. Ruling that out would take write access to the folder around
+  `--out`, which the program doesn't have.
 
 ## Rules that must always hold
 

@@ -1,4 +1,5 @@
 // These tests run the real main on a simulated machine.
+import sim
 import tasks
 import server/scenarios {
   CommandResult, check_all_or_nothing, check_concurrent, read_file, run_command, write_file,
@@ -148,6 +149,43 @@ test "a folder with someone else's file isn't replaced" with scenarios {
     expect outcome.exit_code == 3
     expect outcome.stderr.starts_with("plantset: won't replace out, since no export wrote its ")
     expect read_file("out/{name}") == "mine"
+  })
+}
+
+// This includes those in an export that isn't finished.
+fn count_files_named(name: Str) -> Int {
+  var count = 0
+  scenarios.main_host().edit_disk((edit disk) => {
+    count = disk.files.count((path, _) => path.ends_with("/{name}"))
+  })
+
+  count
+}
+
+test "a file that's put in the folder while the new ones are written is kept" with scenarios {
+  with_example(() => {
+    expect run_command(export_example).exit_code == 0
+    operation = each(1..=70)
+    (outcome, was_writing) = sim.pause_at_file_operation(
+      operation,
+      1m,
+      () => run_command(export_example),
+      _ => {
+        write_file("out/notes.txt", "mine")
+        count_files_named("review.txt") == 1  // The new review is written last.
+      },
+    )
+
+    if operation == 70 { expect was_writing == false }  // So no operation was left out.
+    if was_writing == true {
+      expect outcome == CommandResult {
+        exit_code: 3,
+        stderr: "plantset: won't replace out, since no export wrote its notes.txt\n",
+      }
+
+      expect read_file("out/notes.txt") == "mine"
+      expect count_files_named("pump.conf") == 1
+    }
   })
 }
 

@@ -33,12 +33,15 @@ pub fn save(made: Plan, folder: Path, inputs: [Path]) {
 
   file_trees.save_tree_with(folder, options, (edit tree) => {
     // Other exports to this folder are kept out here, so none can change it while it's examined.
-    refuse_other_files(folder, inputs)
+    replaceable = earlier_export(folder, inputs)
     for controller in made.controllers {
       add_file(edit tree, controller.file_name, controller.text())
     }
 
     add_file(edit tree, review.file_name, review.text(made))
+
+    // Other programs aren't kept out, so look again, as late as possible.
+    for entry in entries_in(folder) { refuse_other_file(entry, replaceable) }
   })
 }
 
@@ -46,19 +49,28 @@ fn add_file(edit tree: file_trees.TreeWriter, name: Str, text: Str) {
   tree.add_file(name, fill: add => add(text))
 }
 
-// An earlier export's review copy names all of its files.
-fn refuse_other_files(folder: Path, inputs: [Path]) {
-  entries = io.list(folder) catch io.Error { reason: :missing, .. } { return }
+fn entries_in(folder: Path) -> List<io.Entry> {
+  io.list(folder) catch io.Error { reason: :missing, .. } { [] }
+}
+
+// Names the files that may be replaced. An earlier export's review copy names all of its files.
+fn earlier_export(folder: Path, inputs: [Path]) -> Set<Text> {
+  entries = entries_in(folder)
   has_review = entries.any(entry => entry.name == review.file_name and entry.stat.kind is :file)
   earlier = if has_review { io.read("{folder}/{review.file_name}").utf8_lossy() } else { "" }
   exported = review.files_named(earlier)
   for entry in entries {
-    if entry.stat.kind is not :file or not exported.has(entry.name) {
-      fail InUse.holds_other(entry.name)
-    }
-
+    refuse_other_file(entry, exported)
     for input in inputs {
       if io.is_same_file(input, "{folder}/{entry.name}") { fail InUse.holds_input }
     }
+  }
+
+  exported
+}
+
+fn refuse_other_file(entry: io.Entry, exported: Set<Text>) {
+  if entry.stat.kind is not :file or not exported.has(entry.name) {
+    fail InUse.holds_other(entry.name)
   }
 }
