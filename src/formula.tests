@@ -65,3 +65,84 @@ test "broken formulas are refused" {
 test "a long sum isn't deep" {
   expect outcome("0" + " + 1".repeat(50_000)) == "50000, a plain number"
 }
+
+// The arithmetic is proved, but reading a formula isn't. So this writes a tree with as few
+// parentheses as it can, and expects what's read back to have the tree's own value.
+
+type Small = Int where -3 <= it <= 3
+type Name = a | b
+
+type Tree =
+  | tenths(u8)
+  | meters(i8)
+  | named(Name)
+  | negation(Tree)
+  | raised(Tree, Small)
+  | pair(Tree, Operator, Tree)
+
+fn Tree.tightness(self) -> Int {
+  match self {
+    :pair(_, :add | :subtract, _) => 0
+    :pair(_, :multiply | :divide, _) => 1
+    :negation(_) | :meters(_) => 2
+    :raised(_, _) => 3
+    :tenths(_) | :named(_) | :pair(_, :minimum | :maximum, _) => 4
+  }
+}
+
+fn Tree.text(self, needed: Int = 0) -> Text {
+  if @tightness() < needed { return "({@text()})" }
+  match self {
+    :tenths(count) => "{count / 10}.{count % 10}"
+    :meters(count) => "{count} m"
+    :named(name) => name.name
+    :negation(inner) => "-{inner.text(3)}"
+    :raised(base, exponent) => "{base.text(4)}^{exponent}"
+    :pair(left, :add, right) => "{left.text()} + {right.text(1)}"
+    :pair(left, :subtract, right) => "{left.text()} - {right.text(1)}"
+    :pair(left, :multiply, right) => "{left.text(1)} * {right.text(2)}"
+    :pair(left, :divide, right) => "{left.text(1)} / {right.text(2)}"
+    :pair(left, :minimum, right) => "min({left.text()}, {right.text()})"
+    :pair(left, :maximum, right) => "max({left.text()}, {right.text()})"
+  }
+}
+
+fn plain(number: Int) -> Quantity { quantity.plain(fraction.of(number)) }
+
+fn value_of(name: Str) -> Quantity {
+  plain(if name == "a" { 7 } else { -11 })
+}
+
+fn Tree.value(self) -> Quantity fails quantity.Refusal {
+  match self {
+    :tenths(count) => plain(count).divided_by(plain(10))
+    :meters(count) => Quantity { kind: :amount(kind.Dimension { m: 1 }), value: fraction.of(count) }
+    :named(name) => value_of(name.name)
+    :negation(inner) => inner.value().negated()
+    :raised(base, exponent) => base.value().power(exponent)
+    :pair(left, operator, right) => operator.apply(left.value(), right.value())
+  }
+}
+
+fn expect_to_read_back(tree: Tree) {
+  text = tree.text()
+  var input = scan.new(text)
+  formula = read_formula(edit input)
+  expect input.is_at_end()
+  inputs = formula.references.map(name => value_of(name))
+  actual = some(formula.evaluate(inputs, none)) catch _ { none }
+  expected = some(tree.value()) catch _ { none }
+  expect (text, actual) == (text, expected)
+}
+
+test "any formula is read as it was meant" (tree: Tree) { expect_to_read_back(tree) }
+
+test "each two operators group as they should, on either side" {
+  (a, b, c) = (Tree.named(:a), Tree.negation(:raised(:named(:b), 2)), Tree.tenths(25))
+  for first in Operator.all {
+    for second in Operator.all {
+      expect_to_read_back(:pair(:pair(a, first, b), second, c))
+      expect_to_read_back(:pair(a, first, :pair(b, second, c)))
+    }
+  }
+}

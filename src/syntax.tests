@@ -18,3 +18,21 @@ test "a broken or enormous number is refused" {
     expect number(text) == "the exact value has more than 5,000 digits"
   }
 }
+
+type Power = Int where -12 <= it <= 12
+
+test "a number is its digits, moved by its point and its exponent" (
+  whole: u16,
+  decimals: u8,
+  power: Power,
+) {
+  text = "{whole}.{Int(decimals).zero_pad(3)}e{power}"
+  var input = scan.new(text)
+  top = fraction.of(1000 * Int(whole) + decimals).times(fraction.of(Int(10).pow(max(power, 0))))
+  expect top.divided_by(fraction.of(1000 * Int(10).pow(max(-power, 0)))) == read_number(edit input)
+}
+
+test "the longest number is read whole, and a longer one is refused" {
+  expect number("9".repeat(5000)) == "9".repeat(5000)
+  expect number("9".repeat(5001)) == "the exact value has more than 5,000 digits"
+}

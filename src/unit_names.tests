@@ -78,9 +78,33 @@ test "every unit has its published size" {
     ("bar", "kPa", "100"),
     ("mbar", "Pa", "100"),
     ("psi", "Pa", "6894.757293..."),
+    ("psi*kg", "kgf*lb/in^2", "1"),
     ("psia", "kPaa", "6.894757..."),
   ]
   for (from, to, size) in sizes { expect convert(1, from, to) == size }
+}
+
+test "every pressure and temperature unit measures what its name says" {
+  for name in ["Pa", "kPa", "MPa", "mbar", "bar", "psi"] {
+    difference = unit_of(name)
+    expect difference.kind == :amount(Dimension { kg: 1, m: -1, s: -2 })
+    expect difference.zero == fraction.of(0)
+    expect unit_of("{name}a") == Unit { ..difference, kind: :reading(:absolute) }
+    expect unit_of("{name}g") == Unit { ..difference, kind: :reading(:gauge) }
+    expect refusal("{name}a*m/m").starts_with("only a pressure difference")
+    expect refusal("m*{name}g/m").starts_with("only a pressure difference")
+  }
+
+  for name in ["K", "degC", "°C", "degF", "°F"] {
+    expect unit_of(name).kind == :reading(:temperature)
+    expect unit_of("delta_{name}") == Unit {
+      kind: :amount(Dimension { kelvin: 1 }),
+      size: unit_of(name).size,
+      zero: fraction.of(0),
+    }
+
+    expect refusal("{name}*s/s").starts_with("write a temperature or a difference")
+  }
 }
 
 test "a degree inside a unit is a difference" {
