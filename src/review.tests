@@ -1,0 +1,132 @@
+// The proofs start after a template is read and stop before the review is laid out, and they don't
+// say that a valid plant is accepted. So this goes from the inputs' text to the outputs', and
+// compares them with a model that shares no code with the program.
+import decimal
+import ./template
+
+table Mode       | round: Round {
+  nearest        | :half_up
+  nearest_even   | :half_even
+  floor          | :floor
+  ceiling        | :ceiling
+  toward_zero    | :down
+  away_from_zero | :up
+}
+
+table ModelUnit | text: Str  | pascals: Int | zero: Int {
+  tenth_bars    | "0.1 barg" | 10_000       | 93_500
+  tenths        | "0.1 kPag" | 100          | 93_500
+  fives         | "5 kPaa"   | 5000         | 0
+}
+
+type Form = bare | absolute | gauge | setting
+type Places = Int where 0 <= it <= 2
+
+// How many counts there are to spare, so that most limits are only just met, or only just missed.
+type Room = Int where -1 <= it <= 2
+
+data ModelField {
+  pascals_gauge: i16,
+  unit: ModelUnit,
+  places: Places,
+  mode: Mode?,
+  low: (Form, Room)?,
+  high: (Form, Room)?,
+}
+
+fn ModelField.pascals_per_count(self) -> Int { @unit.pascals / Int(10).pow(@places) }
+
+fn ModelField.above_zero(self) -> Int { 93_500 + Int(@pascals_gauge) - @unit.zero }
+
+fn ModelField.count(self) -> Int {
+  @above_zero().mul_div(1, @pascals_per_count(), @mode?.round else :floor) else panic("it's small")
+}
+
+fn ModelField.is_valid(self) -> Bool {
+  (@mode is not none or @above_zero() % @pascals_per_count() == 0)
+    and @low is not some((_, -1))
+    and @high is not some((_, -1))
+}
+
+// Adds the field to the template, and what it names to the settings.
+fn ModelField.write(self, name: Str, edit settings: Text, edit fields: Text) {
+  settings.add("{name} = {@pascals_gauge} Pag\n")
+  fields.add("{name.upper_ascii()} = {name} in {@unit.text}, decimals {@places}")
+  if @mode is some(mode) { fields.add(", round {mode.name}") }
+  for (option, limit, direction) in [("min", @low, -1), ("max", @high, 1)] {
+    (form, room) = limit else continue
+    count = @count() + direction * room
+    pascals = @unit.zero + count * @pascals_per_count()
+    if form is :setting { settings.add("{name}_{option} = {pascals - 93_500} Pag\n") }
+    fields.add(match form {
+      :bare => ", {option} {decimal.text(count, @places)}"
+      :absolute => ", {option} {pascals} Paa"
+      :gauge => ", {option} {pascals - 93_500} Pag"
+      :setting => ", {option} {name}_{option}"
+    })
+  }
+
+  fields.add("\n")
+}
+
+fn expect_as_modeled(models: [ModelField]) {
+  var settings_text = "air_pressure = 1 bara\n[hill]\nair_pressure = 935 mbara\n[hill.w]\n"
+  var template_text = "[plc for hill.*]\n"
+  for index, model in models {
+    model.write("p{index}", edit settings_text, edit template_text)
+  }
+
+  (settings, unreadable) = plant.parse(settings_text)
+  (blocks, wrong) = template.parse(template_text)
+  expect unreadable.is_empty() and wrong.is_empty()
+
+  invalid_count = models.count(model => not model.is_valid())
+  made = plan.make(settings, blocks) catch blocked {
+    expect blocked.problems.size == invalid_count
+    return
+  }
+
+  expect invalid_count == 0
+  review = text(made)
+  expect files_named(review) == Set.of(["plc-w.conf", "review.txt"].map(name => "{name}"))
+  var file = ""
+  for index, model in models {
+    number = decimal.text(model.count(), model.places)
+    file.add("P{index}={number}\n")
+    line = review.lines()[5 + index]
+    shown = line.split_text("  ").map(cell => cell.trim()).filter(cell => not cell.is_empty())
+    expect shown[..3].join("|") == "P{index}|p{index}|{model.pascals_gauge} Pag"
+    expect shown[4..7].join("|") == "{number}|{model.unit.text}|{model.mode?.name else "-"}"
+  }
+
+  expect made.controllers.map(controller => controller.text()) == [file]
+}
+
+test "any field is exported and reviewed as in the model" (model: ModelField) {
+  expect_as_modeled([model])
+}
+
+test "each rounding meets each form of limit, on a tie and at the very edge" {
+  model = ModelField {
+    pascals_gauge: each(-250, 250),
+    unit: :tenths,
+    places: 0,
+    mode: each(Mode.all),
+    low: none,
+    high: none,
+  }
+
+  for form in Form.all {
+    just_within = ModelField { ..model, low: (form, 0), high: (form, 0) }
+    expect_as_modeled([just_within, model])
+    expect_as_modeled([just_within, ModelField { ..just_within, low: (form, -1) }])
+    expect_as_modeled([ModelField { ..just_within, high: (form, -1) }, just_within])
+  }
+}
+
+test "the review lists the air pressure, however a field comes to use it" {
+  field = each("gauge in bara", "absolute in barg", "absolute in bara, max 9 barg")
+  (settings, _) = plant.parse("air_pressure = 1 bara\ngauge = 2 barg\nabsolute = 3 bara")
+  (blocks, _) = template.parse("[plc]\nP = {field}")
+  expect text(plan.make(settings, blocks)).contains("\nUsing\n  air_pressure  1 bara  line 1\n")
+}
