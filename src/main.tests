@@ -152,6 +152,23 @@ test "a folder with someone else's file isn't replaced" with scenarios {
   })
 }
 
+test "a folder that no export made isn't replaced, even if its names are an export's"
+    with scenarios {
+  with_example(() => {
+    write_file("out/pump.conf", "mine")
+    if each(false, true) {
+      write_file("out/review.txt", "My notes\n\n== pump.conf, by hand\n")
+    }
+
+    expect run_command(export_example) == CommandResult {
+      exit_code: 3,
+      stderr: "plantset: won't replace out, since no export wrote its pump.conf\n",
+    }
+
+    expect read_file("out/pump.conf") == "mine"
+  })
+}
+
 // This includes those in an export that isn't finished.
 fn count_files_named(name: Str) -> Int {
   var count = 0

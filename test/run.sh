@@ -43,5 +43,17 @@ test "$(cat site/plc.conf)" = P=400
 expect_exit 1 "$PROGRAM" export too_high template --out site
 test "$(cat site/plc.conf)" = P=400
 
+# A link or a folder isn't an export's, even if it has the name of one of its files.
+rm site/plc.conf
+ln -s review.txt site/plc.conf
+expect_exit 3 "$PROGRAM" export settings template --out site
+test -L site/plc.conf
+
+rm site/plc.conf
+mkdir site/plc.conf
+echo mine > site/plc.conf/notes
+expect_exit 3 "$PROGRAM" export settings template --out site
+test -f site/plc.conf/notes
+
 expect_exit 3 "$PROGRAM" export settings template --out .
 test -f settings
