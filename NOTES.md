@@ -42,6 +42,8 @@
   or an air pressure there need only work in one section that inherits it, and wherever it's used.
 - An override can't refer to itself. To build on a default, name its section, as in `wells.flow`.
 - A gauge pressure is measured from the air of the section that has it, even when another uses it.
+  A field's gauge unit counts from the air of its controller's section. So 5 barg from a section
+  with 0.9 bara of air is exported as 4.9 barg by a controller whose section has 1 bara.
 - `air_pressure` has to be an absolute pressure above 0.
 - A setting below absolute zero or below vacuum is an error. A gauge pressure can be tested for that
   only if its section has an air pressure.

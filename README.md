@@ -76,24 +76,42 @@ subsection, and `[name]` reads from the top level. After a field's setting, ever
 
 ## What's proved and what's tested
 
+The proofs start from the settings and the template as they were read, and end at the text that's
+handed over to be saved. They're about runs that finish, and don't rule out a crash.
+
 Proved:
 
-- A value is converted only to a unit of its own kind, and exactly, by that unit's size and zero. So
-  a temperature is never exported as a difference, or the other way around.
-- A gauge unit measures an absolute pressure only when it's given an air pressure, and then its zero
-  is exactly that pressure.
-- Adding, subtracting, multiplying and dividing give the right dimension. A sum or a difference
-  never turns a temperature into a difference or a gauge pressure into an absolute one, except that
-  two of a kind subtract to a difference. No temperature or pressure is ever multiplied.
-- Each exported number is the converted value, rounded as its field declares, and lies within the
-  limits that were worked out for it. The step that rounds and tests refuses a number only if it's
-  outside them, or needs a rounding that wasn't declared.
-- `check` writes no file, and `export` writes only after the checks have returned without an error.
+- **Inheritance.** A section's own setting wins, and then the nearest default. An inherited formula
+  takes its plain names and its air pressure from the section that inherits it.
+- **Formulas.** A whole formula, with its `min`, `max`, negations and powers, gives the exact value
+  and the right kind. Once its inputs have values, its arithmetic is refused only if it makes no
+  sense or is too large. No answer depends on where the zero of a temperature or a pressure is put,
+  so neither is ever taken for a difference.
+- **Air pressure.** A gauge unit, in a formula, a field or a limit, measures an absolute pressure
+  only where its section sets or inherits `air_pressure`, and then its zero is exactly that value.
+- **Numbers.** Each exported number is the value of the setting that its field names, converted
+  exactly to the field's unit, which has to be of the same kind. It's rounded as declared, and lies
+  within the declared minimum and maximum. The step that rounds and tests refuses a number only if
+  it's outside them, or needs a rounding that wasn't declared.
+- **Blocking.** An export has every controller and field of the template, and no others. Nothing is
+  saved if one field fails, a block matches no section, a setting works in no section, or a line was
+  reported as unreadable. `check` writes no file.
+- **Text.** A controller's file has one `FIELD=number` line for each field, in order, and each number
+  has the right sign, digits and point. The review has a table for each controller, whose cells have
+  that same text beside the setting's original.
 
-Only tested: reading both files, the units' sizes, inheritance, evaluating a formula with those
-operations, which air pressure applies (if any), converting the limits, that the checks cover every
-setting and field, that valid settings are accepted, and the text of the files and the review.
-Generated plants are compared with an independent model. Kills, power cuts, failing disks and two
-exports at once are simulated, to test that the folder holds one whole export.
+Only tested:
 
-Checked at run time: that reducing a fraction leaves no remainder.
+- Reading both files, including the numbers, the operators' precedence, the units' kinds, sizes and
+  zeros, and the original text that's kept for the review.
+- That a valid plant is accepted, and that circular formulas and clashing file names are refused.
+- The layout of the review's tables, its other columns and lists, the warnings and the messages.
+- Saving. Kills, power cuts, failing disks and two exports at once are simulated, to test that the
+  folder holds one whole export. Other people's files in it are kept, unless one arrives just as the
+  folder is replaced ([NOTES.md](NOTES.md)).
+
+Generated plants and fields are compared with independent models, and generated formulas are
+written out and read back.
+
+Checked at run time: that reducing a fraction leaves no remainder, and that each step of a formula
+has its operands.

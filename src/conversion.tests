@@ -44,6 +44,11 @@ test "gauge and absolute fields need an air pressure only to cross over" {
   expect outcome("p = 5 bara\nair_pressure = 970 mbara", "p in kPag") == "403"
 }
 
+test "a gauge field counts from its own section's air, even for another section's pressure" {
+  settings = "air_pressure = 1 bara\n[hill]\nair_pressure = 0.9 bara\np = 5 barg"
+  expect outcome(settings, "hill.p in barg, decimals 1") == "4.9"
+}
+
 test "a limit is a bare number, a number with a unit, or a setting" {
   expect outcome("t = 30 degC", "t in 0.1 degC, min 300, max 86 degF") == "300"
   expect outcome("t = 30 degC", "t in 0.1 degC, max 30") == "300 is above the maximum of 30"
