@@ -84,9 +84,9 @@ Proved:
 - **Inheritance.** A section's own setting wins, and then the nearest default. An inherited formula
   takes its plain names and its air pressure from the section that inherits it.
 - **Formulas.** A whole formula, with its `min`, `max`, negations and powers, gives the exact value
-  and the right kind. Once its inputs have values, its arithmetic is refused only if it makes no
-  sense or is too large. No answer depends on where the zero of a temperature or a pressure is put,
-  so neither is ever taken for a difference.
+  and the right kind. Apart from the caps on size, its arithmetic is refused only if it makes no
+  sense. Moving the zero of temperatures or pressures, by any whole number of kelvins or pascals,
+  changes no answer's meaning, so neither is ever taken for a difference.
 - **Air pressure.** A gauge unit, in a formula, a field or a limit, measures an absolute pressure
   only where its section sets or inherits `air_pressure`, and then its zero is exactly that value.
 - **Numbers.** Each exported number is the value of the setting that its field names, converted
@@ -104,7 +104,8 @@ Only tested:
 
 - Reading both files, including the numbers, the operators' precedence, the units' kinds, sizes and
   zeros, and the original text that's kept for the review.
-- That a valid plant is accepted, and that circular formulas and clashing file names are refused.
+- That a valid plant is accepted, that circular formulas and clashing file names are refused, and the
+  caps on size.
 - The layout of the review's tables, its other columns and lists, the warnings and the messages.
 - Saving. Kills, power cuts, failing disks and two exports at once are simulated, to test that the
   folder holds one whole export. Other people's files in it are kept, unless one arrives just as the

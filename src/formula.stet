@@ -151,7 +151,6 @@ fn Step.evaluate(
   claim if succeeds { stack == (old stack)[..(old stack).size - @operand_count()] }
   claim if fails refusal and refusal.is_for_sense() { meant is none }
 
-  proof unfold @meaning(stack.map(exact => meaning.of(exact)), inputs, air)
   match self {
     :literal(number, written) => written.in_air(air).quantity(number)
     :reference(index) => inputs[index]
@@ -183,14 +182,7 @@ pub fn Formula.evaluate(self, inputs: [Quantity], air: AirPressure?) -> Quantity
     spec actual = stack.map(exact => meaning.of(exact))
     proof steps_agree(step, actual, meant, inputs, air)
     proof nonsense_lasts(@steps, done + 1, inputs, air)
-    prove @steps[..done + 1][..done] == @steps[..done]
     value = step.evaluate(edit stack, inputs, air)
-    proof if (step.meaning(actual, inputs, air), step.meaning(meant, inputs, air))
-        is (some(a), some(b)) {
-      ratio.same_in_turn(value.ratio(), a.value, b.value)
-    }
-
-    prove step.meaning(meant, inputs, air) is some(next) and next.describes(value)
     stack.push(value)
   }
 

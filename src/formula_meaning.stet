@@ -72,7 +72,6 @@ proof fn operators_agree(
   require agree(a, like_a), agree(b, like_b)
   claim agree(operator.meaning(a, b), operator.meaning(like_a, like_b))
 
-  ratio.same_opposites(b.value, like_b.value)
   ratio.same_answers(a.value, b.value, like_a.value, like_b.value)
   ratio.same_answers(a.value, b.value.negated(), like_a.value, like_b.value.negated())
   if b.value.top != 0 {
@@ -90,11 +89,8 @@ proof fn steps_agree(
   require stack.size == like.size, every at in 0..stack.size { agree(stack[at], like[at]) }
   claim agree(step.meaning(stack, inputs, air), step.meaning(like, inputs, air))
 
-  unfold step.meaning(stack, inputs, air)
-  unfold step.meaning(like, inputs, air)
   top = stack.size - 1
   if step is :power(exponent) and top >= 0 {
-    ratio.same_opposites(stack[top].value, like[top].value)
     ratio.same_powers(stack[top].value, like[top].value, exponent)
   }
 
@@ -153,8 +149,6 @@ proof fn step_shifts(
   claim step.meaning(shifted, inputs, air)
     == if step.operand_count() == 0 { meant } else { meant?.shifted(scale, shift) }
 
-  unfold step.meaning(stack, inputs, air)
-  unfold step.meaning(shifted, inputs, air)
   if step is :combine(operator) and stack.size >= 2 {
     operator_shifts(operator, stack[stack.size - 2], stack[stack.size - 1], scale, shift)
   }

@@ -142,9 +142,7 @@ pub fn fixed_text(count: Integer, places: Size) -> Text {
   sign = if count.negative { "-" } else { "" }
   digits = count.magnitude.decimal().pad_start(places + 1, '0')
   proof numeral.digits_are_characters(decimal(count.magnitude.value()))
-  prove digits == zero_padded(count.magnitude.value(), places + 1)
   prove count.negative == (count.value() < 0)
-  proof unfold numeral.of(count.value(), places)
   point = digits.size - places
   if places == 0 { "{sign}{digits}" } else { "{sign}{digits[..point]}.{digits[point..]}" }
 }

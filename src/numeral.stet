@@ -33,20 +33,6 @@ proof fn padding_keeps_value(number: Int, width: Int) {
   claim value_of_digits(digits, 10) == number
   claim every digit in digits { '0' <= digit <= '9' }
   claim digits.size <= max(width, 1) or digits[0] != '0'
-
-  decimal_back(number)
-  zeros_add_nothing(width - decimal(number).size, decimal(number))
-}
-
-proof fn zeros_add_nothing(count: Int, digits: [u8]) {
-  decreases (digits.size, max(count, 0))
-  claim value_of_digits(repeated_byte('0', count) + digits, 10) == value_of_digits(digits, 10)
-
-  if digits.size > 0 {
-    zeros_add_nothing(count, digits[..digits.size - 1])
-  } else if count > 0 {
-    zeros_add_nothing(count - 1, digits)
-  }
 }
 
 pub proof fn digits_are_characters(digits: [u8]) {

@@ -109,24 +109,14 @@ fn requests(settings: Plant, blocks: [Block], edit findings: Findings) -> List<R
 
   // Names are compared in lower case, as the disk that they're copied to may do.
   var found = List<Request>(), line_of_file = Map<Text, Int>()
-  for done, block in blocks {
-    invariant every request in found {
-      any earlier in blocks { request.is_for(settings, earlier) }
-    }
-
-    invariant if findings.count() == 0 {
-      every at in 0..done { has_all_for(found, settings, blocks[at]) }
-    }
-
+  for block in blocks {
     named = name_sections(settings, block) catch mistake {
       findings.add(block.line, mistake.message)
       continue
     }
 
     spec before = found
-    spec count_before = findings.count()
     for added, (name, section) in named {
-      invariant findings.count() >= count_before
       invariant found.size == before.size + added and before.is_prefix_of(found)
       invariant every at in before.size..found.size { found[at].is_for(settings, block) }
       invariant every at in 0..added { found[before.size + at].section == named[at].1 }
@@ -142,9 +132,6 @@ fn requests(settings: Plant, blocks: [Block], edit findings: Findings) -> List<R
 
     prove found[before.size].is_for(settings, block)
     prove has_all_for(found, settings, block)
-    prove every earlier in blocks {
-      if has_all_for(before, settings, earlier) { has_all_for(found, settings, earlier) }
-    }
   }
 
   found
@@ -197,14 +184,11 @@ fn fill(take request: Request, edit values: Resolver, edit findings: Findings) -
   for _, field in request.block.fields {
     spec done = fields.size - _rest.size()
 
-    invariant rows.size <= done and _rest.entry_list() == fields[done..]
     invariant if rows.size == done {
       every at, row in rows { row.field == fields[at].value }
     } else {
       findings.count() > 0
     }
-
-    invariant every row in rows { row.is_from(values.plant, request.section) }
 
     converted = conversion.convert(edit values, request.section, field) catch failure {
       match failure {

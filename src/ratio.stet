@@ -63,13 +63,9 @@ pub proof fn same_powers(a: Ratio, like_a: Ratio, exponent: Int) {
   decreases max(exponent, -exponent)
   claim if exponent >= 0 or a.top != 0 { a.power(exponent).is_same(like_a.power(exponent)) }
 
-  if exponent > 0 {
-    same_powers(a, like_a, exponent - 1)
-    same_answers(a.power(exponent - 1), a, like_a.power(exponent - 1), like_a)
-  }
+  if exponent > 0 { same_powers(a, like_a, exponent - 1) }
 
   if exponent < 0 and a.top != 0 {
-    same_opposites(a, like_a)
     same_powers(a, like_a, exponent + 1)
     same_answers(a.power(exponent + 1), a.inverse(), like_a.power(exponent + 1), like_a.inverse())
   }

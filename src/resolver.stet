@@ -36,6 +36,7 @@ pub fn Resolver.value(edit self, place: Place) -> Quantity {
   var chain = List<Pending>()
   if not @states.has(place) { @begin(place, edit chain) }
   while not chain.is_empty() {
+    // Only a waiting place is ever settled, so no value changes after a formula has used it.
     invariant @is_waiting_for(chain) and @extends(old self)
 
     @advance(edit chain)

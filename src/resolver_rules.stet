@@ -85,6 +85,7 @@ spec fn is_worked_out(
   }
 }
 
+// Whether each formula in the chain is marked as waiting, and has the right values so far.
 spec fn Resolver.is_waiting_for(self, chain: [Pending]) -> Bool {
   every at, pending in chain {
     @states.get(pending.place) is some(:waiting(position))
