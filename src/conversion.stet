@@ -6,7 +6,7 @@ import ./quantity { Quantity }
 import ./resolver { Resolver }
 import ./syntax { Mistake }
 import ./template { Field, Limit }
-import ./unit { AirPressure, Unit }
+import ./unit { Unit }
 
 // What a conversion was made from.
 pub spec data Basis { values: Resolver, section: SectionId, field: Field }
