@@ -34,7 +34,7 @@ test "lines that can't be read are reported for both files" with scenarios {
 }
 
 test "a comment can't hide what an editor shows as the next line" with scenarios {
-  line_break = each("\r", "\u{85}", "\u{2028}", "\u{2029}")
+  line_break = each("\r", "\u{b}", "\u{c}", "\u{85}", "\u{2028}", "\u{2029}")
   with_example(() => {
     write_file("settings", "p = 1\n[w] # a well{line_break}p = 2")
     write_file("template", "[plc for w]\nP = p # rated{line_break}Q = p, max 0")
