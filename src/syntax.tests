@@ -1,3 +1,5 @@
+import unicode
+
 fn number(text: Str) -> Text {
   var input = scan.new(text)
   value = read_number(edit input) catch problem { return problem.message }
@@ -35,4 +37,56 @@ test "a number is its digits, moved by its point and its exponent" (
 test "the longest number is read whole, and a longer one is refused" {
   expect number("9".repeat(5000)) == "9".repeat(5000)
   expect number("9".repeat(5001)) == "the exact value has more than 5,000 digits"
+}
+
+// LF, and every other character after which Unicode requires a new line (UAX #14: BK, CR and NL).
+table Break | text: Str {
+  lf        | "\n"
+  vt        | "\u{b}"
+  ff        | "\u{c}"
+  cr        | "\r"
+  nel       | "\u{85}"
+  line      | "\u{2028}"
+  paragraph | "\u{2029}"
+}
+
+type Piece = code | space | comment | end(Break)
+
+// Returns the code that's read from each line, or none if a line is refused.
+fn code_in(pieces: [Piece], spell: fn(Break) -> Break) -> List<Text>? {
+  var text = "", found = List<Text>()
+  for piece in pieces {
+    text.add(match piece {
+      :code => "x"
+      :space => " "
+      :comment => "#"
+      :end(written) => spell(written).text
+    })
+  }
+
+  problems = read_lines(text, :settings, (edit input, _) => {
+    code = unicode.trim(input.rest)
+    if not code.is_empty() { found.push(code) }
+  })
+
+  if problems.is_empty() { found } else { none }
+}
+
+fn expect_read_as_shown(pieces: [Piece]) {
+  shown = code_in(pieces, _ => :lf)
+  expect shown is not none
+  if code_in(pieces, written => written) is some(code) { expect code == shown }
+}
+
+test "any file is read as the lines that it shows, or is refused" (pieces: List<Piece>) {
+  expect_read_as_shown(pieces)
+}
+
+test "no line break hides code, or joins two lines of it" {
+  expect_read_as_shown([each(Piece.code, Piece.comment), :end(each(Break.all)), :code])
+}
+
+test "a page break between lines is allowed" {
+  pieces: List<Piece> = [:code, :comment, :end(:ff), :end(:lf), :end(:ff), :code]
+  expect code_in(pieces, written => written) == ["x", "x"]
 }
