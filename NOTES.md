@@ -33,8 +33,8 @@
 
 - A name has ASCII letters, digits and underscores, doesn't start with a digit, and is
   case-sensitive. Two controller files can't differ only in case. Both inputs are UTF-8.
-- A line ends with LF or CR LF, and `#` begins a comment. Any other line break inside a comment, such
-  as a lone CR, is an error, since it could hide an override.
+- A line ends with LF or CR LF, and `#` begins a comment. Any other line break inside a line, such
+  as a lone CR or a form feed, is an error, since it could hide an override.
 - The order of lines and sections doesn't matter, but a section, a setting or a field can't be given
   twice.
 - Lines that can't be parsed are reported first, and the other checks wait until there are none.

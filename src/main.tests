@@ -38,7 +38,7 @@ test "a comment can't hide what an editor shows as the next line" with scenarios
   with_example(() => {
     write_file("settings", "p = 1\n[w] # a well{line_break}p = 2")
     write_file("template", "[plc for w]\nP = p # rated{line_break}Q = p, max 0")
-    message = "this comment has a line break that isn't LF or CR LF"
+    message = "this line has a line break that isn't LF or CR LF"
     expect run_command("check settings template") == CommandResult {
       exit_code: 1,
       stderr: "settings:2: error: {message}\n"

@@ -1,6 +1,7 @@
 // The pieces of text that settings and templates have in common: lines, names and numbers.
 import big { Integer }
 import scan { Scanner }
+import unicode
 import ./fraction { Fraction }
 import ./kind { Exponent }
 import ./quantity { Refusal }
@@ -21,12 +22,12 @@ pub fn read_lines(
 ) -> List<Problem> {
   var problems = List<Problem>()
   for index, line in text.trim_prefix("\u{feff}").lines() {
-    (code, comment) = line.cut('#')
-    if hides_a_line(comment else "") {
-      message = "this comment has a line break that isn't LF or CR LF"
+    if looks_like_two_lines(line) {
+      message = "this line has a line break that isn't LF or CR LF"
       problems.push(Problem { source, line: index + 1, message })
     }
 
+    (code, _) = line.cut('#')
     if code.is_blank() { continue }
     var input = scan.new(code)
     read_line(edit input, index + 1) catch found {
@@ -37,9 +38,11 @@ pub fn read_lines(
   problems
 }
 
-// Some editors break a line at these characters, so what follows one may not look like a comment.
-fn hides_a_line(comment: Str) -> Bool {
-  comment.trim_end().chars.any(c => c is '\r' | '\u{85}' | '\u{2028}' | '\u{2029}')
+// Terminals and some editors break a line at these characters. What follows one could then be part
+// of a comment or a formula without looking it.
+fn looks_like_two_lines(line: Str) -> Bool {
+  unicode.trim(line).chars
+    .any(c => c is '\u{b}' | '\u{c}' | '\r' | '\u{85}' | '\u{2028}' | '\u{2029}')
 }
 
 pub fn mistake(refusal: Refusal) -> Mistake { Mistake { message: refusal.message() } }

@@ -1,5 +1,3 @@
-import unicode
-
 fn number(text: Str) -> Text {
   var input = scan.new(text)
   value = read_number(edit input) catch problem { return problem.message }
