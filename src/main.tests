@@ -169,6 +169,19 @@ test "a folder that no export made isn't replaced, even if its names are an expo
   })
 }
 
+test "a hand-written file is kept, even beside a review that names it" with scenarios {
+  with_example(() => {
+    write_file("out/pump.conf", "FLOW=750\nWARM_UP=200\n")
+    write_file("out/review.txt", run_command("check settings template").stdout)
+    expect run_command(export_example) == CommandResult {
+      exit_code: 3,
+      stderr: "plantset: won't replace out, since no export wrote its pump.conf\n",
+    }
+
+    expect read_file("out/pump.conf") == "FLOW=750\nWARM_UP=200\n"
+  })
+}
+
 // This includes those in an export that isn't finished.
 fn count_files_named(name: Str) -> Int {
   var count = 0
