@@ -182,6 +182,48 @@ test "a hand-written file is kept, even beside a review that names it" with scen
   })
 }
 
+// What someone may do to one of an export's files.
+type Edit = rewrite(Text) | append(Char) | change_a_digit | cut_short | copy_from(ExportedFile)
+
+table ExportedFile | path: Str {
+  w1               | "out/wellhead-w1.conf"
+  w2               | "out/wellhead-w2.conf"
+  separator        | "out/separator.conf"
+  pump             | "out/pump.conf"
+}
+
+fn ExportedFile.text(self) -> Text { read_file(@path) else panic("it was exported") }
+
+fn Edit.apply(self, text: Str) -> Text {
+  match self {
+    :rewrite(other) => other
+    :append(character) => "{text}{character}"
+    :change_a_digit => text.replace("1", "4")
+    :cut_short => text.first_bytes(text.size / 2)
+    :copy_from(other) => other.text()
+  }
+}
+
+test "a folder is replaced just if each controller's file is as it was exported" (
+  edits: Map<ExportedFile, Edit>,
+) with scenarios {
+  with_example(() => {
+    write_file("other", other_template)
+    expect run_command(export_example).exit_code == 0
+    exported = ExportedFile.all.map(file => file.text())
+    for file, change in edits { write_file(file.path, change.apply(file.text())) }
+
+    edited = ExportedFile.all.map(file => file.text())
+    exit_code = run_command("export settings other --out out").exit_code
+    if edited == exported {
+      expect exit_code == 0
+    } else {
+      expect exit_code == 3
+      expect ExportedFile.all.map(file => file.text()) == edited
+    }
+  })
+}
+
 // This includes those in an export that isn't finished.
 fn count_files_named(name: Str) -> Int {
   var count = 0
@@ -195,13 +237,14 @@ fn count_files_named(name: Str) -> Int {
 test "a file that's put in the folder while the new ones are written is kept" with scenarios {
   with_example(() => {
     expect run_command(export_example).exit_code == 0
+    path = each("out/notes.txt", "out/pump.conf")
     operation = each(1..=70)
     (outcome, was_writing) = sim.pause_at_file_operation(
       operation,
       1m,
       () => run_command(export_example),
       _ => {
-        write_file("out/notes.txt", "mine")
+        write_file(path, "mine")
         count_files_named("review.txt") == 1  // The new review is written last.
       },
     )
@@ -210,10 +253,10 @@ test "a file that's put in the folder while the new ones are written is kept" wi
     if was_writing == true {
       expect outcome == CommandResult {
         exit_code: 3,
-        stderr: "plantset: won't replace out, since no export wrote its notes.txt\n",
+        stderr: "plantset: won't replace out, since no export wrote its {path[4..]}\n",
       }
 
-      expect read_file("out/notes.txt") == "mine"
+      expect read_file(path) == "mine"
       expect count_files_named("pump.conf") == 1
     }
   })
