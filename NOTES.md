@@ -56,7 +56,8 @@
 - The review cuts a converted value four digits after the exported ones, and marks the cut with
   `...`. It lists inputs from other sections, but not their own inputs.
 - `--out` names a new folder in an existing one, an empty folder, or an earlier export, and not `.`
-  or a link. An earlier export is replaced whole, even if its files were edited by hand. It's
-  refused if it holds an input, or any file that its review copy doesn't name.
+  or a link. An earlier export is replaced whole. It's refused if it holds an input, a file that its
+  review copy doesn't name, or a controller's file that differs from the review, as one that was
+  edited by hand does. Remove that file to go on.
 - A blocked export leaves the earlier one in place. Of two exports to one folder at once, one may
   fail as busy.

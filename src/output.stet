@@ -41,7 +41,9 @@ pub fn save(made: Plan, folder: Path, inputs: [Path]) {
     add_file(edit tree, review.file_name, review.text(made))
 
     // Other programs aren't kept out, so look again, as late as possible.
-    for entry in entries_in(folder) { refuse_other_file(entry, replaceable) }
+    for entry in entries_in(folder) {
+      if replaceable.get(entry.name) != entry.stat { fail InUse.holds_other(entry.name) }
+    }
   })
 }
 
@@ -53,24 +55,25 @@ fn entries_in(folder: Path) -> List<io.Entry> {
   io.list(folder) catch io.Error { reason: :missing, .. } { [] }
 }
 
-// Names the files that may be replaced. An earlier export's review copy names all of its files.
-fn earlier_export(folder: Path, inputs: [Path]) -> Set<Text> {
+// Lists the files that may be replaced, and fails if there's any other. A name isn't enough, since
+// a review can be saved anywhere, so each file has to hold just what the folder's review describes.
+fn earlier_export(folder: Path, inputs: [Path]) -> Map<Text, io.Stat> {
   entries = entries_in(folder)
   has_review = entries.any(entry => entry.name == review.file_name and entry.stat.kind is :file)
   earlier = if has_review { io.read("{folder}/{review.file_name}").utf8_lossy() } else { "" }
-  exported = review.files_named(earlier)
+  exported = review.files_described(earlier)
   for entry in entries {
-    refuse_other_file(entry, exported)
+    path: Path = "{folder}/{entry.name}"
+    text = exported.get(entry.name) else fail InUse.holds_other(entry.name)
+    if entry.stat.kind is not :file { fail InUse.holds_other(entry.name) }
     for input in inputs {
-      if io.is_same_file(input, "{folder}/{entry.name}") { fail InUse.holds_input }
+      if io.is_same_file(input, path) { fail InUse.holds_input }
+    }
+
+    if entry.stat.size != text.size or io.read(path) != text.bytes {
+      fail InUse.holds_other(entry.name)
     }
   }
 
-  exported
-}
-
-fn refuse_other_file(entry: io.Entry, exported: Set<Text>) {
-  if entry.stat.kind is not :file or not exported.has(entry.name) {
-    fail InUse.holds_other(entry.name)
-  }
+  Map.of(entries, entry => (entry.name, entry.stat))
 }

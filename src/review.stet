@@ -30,16 +30,31 @@ pub fn text(made: Plan) -> Text {
   review
 }
 
-// Lists the files of the export that a review copy came with, which is nothing for other text.
-pub fn files_named(review: Str) -> Set<Text> {
-  var names = Set<Text>()
-  if not review.starts_with(title) { return names }
-  names.add(file_name)
-  for line in review.lines() {
-    if line.strip_prefix("== ") is some(heading) { names.add(heading.cut(',').0) }
+// Gives the name and the text of each file in the export that a review copy describes, including
+// the review itself. Other text describes no files.
+pub fn files_described(review: Str) -> Map<Text, Text> {
+  var files = Map<Text, Text>()
+  if not review.starts_with(title) { return files }
+  files[file_name] = review
+  for part in review.split_text("\n== ")[1..] {
+    lines = part.lines()
+    [heading, "", _, ..] = lines else continue
+    files[heading.cut(',').0] = file_described(lines[3..])
   }
 
-  names
+  files
+}
+
+// Reads a table's rows, which end at a blank line. Only its columns are two spaces apart.
+fn file_described(lines: [Str]) -> Text {
+  var file = ""
+  for line in lines {
+    row = line.split_text("  ").map(cell => cell.trim()).filter(cell => not cell.is_empty())
+    [field, _, _, _, exported, ..] = row else break
+    file.add("{field}={exported}\n")
+  }
+
+  file
 }
 
 fn table_text(settings: Plant, controller: Controller) -> Text {

@@ -88,7 +88,6 @@ fn expect_as_modeled(models: [ModelField]) {
 
   expect invalid_count == 0
   review = text(made)
-  expect files_named(review) == Set.of(["plc-w.conf", "review.txt"].map(name => "{name}"))
   var file = ""
   for index, model in models {
     number = decimal.text(model.count(), model.places)
@@ -100,6 +99,7 @@ fn expect_as_modeled(models: [ModelField]) {
   }
 
   expect made.controllers.map(controller => controller.text()) == [file]
+  expect files_described(review) == Map.of_pairs([("plc-w.conf", file), ("review.txt", review)])
 }
 
 test "any field is exported and reviewed as in the model" (model: ModelField) {
