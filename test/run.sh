@@ -43,6 +43,10 @@ test "$(cat site/plc.conf)" = P=400
 expect_exit 1 "$PROGRAM" export too_high template --out site
 test "$(cat site/plc.conf)" = P=400
 
+# The export is in place before its summary is printed, so losing the summary doesn't fail it.
+"$PROGRAM" export settings template --out site > /dev/full
+test "$(cat site/plc.conf)" = P=500
+
 # A link or a folder isn't an export's, even if it has the name of one of its files.
 rm site/plc.conf
 ln -s review.txt site/plc.conf
