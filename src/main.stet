@@ -37,6 +37,9 @@ type Failure = unreadable(Text) | unwritten(Text)
 claim never uses files except [files.read, output.save]
 claim before output.save(_, _, _) { plan.make returned _ }
 
+// A print that fails would end the program with a code of its own.
+claim never uses Console except [cli.read, cli.report, io.write_stdout]
+
 // What's saved is the plan for the two inputs, and every line of both could be read.
 claim before output.save(saved, _, _) {
   last plant.parse returned (settings, in_settings)
@@ -79,6 +82,9 @@ fn run(command: Command, inputs: Inputs) {
 }
 
 fn export(made: Plan, inputs: Inputs, folder: Path) {
+  // Once the export is in place, nothing turns it into a failure.
+  claim if fails { output.save failed _ }
+
   output.save(made, folder, [inputs.settings.path(), inputs.template.path()]) catch failure {
     fail Failure.unwritten(match failure {
       output.InUse(:holds_input) => "won't replace {folder}, since it holds an input"
