@@ -16,7 +16,8 @@ Build it with `stet release -o out/plantset`. Then:
 controller uses gets a warning, since it may be a misspelled override.
 
 The exit code is 0 for success, 1 for errors in the settings or the template, 2 for a wrong command
-line or an unreadable file, and 3 if the output couldn't be written.
+line or an unreadable file, and 3 if the folder, or the review that `check` prints, couldn't be
+written.
 
 ## Settings
 

@@ -75,7 +75,7 @@ fn run(command: Command, inputs: Inputs) {
   print_problems(inputs, "warning", made.warnings)
   match command {
     :check(_) => io.write_stdout(review.text(made)) catch e {
-      fail Failure.unwritten("the review is incomplete: {e.text()}")
+      fail Failure.unwritten("the review is incomplete: {e.unquoted()}")
     }
     :export(_, destination) => export(made, inputs, destination.out.path())
   }
@@ -95,7 +95,9 @@ fn export(made: Plan, inputs: Inputs, folder: Path) {
   }
 
   count = made.controllers.size.with_noun("controller file", "controller files")
-  Console.print("exported {count} and {review.file_name} to {folder}")
+  io.write_stdout("exported {count} and {review.file_name} to {folder}\n") catch e {
+    io.print_error("plantset: exported, but the summary was lost: {e.unquoted()}")
+  }
 }
 
 fn report(exit_code: u8, message: Str) -> u8 {
