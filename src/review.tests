@@ -130,3 +130,17 @@ test "the review lists the air pressure, however a field comes to use it" {
   (blocks, _) = template.parse("[plc]\nP = {field}")
   expect text(plan.make(settings, blocks)).contains("\nUsing\n  air_pressure  1 bara  line 1\n")
 }
+
+fn review_of(settings_text: Str, template_text: Str) -> Text {
+  (settings, unreadable) = plant.parse(settings_text)
+  (blocks, wrong) = template.parse(template_text)
+  expect unreadable.is_empty() and wrong.is_empty()
+  text(plan.make(settings, blocks))
+}
+
+test "the review shows why 14 barg and 1 bar come to 15.1 barg" {
+  settings =
+    "air_pressure = 1 bara\n[w]\np = 14 barg\n[w.a]\nair_pressure = 0.9 bara\np = w.p + 1 bar"
+  review = review_of(settings, "[plc for w.a]\nP = p in barg, decimals 1")
+  expect review.contains(" 15.1 ") and review.contains(" 0.9 bara ") and review.contains(" 1 bara ")
+}
