@@ -144,3 +144,31 @@ test "the review shows why 14 barg and 1 bar come to 15.1 barg" {
   review = review_of(settings, "[plc for w.a]\nP = p in barg, decimals 1")
   expect review.contains(" 15.1 ") and review.contains(" 0.9 bara ") and review.contains(" 1 bara ")
 }
+
+type AirKilopascals = Int where 80 <= it <= 105
+
+// The ways in which a controller for [w] can come to use a gauge pressure of [hill].
+table Route     | field: Str {
+  exported      | "hill.p in bara"
+  input         | "sum in bara"
+  deeper_input  | "copied in barg"
+  limit         | "low in bara, max hill.p"
+  limit_formula | "low in barg, max sum"
+}
+
+test "a gauge pressure in the review comes with its air pressure" (
+  route: Route,
+  air: AirKilopascals,
+  is_inherited: Bool,
+) {
+  (outer, inner) = if is_inherited {
+    ("air_pressure = {air} kPaa", "")
+  } else {
+    ("", "air_pressure = {air} kPaa")
+  }
+
+  settings = "{outer}\n[hill]\n{inner}\np = 14 barg\n"
+    + "[w]\nair_pressure = 1 bara\nlow = 2 bara\nsum = hill.p + 1 bar\ncopied = sum"
+  review = review_of(settings, "[plc for w]\nP = {route.field}, decimals 2")
+  expect review.contains(" 14 barg ") and review.contains(" {air} kPaa ")
+}
