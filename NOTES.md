@@ -54,7 +54,8 @@
 - A template with no controllers, a controller with no fields, and a `*` that matches no section are
   errors.
 - The review cuts a converted value four digits after the exported ones, and marks the cut with
-  `...`. It lists inputs from other sections, but not their own inputs.
+  `...`. It lists inputs from other sections, and the air pressure of their gauge numbers, but not
+  their other inputs.
 - `--out` names a new folder in an existing one, an empty folder, or an earlier export, and not `.`
   or a link. An earlier export is replaced whole. It's refused if it holds an input, a file that its
   review copy doesn't name, or a controller's file that differs from the review, as one that was

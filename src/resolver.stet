@@ -85,9 +85,14 @@ fn find_inputs(plant: Plant, place: Place) -> Pending {
     })
   }
 
+  Pending { place, air: air_of(plant, place), inputs }
+}
+
+// Finds the air pressure that a setting's gauge numbers count from, if it has any.
+pub fn air_of(plant: Plant, place: Place) -> Place? {
+  setting = plant.setting(place.setting)
   needs_air = setting.formula.needs_air() and setting.name != air_name
-  air = if needs_air { plant.locate(place.section, air_name) } else { none }
-  Pending { place, air, inputs }
+  if needs_air { plant.locate(place.section, air_name) } else { none }
 }
 
 // The air pressure, if there is one, is needed after the formula's own inputs.

@@ -135,14 +135,22 @@ fn inputs(settings: Plant, controller: Controller) -> List<Place> {
     }
   }
 
-  // An input from another section is listed but not followed, or every controller that uses a
-  // total would list the whole plant.
   var next = 0
   while next < found.size {
     place = found[next]
     next += 1
-    if place.section != controller.section and not exported.has(place) { continue }
-    for input in resolver.inputs_of(settings, place) {
+
+    // An input from another section is followed only to its air pressure, or every controller that
+    // uses a total would list the whole plant.
+    needs: List<Place> = if place.section == controller.section or exported.has(place) {
+      resolver.inputs_of(settings, place)
+    } else if resolver.air_of(settings, place) is some(air) {
+      [air]
+    } else {
+      []
+    }
+
+    for input in needs {
       if seen.has(input) { continue }
       seen.add(input)
       found.push(input)
