@@ -18,6 +18,18 @@ awk 'BEGIN {
 test "$(ls out | wc -l)" -eq 2001
 grep -qx 'P49=2433' out/plc-w1999.conf
 
+# The total of 2,000 wells is one long formula, which the review shows along with each well.
+awk 'BEGIN {
+  printf "half = total / 2\ntotal = 0 kg/s"
+  for (n = 0; n < 2000; n++) printf " + wells.w%d.flow", n
+  for (n = 0; n < 2000; n++) printf "\n[wells.w%d]\nflow = 2 kg/s", n
+}' > total.settings
+printf '[plc]\nHALF = half in kg/s\n' > total.template
+"$PROGRAM" export total.settings total.template --out out
+test "$(cat out/plc.conf)" = HALF=2000
+size=$(wc -c < out/review.txt)
+test "$size" -lt 200000 || { echo "the review has $size bytes"; exit 1; }
+
 # A chain of 200,000 references, each to a later line.
 awk 'BEGIN { for (n = 0; n < 200000; n++) print "x" n " = x" n + 1 " + 1 mm" }' > chain.settings
 printf '[plc]\nX = x0 in m\n' > chain.template
