@@ -172,3 +172,23 @@ test "a gauge pressure in the review comes with its air pressure" (
   review = review_of(settings, "[plc for w]\nP = {route.field}, decimals 2")
   expect review.contains(" 14 barg ") and review.contains(" {air} kPaa ")
 }
+
+type TermCount = Int where 50 <= it <= 300
+type LongPart = original | input | limit | field_name
+
+test "a long formula or name doesn't widen the other rows" (part: LongPart, count: TermCount) {
+  terms = " + 0".repeat(count)
+  letters = "long".repeat(count)
+  limit = if part is :limit { letters } else { "high" }
+  field_name = if part is :field_name { letters } else { "X" }
+  settings = "a = 1\nb = 2\n{limit} = 9\n"
+    + "x = a + y{if part is :original { terms } else { "" }}\n"
+    + "y = b{if part is :input { terms } else { "" }}"
+  review = review_of(settings, "[plc]\nP = x\n{field_name} = x, max {limit}\nQ = a, decimals 1")
+  for line in review.lines() {
+    expect line.size < 100 or line.contains(terms) or line.contains(letters)
+  }
+
+  expect review.contains(terms) or review.contains(letters)
+  expect files_described(review).get("plc.conf") == "P=3\n{field_name}=3\nQ=1.0\n"
+}
