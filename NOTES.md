@@ -55,7 +55,7 @@
   errors.
 - The review cuts a converted value four digits after the exported ones, and marks the cut with
   `...`. It lists inputs from other sections, and the air pressure of their gauge numbers, but not
-  their other inputs.
+  their other inputs. A row with a cell of over 100 bytes isn't lined up with the rest.
 - `--out` names a new folder in an existing one, an empty folder, or an earlier export, and not `.`
   or a link. An earlier export is replaced whole. It's refused if it holds an input, a file that its
   review copy doesn't name, or a controller's file that differs from the review, as one that was

@@ -15,6 +15,7 @@ const columns: List<Text> = [
 ]
 
 const alignments: List<unicode.Align> = [:left, :left, :left, :right, :right]
+const widest_cell = 100
 
 pub fn text(made: Plan) -> Text {
   claim every controller in made.controllers { result.contains(table_text(made.plant, controller)) }
@@ -59,10 +60,29 @@ fn file_described(lines: [Str]) -> Text {
 
 fn table_text(settings: Plant, controller: Controller) -> Text {
   claim result.starts_with("\n== {controller.file_name}, ")
-  claim result.ends_with(unicode.format_table(grid(settings, controller), alignments))
+  claim result.ends_with(lay_out(grid(settings, controller), alignments))
 
   "\n== {controller.file_name}, for {settings.label(controller.section)}\n\n"
-    + unicode.format_table(grid(settings, controller), alignments)
+    + lay_out(grid(settings, controller), alignments)
+}
+
+fn is_wide(row: [Text]) -> Bool { row.any(cell => cell.size > widest_cell) }
+
+// Lines up the rows, apart from any with a very long cell, to which all the rest would be padded.
+fn lay_out(rows: [List<Text>], aligned: [unicode.Align]) -> Text {
+  lined_up = unicode.format_table(rows.filter(row => not is_wide(row)), aligned)
+  lines = lined_up.lines()
+  var laid_out = "", next = 0
+  for at, row in rows {
+    if is_wide(row) {
+      laid_out.add(unicode.format_table(rows[at..at + 1], aligned))
+    } else {
+      laid_out.add("{lines[next]}\n")
+      next += 1
+    }
+  }
+
+  laid_out
 }
 
 // Whether a line of the table has this text under that heading.
@@ -120,7 +140,7 @@ fn inputs_text(settings: Plant, controller: Controller) -> Text {
     rows.push(["  {setting.name}{where_from}", setting.written, origin(settings, place)])
   }
 
-  if rows.is_empty() { "" } else { "\nUsing\n" + unicode.format_table(rows, []) }
+  if rows.is_empty() { "" } else { "\nUsing\n" + lay_out(rows, []) }
 }
 
 fn inputs(settings: Plant, controller: Controller) -> List<Place> {
