@@ -49,6 +49,13 @@ test "a gauge field counts from its own section's air, even for another section'
   expect outcome(settings, "hill.p in barg, decimals 1") == "4.9"
 }
 
+test "a refusal for lack of air doesn't blame the wrong section, or contradict itself" {
+  expect outcome("[hill]\nair_pressure = 1 bara\np = 5 barg", "hill.p in barg")
+    == "hill.p can't be given as a gauge pressure, since the controller's section has no air_pressure"
+  expect outcome("air_pressure = 1 bara\n[hill]\np = 5 barg", "hill.p in barg")
+    == "hill.p can't be converted, since its gauge pressure is from a section that has no air_pressure"
+}
+
 test "a limit is a bare number, a number with a unit, or a setting" {
   expect outcome("t = 30 degC", "t in 0.1 degC, min 300, max 86 degF") == "300"
   expect outcome("t = 30 degC", "t in 0.1 degC, max 30") == "300 is above the maximum of 30"
