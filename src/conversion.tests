@@ -56,6 +56,26 @@ test "a refusal for lack of air doesn't blame the wrong section, or contradict i
     == "hill.p can't be converted, since its gauge pressure is from a section that has no air_pressure"
 }
 
+test "giving air to the section that a refusal names is what mends it" {
+  air = "air_pressure = 1 bara"
+  (in_own, in_hill) = (each("", air), each("", air))
+  pressure = "[hill]\np = 5 {each("barg", "bara")}"
+  field = each(
+    "hill.p in barg",
+    "hill.p in bara",
+    "gauge in barg, max hill.p",
+    "absolute in bara, max hill.p",
+  )
+  own = "gauge = 1 barg\nabsolute = 1 bara"
+  message = outcome("{own}\n{in_own}\n{pressure}\n{in_hill}", field)
+  if message.to_int() is not none { return }
+
+  blames_own = message.ends_with("the controller's section has no air_pressure")
+  expect (if blames_own { in_own } else { in_hill }) == ""
+  (own_air, hill_air) = if blames_own { (air, in_hill) } else { (in_own, air) }
+  expect outcome("{own}\n{own_air}\n{pressure}\n{hill_air}", field).to_int() is not none
+}
+
 test "a limit is a bare number, a number with a unit, or a setting" {
   expect outcome("t = 30 degC", "t in 0.1 degC, min 300, max 86 degF") == "300"
   expect outcome("t = 30 degC", "t in 0.1 degC, max 30") == "300 is above the maximum of 30"
