@@ -1,6 +1,7 @@
 // Turns the value of one setting into the number for one field of one controller.
 import ./encoding { Encoding, Exported }
 import ./fraction { Fraction }
+import ./kind { Kind }
 import ./plant { Place, SectionId }
 import ./quantity { Quantity }
 import ./resolver { Resolver }
@@ -103,12 +104,19 @@ fn localize(edit values: Resolver, section: SectionId, written: Unit) -> Unit {
 }
 
 fn number_in(local_unit: Unit, field: Field, subject: Str, value: Quantity) -> Fraction {
-  local_unit.number_for(value) else {
-    advice = quantity.advice(value.kind, local_unit.kind)
-    wanted = field.unit.kind.description()
-    fail Mistake {
-      message: "{subject} is {value.kind.description()}, but the field takes {wanted}{advice}",
-    }
+  local_unit.number_for(value)
+    else fail Mistake { message: "{subject} {mismatch(value.kind, local_unit.kind, field)}" }
+}
+
+// A pressure or a unit is still gauge only if its own section has no air pressure.
+fn mismatch(found: Kind, wanted: Kind, field: Field) -> Text {
+  match (found, wanted) {
+    (:reading(:gauge), :reading(:absolute)) =>
+      "can't be converted, since its gauge pressure is from a section that has no air_pressure"
+    (:reading(:absolute), :reading(:gauge)) =>
+      "can't be given as a gauge pressure, since the controller's section has no air_pressure"
+    else => "is {found.description()}, but the field takes {field.unit.kind.description()}"
+      + quantity.advice(found, wanted)
   }
 }
 
