@@ -27,3 +27,8 @@ test "a mistake that spoils many sections names the first few" {
   for n in 0..5 { text.add("[w.s{n}]\ncount = 0\nmine = share\n") }
   expect problems_in(text) == ["2: share in [w.s0], [w.s1], [w.s2] and 2 more: division by zero"]
 }
+
+test "a spare section doesn't take the blame for a mistake in another" {
+  expect problems_in("[w]\nshare = 1 / count\n[w.a]\ncount = 0\n[w.spare]")
+    == ["2: share in [w.a]: division by zero"]
+}
