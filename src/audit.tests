@@ -32,3 +32,22 @@ test "a spare section doesn't take the blame for a mistake in another" {
   expect problems_in("[w]\nshare = 1 / count\n[w.a]\ncount = 0\n[w.spare]")
     == ["2: share in [w.a]: division by zero"]
 }
+
+table Heir | text: Str {
+  spare    | ""
+  broken   | "count = 0"
+  working  | "count = 2"
+}
+
+test "a default's verdict doesn't depend on the order of its heirs" (heirs: List<Heir>) {
+  var text = "[w]\nshare = 1 / count\n"
+  for n, heir in heirs { text.add("[w.s{n}]\n{heir.text}\n") }
+  reasons = problems_in(text).map(problem => "{problem.cut_last(':').1 else ""}")
+  if heirs.has(:working) {
+    expect reasons.is_empty()
+  } else if heirs.has(:broken) {
+    expect reasons == [" division by zero"]
+  } else {
+    expect reasons == [" there's no setting named `count`"]
+  }
+}
