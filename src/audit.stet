@@ -37,12 +37,15 @@ fn find_fault(edit values: Resolver, setting: SettingId) -> Fault? {
   var fault = try fault_at(edit values, Place { section: written.section, setting })
   if not fault.is_incomplete { return fault }
 
-  // This goes level by level, so the last fault is from the deepest section, which lacks the least.
+  // An outright mistake is reported before anything that's only missing. Otherwise the last fault
+  // is kept, and since this goes level by level, it's from the deepest section, which lacks the
+  // least.
   var sections: List<SectionId> = [written.section], next = 0
   while next < sections.size {
     for section in values.plant.children(sections[next]) {
       if values.plant.find_setting(section, written.name) != setting { continue }
-      fault = try fault_at(edit values, Place { section, setting })
+      in_heir = try fault_at(edit values, Place { section, setting })
+      if fault.is_incomplete { fault = in_heir }
       sections.push(section)
     }
 
