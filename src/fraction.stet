@@ -106,7 +106,12 @@ pub fn Fraction.is_below(self, other: Fraction) -> Bool {
 }
 
 pub fn Fraction.is_negative(self) -> Bool { @numerator.negative }
-pub fn Fraction.is_positive(self) -> Bool { @numerator.sign() > 0 }
+
+pub fn Fraction.is_positive(self) -> Bool {
+  claim result == (@top() > 0)
+
+  @numerator.sign() > 0
+}
 
 pub fn Fraction.is_too_long(self) -> Bool {
   max(@numerator.magnitude.bit_length(), @denominator.magnitude.bit_length()) > max_bits

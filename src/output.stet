@@ -24,6 +24,10 @@ pub fn save(made: Plan, folder: Path, inputs: [Path]) {
 
   claim never uses file_trees.TreeWriter.add_file except [add_file]
 
+  // It changes the disk only by replacing the whole folder, which it has examined first.
+  claim never uses files except [files.read, file_trees.save_tree_with, add_file]
+  claim if succeeds { earlier_export returned _ }
+
   options = system.TreeOptions {
     max_total_bytes: Size.largest(),
     max_entries: Size.largest(),

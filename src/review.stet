@@ -94,13 +94,16 @@ spec fn shows(headings: [Text], line: [Text], heading: Str, cell: [u8]) -> Bool 
 fn grid(settings: Plant, controller: Controller) -> List<List<Text>> {
   claim result.size == 1 + controller.rows.size
 
-  // Each has the very text that's in the controller's file, beside what was written.
+  // Each has the very text that's in the controller's file, beside what was written and the value
+  // before it was rounded.
   claim every at, row in controller.rows {
     (headings, line) = (result[0], result[1 + at])
+    exported = row.converted.exported
     settings.setting_at(row.converted.place.setting) is some(setting)
       and shows(headings, line, "Field", row.field.name)
       and shows(headings, line, "Original", setting.written)
-      and shows(headings, line, "Exported", row.converted.exported.numeral())
+      and shows(headings, line, "Converted", exported.encoding.show(exported.exact))
+      and shows(headings, line, "Exported", exported.numeral())
   }
 
   [copy columns] + controller.rows.map(row => cells(settings, row))

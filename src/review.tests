@@ -48,6 +48,21 @@ fn ModelField.is_valid(self) -> Bool {
     and @high is not some((_, -1))
 }
 
+// Writes a number as the review does one that isn't rounded, with no zeros after its last decimal.
+fn short_text(count: Int, places: Size) -> Text {
+  if places > 0 and count % 10 == 0 { return short_text(count / 10, places - 1) }
+  decimal.text(count, places)
+}
+
+fn ModelField.converted(self) -> Text { short_text(@above_zero() * 10_000 / @unit.pascals, 4) }
+
+// The number that a limit's cell begins with.
+fn ModelField.limit_shown(self, limit: (Form, Room)?, direction: Int) -> Text {
+  (form, room) = limit else return "-"
+  count = @count() + direction * room
+  if form is :bare { decimal.text(count, @places) } else { short_text(count, @places) }
+}
+
 // Adds the field to the template, and what it names to the settings.
 fn ModelField.write(self, name: Str, edit settings: Text, edit fields: Text) {
   settings.add("{name} = {@pascals_gauge} Pag\n")
@@ -95,7 +110,10 @@ fn expect_as_modeled(models: [ModelField]) {
     line = review.lines()[5 + index]
     shown = line.split_text("  ").map(cell => cell.trim()).filter(cell => not cell.is_empty())
     expect shown[..3].join("|") == "P{index}|p{index}|{model.pascals_gauge} Pag"
+    expect shown[3] == model.converted()
     expect shown[4..7].join("|") == "{number}|{model.unit.text}|{model.mode?.name else "-"}"
+    expect shown[7].cut(' ').0 == model.limit_shown(model.low, -1)
+    expect shown[8].cut(' ').0 == model.limit_shown(model.high, 1)
   }
 
   expect made.controllers.map(controller => controller.text()) == [file]
