@@ -11,9 +11,21 @@
 - **Is 1.1 times a pressure measured from the air or from vacuum?** The two differ, so the program
   refuses to guess, and the formula has to say which zero it means.
 - **May another program write in the export's folder during an export?** The folder is examined
-  before the new files are written and again after, but a file that arrives between that second look
-  and the swap is lost, against rule 7. Ruling that out would take write access to the folder around
-  `--out`, which the program doesn't have.
+  before the new files are written and again after, but they're then flushed to disk before the swap.
+  A file that arrives in that time, about half of a small export's run, is lost, against rule 7.
+  Ruling that out would take write access to the folder around `--out`, which the program doesn't
+  have, so that it could examine the old folder after the swap.
+- **Does anyone write in an export by hand?** A controller's file that was edited stops the next
+  export, since it can't be told from someone else's. But notes that were added to review.txt are
+  replaced with it. A checksum in the review could make those stop the export too.
+- **Should a gauge pressure keep its number when another section uses it?** Here it keeps its
+  absolute pressure. So if `[wells]` has `p = 14 barg` in 1 bara of air, a well with 0.9 bara exports
+  14 barg if it inherits `p`, but 15.1 barg for `p = wells.p + 1 bar`. The alternative is 15 barg.
+- **Does anyone write a comma inside a number?** It's an error everywhere but in `min` and `max`,
+  where it separates values, so `min(1,500 ppm, x)` is at most 500 ppm. Requiring a space between
+  that comma and a digit would catch it, but would refuse `min(1,2)`.
+- **Should a gauge pressure have a floor where there's no air pressure?** None is assumed, so
+  `-5 barg` is exported there unless the field has a minimum.
 
 ## Rules that must always hold
 
@@ -62,3 +74,5 @@
   edited by hand does. Remove that file to go on.
 - A blocked export leaves the earlier one in place. Of two exports to one folder at once, one may
   fail as busy.
+- An export's files are new ones, with the usual permissions and not those of the files before.
+- `check` doesn't try the disk, so only `export` refuses a controller's name that's too long for it.

@@ -99,7 +99,8 @@ Proved:
   reported as unreadable. `check` writes no file.
 - **Text.** A controller's file has one `FIELD=number` line for each field, in order, and each number
   has the right sign, digits and point. The review has a table for each controller, whose cells have
-  that same text beside the setting's original.
+  that same text beside the setting's original and its converted value. Writing out that unrounded
+  value's digits is only tested.
 
 Only tested:
 
@@ -107,10 +108,12 @@ Only tested:
   zeros, and the original text that's kept for the review.
 - That a valid plant is accepted, that circular formulas and clashing file names are refused, and the
   caps on size.
-- The layout of the review's tables, its other columns and lists, the warnings and the messages.
+- The layout of the review's tables, including that no row is left out, its other columns and lists,
+  the warnings and the messages.
 - Saving. Kills, power cuts, failing disks and two exports at once are simulated, to test that the
-  folder holds one whole export. Other people's files in it are kept, unless one arrives just as the
-  folder is replaced ([NOTES.md](NOTES.md)).
+  folder holds one whole export. Other people's files in it are kept, and so are controllers' files
+  that were edited by hand, unless the change comes while the new export is being flushed to disk
+  ([NOTES.md](NOTES.md)).
 
 Generated plants and fields are compared with independent models, and generated formulas are
 written out and read back.
