@@ -178,29 +178,36 @@ table difference_sort(left: Sort, right: Sort) -> Sort? {
   _                            | _         => none
 }
 
-fn World.term(self, part: Part, term: Term, visiting: [(Part, Name)]) -> (Sort, Int)? {
+// A line that's written in `owner`, and is being worked out for `part`.
+data Line { part: Part, owner: Part, name: Name }
+
+fn World.term(self, line: Line, term: Term, visiting: [Line]) -> (Sort, Int)? {
   match term {
     :number(n, written) => {
-      (sort, zero) = @sort_and_zero(part, written)
+      (sort, zero) = @sort_and_zero(line.part, written)
       (sort, zero + Int(n) * written.size)
     }
-    :local(name) | :dotted(:top, name) => @value(part, name, visiting)
-    :dotted(other, name) => @value(other, name, visiting)
+    :local(name) | :dotted(:top, name) => @value(line.part, line.part, name, visiting)
+    :dotted(other, name) => {
+      is_around = other != line.owner and line.owner.prefix.starts_with(other.prefix)
+      @value(if is_around and name == line.name { line.part } else { other }, other, name, visiting)
+    }
   }
 }
 
-fn World.value(self, part: Part, name: Name, visiting: [(Part, Name)]) -> (Sort, Int)? {
-  if visiting.has((part, name)) { return none }
-  deeper = visiting + [(part, name)]
-  owner = try nearest(part, other => @settings.has((other, name)))
-  (sort, value) = match try @settings.get((owner, name)) {
-    :single(term) => try @term(part, term, deeper)
+// Works out for `part` the formula that's in force in `source`.
+fn World.value(self, part: Part, source: Part, name: Name, visiting: [Line]) -> (Sort, Int)? {
+  line = Line { part, owner: try nearest(source, other => @settings.has((other, name))), name }
+  if visiting.has(line) { return none }
+  deeper = visiting + [line]
+  (sort, value) = match try @settings.get((line.owner, name)) {
+    :single(term) => try @term(line, term, deeper)
     :sum(left, right) => {
-      (a, b) = (try @term(part, left, deeper), try @term(part, right, deeper))
+      (a, b) = (try @term(line, left, deeper), try @term(line, right, deeper))
       (try sum_sort(a.0, b.0), a.1 + b.1)
     }
     :difference(left, right) => {
-      (a, b) = (try @term(part, left, deeper), try @term(part, right, deeper))
+      (a, b) = (try @term(line, left, deeper), try @term(line, right, deeper))
       (try difference_sort(a.0, b.0), a.1 - b.1)
     }
   }
@@ -209,7 +216,7 @@ fn World.value(self, part: Part, name: Name, visiting: [(Part, Name)]) -> (Sort,
 }
 
 fn World.floored(self, part: Part, name: Name, wanted: ModelUnit) -> Int? {
-  (sort, value) = try @value(part, name, [])
+  (sort, value) = try @value(part, part, name, [])
   (wanted_sort, zero) = @sort_and_zero(part, wanted)
   if sort == wanted_sort { (value - zero).floor_div(wanted.size) } else { none }
 }
@@ -252,6 +259,28 @@ test "a default formula matches the model in sections with their own inputs" (
 
   for written in [ModelUnit.delta_fahrenheit, ModelUnit.kpa, ModelUnit.barg] {
     world.settings[(owner, :y)] = :difference(:local(:x), :number(margin, written))
+    expect_as_modeled(world, Int.max_value())
+  }
+}
+
+// Nor do many have overrides that stack, skip a level, or name a section that isn't around them.
+test "overrides match the model in sections with their own inputs" (
+  inputs: [i8?; 5],
+  air: Map<Part, AirKilopascals>,
+  is_default_at_top: Bool,
+  named_by_valve: Part,
+  named_by_b: Part,
+) {
+  var world = World { settings: Map(), air }
+  world.settings[(:top, :x)] = :single(:number(9, :barg))
+  for index, part in Part.all {
+    if inputs[index] is some(n) { world.settings[(part, :x)] = :single(:number(n, :kpag)) }
+  }
+
+  owner = if is_default_at_top { Part.top } else { Part.wells }
+  world.settings[(owner, :y)] = :sum(:local(:x), :number(1, :kpa))
+  for (part, named) in [(Part.a, Part.wells), (Part.b, named_by_b), (Part.valve, named_by_valve)] {
+    world.settings[(part, :y)] = :sum(:dotted(named, :y), :number(10, :kpa))
     expect_as_modeled(world, Int.max_value())
   }
 }

@@ -50,3 +50,69 @@ test "controllers need their sections, and names of their own" {
     "template:7: PLC.conf clashes with a file from line 5",
   ]
 }
+
+// Sections that are each inside the one before, and then one beside them.
+table Part  | path: Str {
+  all_wells | "w"
+  hill      | "w.hill"
+  well      | "w.hill.a"
+  valve     | "w.hill.a.valve"
+  other     | "w.b"
+}
+
+table Definition | text: Str {
+  gauge          | "14 barg"
+  from_input     | "x - 1 bar"
+  needing_air    | "min(14 barg, 20 bara)"
+  dividing       | "1 barg + 1 bar * 1 bar / (x - 0 barg)"
+  built          | "w.p + 1 bar"
+}
+
+type Few = Int where 0 <= it <= 2
+data Lines { p: Definition?, x: Few?, air: Few? }
+
+// Gives the controller's file, or none if the export is blocked.
+fn exported(sections: [Lines; 5], target: Part, extra: (Part, Text)?) -> Text? {
+  var text = ""
+  for index, part in Part.all {
+    lines = sections[index]
+    text.add("[{part.path}]\n")
+    if lines.p is some(p) { text.add("p = {p.text}\n") }
+    if lines.x is some(x) { text.add("x = {x} barg\n") }
+    if lines.air is some(air) { text.add("air_pressure = {90 + air} kPaa\n") }
+    if extra is some((owner, line)) and owner == part { text.add("{line}\n") }
+  }
+
+  (settings, unreadable) = plant.parse(text)
+  (blocks, wrong) = template.parse("[plc for {target.path}]\nP = p in kPag, round floor")
+  expect unreadable.is_empty() and wrong.is_empty()
+  some(make(settings, blocks).controllers[0].text()) catch _ { none }
+}
+
+fn expect_naming_changes_nothing(sections: [Lines; 5]) {
+  for index, part in Part.all {
+    (parent, some(_)) = part.path.cut_last('.') else continue
+    if sections[index].p is not none { continue }
+    for target in Part.all {
+      expect exported(sections, target, (part, "p = {parent}.p"))
+        == exported(sections, target, none)
+    }
+  }
+}
+
+test "an override that only names its default exports the same as no override" (
+  default_p: Definition,
+  drawn: [Lines; 5],
+) {
+  var sections = drawn
+  sections[0].p = default_p
+  expect_naming_changes_nothing(sections)
+}
+
+test "naming a default changes nothing where only one section can work it out" {
+  var sections = [Lines { p: none, x: none, air: none }; 5]
+  sections[0].p = each(Definition.all)
+  sections[4].x = 0
+  sections[each(1..=3)] = Lines { p: none, x: 2, air: 1 }
+  expect_naming_changes_nothing(sections)
+}
