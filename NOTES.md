@@ -18,9 +18,6 @@
 - **Does anyone write in an export by hand?** A controller's file that was edited stops the next
   export, since it can't be told from someone else's. But notes that were added to review.txt are
   replaced with it. A checksum in the review could make those stop the export too.
-- **Should a gauge pressure keep its number when another section uses it?** Here it keeps its
-  absolute pressure. So if `[wells]` has `p = 14 barg` in 1 bara of air, a well with 0.9 bara exports
-  14 barg if it inherits `p`, but 15.1 barg for `p = wells.p + 1 bar`. The alternative is 15 barg.
 - **Does anyone write a comma inside a number?** It's an error everywhere but in `min` and `max`,
   where it separates values, so `min(1,500 ppm, x)` is at most 500 ppm. Requiring a space between
   that comma and a digit would catch it, but would refuse `min(1,2)`.
@@ -37,7 +34,9 @@
    declared. If I declared no rounding, it isn't rounded.
 4. A number outside its limits is never exported. It blocks the whole export, as any mistake does.
 5. A section's own setting wins over a default, and the nearest default wins over a farther one. An
-   inherited formula uses the values of the section that inherits it.
+   inherited formula uses the values of the section that inherits it, and so does a default that an
+   override builds on. An override that only names the default that it replaces, as `p = wells.p`
+   does, exports the same numbers as leaving that line out.
 6. The review copy shows the very numbers that are in the controller files, each beside what I wrote.
 7. An export is never half old and half new, and never destroys a file that it didn't write.
 
@@ -51,8 +50,10 @@
   twice.
 - Lines that can't be parsed are reported first, and the other checks wait until there are none.
 - A setting has to work where it's written, even if nothing uses it. But a default that lacks a name
-  or an air pressure there need only work in one section that inherits it, and wherever it's used.
-- An override can't refer to itself. To build on a default, name its section, as in `wells.flow`.
+  or an air pressure there need only work in one section that inherits it or builds on it, and
+  wherever it's used. By rule 5, an override that only names the default that it replaces need only
+  work where it's used.
+- A default counts as used when an override that builds on it is used.
 - A gauge pressure is measured from the air of the section that has it, even when another uses it.
   A field's gauge unit counts from the air of its controller's section. So 5 barg from a section
   with 0.9 bara of air is exported as 4.9 barg by a controller whose section has 1 bara.
@@ -67,7 +68,9 @@
   errors.
 - The review cuts a converted value four digits after the exported ones, and marks the cut with
   `...`. It lists inputs from other sections, and the air pressure of their gauge numbers, but not
-  their other inputs. A row with a cell of over 100 bytes isn't lined up with the rest.
+  their other inputs or the defaults that they build on. An exported setting's defaults are listed
+  with their inputs, whichever section it's from. A row with a cell of over 100 bytes isn't lined up
+  with the rest.
 - `--out` names a new folder in an existing one, an empty folder, or an earlier export, and not `.`
   or a link. An earlier export is replaced whole. It's refused if it holds an input, a file that its
   review copy doesn't name, or a controller's file that differs from the review, as one that was

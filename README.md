@@ -54,6 +54,27 @@ A difference can be added to a temperature or a pressure, and two of those can b
 can't be added or multiplied, so 10 % above a gauge pressure is `p + 10 % * (p - 0 barg)`. Gauge and
 absolute pressures convert only in a section that sets or inherits `air_pressure`.
 
+### Building on a default
+
+    [wells]
+    max_t = 240 degC
+    alarm = max_t - 10 delta_degC
+
+    [wells.w2]
+    max_t = 200 degC
+    alarm = wells.alarm - 5 delta_degC   # This is 185 degC. Without the line, it would be 190.
+
+A formula builds on a default when it has a dotted name that ends in the setting's own name, and
+whose section is around the one where the line is written, at any distance. That name means the
+formula in force in the named section, worked out with the values and the air pressure of the
+section that has or inherits the override. So `p = wells.p + 1 bar` on 14 barg is 15 barg, whatever
+the well's air. Overrides can stack, and each applies once, but a circle is an error. The review
+lists the default and its inputs under "Using".
+
+Any other dotted name, and every one in the template, has the value that it has in the section that
+it names. In w2, `spare = wells.alarm` would be 230 degC, and a gauge pressure that's named that way
+keeps its absolute pressure.
+
 ## Template
 
     [wellhead for wells.*]
@@ -83,7 +104,8 @@ handed over to be saved. They're about runs that finish, and don't rule out a cr
 Proved:
 
 - **Inheritance.** A section's own setting wins, and then the nearest default. An inherited formula
-  takes its plain names and its air pressure from the section that inherits it.
+  takes its plain names and its air pressure from the section that inherits it. So does a default
+  that an override builds on, and any other dotted name is worked out in the section that it names.
 - **Formulas.** A whole formula, with its `min`, `max`, negations and powers, gives the exact value
   and the right kind. Apart from the caps on size, its arithmetic is refused only if it makes no
   sense. Moving the zero of temperatures or pressures, by any whole number of kelvins or pascals,
@@ -96,7 +118,8 @@ Proved:
   it's outside them, or needs a rounding that wasn't declared.
 - **Blocking.** An export has every controller and field of the template, and no others. Nothing is
   saved if one field fails, a block matches no section, a setting works in no section, or a line was
-  reported as unreadable. `check` writes no file.
+  reported as unreadable. The one setting that needn't work anywhere is an override that only names
+  the default that it replaces. `check` writes no file.
 - **Text.** A controller's file has one `FIELD=number` line for each field, in order, and each number
   has the right sign, digits and point. The review has a table for each controller, whose cells have
   that same text beside the setting's original and its converted value. Writing out that unrounded
@@ -108,6 +131,7 @@ Only tested:
   zeros, and the original text that's kept for the review.
 - That a valid plant is accepted, that circular formulas and clashing file names are refused, and the
   caps on size.
+- That adding a line such as `p = wells.p`, which only names its default, changes no export.
 - The layout of the review's tables, including that no row is left out, its other columns and lists,
   the warnings and the messages.
 - Saving. Kills, power cuts, failing disks and two exports at once are simulated, to test that the

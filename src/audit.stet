@@ -3,10 +3,11 @@ import ./plant { Place, Plant, SectionId, SettingId }
 import ./resolver { Fault, Resolver }
 import ./syntax { Problem }
 
-// Whether the setting has a value in its own section, or in one that inherits it.
+// Whether the setting has a value in its own section, or in one that inherits it or builds on it.
 spec fn works_somewhere(values: Resolver, setting: SettingId) -> Bool {
   values.plant.setting_at(setting) is some(written) and any section: SectionId {
-    values.plant.in_force(section, written.name) == setting
+    values.plant.in_force(section, written.name) is some(in_force)
+      and values.plant.leads_to(in_force, setting)
       and values.has_solved(Place { section, setting })
   }
 }
@@ -15,7 +16,9 @@ pub fn find_faults(edit values: Resolver) -> List<Fault> {
   claim values.extends(old values)
   claim if result.is_empty() {
     every id: SettingId {
-      if values.plant.setting_at(id) is not none { works_somewhere(values, id) }
+      if values.plant.setting_at(id) is not none {
+        works_somewhere(values, id) or values.plant.restates_default(id)
+      }
     }
   }
 
@@ -28,10 +31,15 @@ pub fn find_faults(edit values: Resolver) -> List<Fault> {
 }
 
 // A setting has to work where it's written. The exception is a default that needs something from
-// the sections that inherit it, which has to work in at least one of those.
+// the sections that inherit it or build on it, which has to work in at least one of those.
 fn find_fault(edit values: Resolver, setting: SettingId) -> Fault? {
   claim values.extends(old values)
-  claim if result is none { works_somewhere(values, setting) }
+  claim if result is none {
+    works_somewhere(values, setting) or values.plant.restates_default(setting)
+  }
+
+  // Such a line has to export the same as no line, and its default is checked in its own right.
+  if values.plant.restates_default(setting) { return none }
 
   written = values.plant.setting(setting)
   var fault = try fault_at(edit values, Place { section: written.section, setting })
@@ -41,12 +49,24 @@ fn find_fault(edit values: Resolver, setting: SettingId) -> Fault? {
   // is kept, and since this goes level by level, it's from the deepest section, which lacks the
   // least.
   var sections: List<SectionId> = [written.section], next = 0
+  var built_on_it = Set.of([setting])  // An override is reached after the defaults that it names.
   while next < sections.size {
+    invariant values.extends(old values)
+    invariant every id in built_on_it { values.plant.leads_to(id, setting) }
+
     for section in values.plant.children(sections[next]) {
-      if values.plant.find_setting(section, written.name) != setting { continue }
+      invariant values.extends(old values)
+      invariant every id in built_on_it { values.plant.leads_to(id, setting) }
+
+      sections.push(section)
+      in_force = values.plant.find_setting(section, written.name) else panic("it has a default")
+      if not built_on_it.has(in_force) {
+        if not values.plant.defaults_of(in_force).any(base => built_on_it.has(base)) { continue }
+        built_on_it.add(in_force)
+      }
+
       in_heir = try fault_at(edit values, Place { section, setting })
       if fault.is_incomplete { fault = in_heir }
-      sections.push(section)
     }
 
     next += 1

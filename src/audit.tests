@@ -15,6 +15,41 @@ test "a default may need what only its subsections have" {
   expect problems_in("[w]\np = min(5 barg, 7 bara)\n[w.a]\nair_pressure = 1 bara").is_empty()
 }
 
+test "a default need only work for an override that builds on it" {
+  for heirs in [
+    "[w.a]\ntrip = w.trip + 1\nrated = 2",
+    "[w.a]\ntrip = w.trip + 1\n[w.a.v]\nrated = 2",
+    "[w.a]\ntrip = w.trip + 1\n[w.a.v]\ntrip = w.a.trip + 1\nrated = 2",
+    "[w.a]\ntrip = 5\n[w.a.v]\ntrip = w.trip + 1\nrated = 2",
+    "[w.a.v]\ntrip = w.a.trip + 1\nrated = 2",
+  ] {
+    expect problems_in("[w]\ntrip = rated\n{heirs}").is_empty()
+  }
+
+  with_air = "[w.a]\nair_pressure = 1 bara\np = w.p + 1 bar"
+  expect problems_in("[w]\np = min(5 barg, 7 bara)\n{with_air}").is_empty()
+}
+
+test "no other dotted name excuses a default" {
+  for others in [
+    "[w.a]\ntrip = 5\nother = w.trip\nrated = 2",
+    "[x]\ntrip = w.trip\nrated = 2",
+    "[w.a]\ntrip = 5\n[w.a.v]\ntrip = w.a.trip + 1\nrated = 2",
+  ] {
+    expect problems_in("[w]\ntrip = rated\n{others}")
+      == ["2: trip: there's no setting named `rated`"]
+  }
+}
+
+test "an override has to work, unless it only names the default that it replaces" {
+  working = "[w]\ntrip = rated\n[w.a]\nrated = 2\n[w.spare]"
+  expect problems_in("{working}\ntrip = w.trip").is_empty()
+  expect problems_in("{working}\ntrip = w.trip + 1")
+    == ["2: trip in [w.spare]: there's no setting named `rated`"]
+  expect problems_in("{working}\ntrip = 5\n[w.spare.v]\ntrip = w.trip")
+    == ["2: trip in [w.spare.v]: there's no setting named `rated`"]
+}
+
 test "a default that works nowhere is reported with what's really missing" {
   expect problems_in("[w]\ntrip = rated + margn\n[w.a]\nrated = 2\nmargin = 1")
     == ["2: trip in [w.a]: there's no setting named `margn`"]

@@ -108,6 +108,13 @@ fn Formula.read_named(edit self, edit input: Scanner) {
   syntax.expect_token(edit input, ")")
 }
 
+// Returns none unless the whole formula is one name.
+pub fn Formula.lone_reference(self) -> Str? {
+  claim if result is not none { @steps.size == 1 }
+
+  if @steps is [:reference(index)] { @references[index] } else { none }
+}
+
 pub spec fn Formula.has_gauge_number(self) -> Bool {
   any step in @steps {
     step is :literal(_, written) and written.kind == :reading(:gauge)

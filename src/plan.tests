@@ -42,6 +42,11 @@ test "a misspelled override is warned of" {
     == ["plc.conf: F=1\n", "warning:5: no controller uses w.a.flwo"]
 }
 
+test "a dotted name in the template never builds on a default" {
+  settings = "[w]\nx = 5\np = x\n[w.a]\nx = 2\np = w.p + 1"
+  expect outcome(settings, "[plc for w.a]\np = w.p\nQ = p, max w.p") == ["plc.conf: p=5\nQ=3\n"]
+}
+
 test "controllers need their sections, and names of their own" {
   template_text = "[a for x]\nN = n\n[b for w.*]\nN = n\n[plc]\nN = n\n[PLC for w]\nN = n"
   expect outcome("n = 1\n[w]", template_text) == [

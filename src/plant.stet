@@ -58,6 +58,7 @@ pub spec fn Plant.parent(self, id: SectionId) -> SectionId? { @sections.get(Int(
 // Whether `inner` is `outer`, or is nested in it at any depth.
 spec fn Plant.is_within(self, inner: SectionId, outer: SectionId) -> Bool {
   decreases max(Int(inner), 0)
+  claim if result { Int(outer) <= Int(inner) }
 
   inner == outer or (@parent(inner) is some(parent) and @is_within(parent, outer))
 }
@@ -65,6 +66,7 @@ spec fn Plant.is_within(self, inner: SectionId, outer: SectionId) -> Bool {
 // The setting of that name that's in force in a section. `find_setting` claims what that means.
 pub spec fn Plant.in_force(self, id: SectionId, name: Str) -> SettingId? {
   decreases max(Int(id), 0)
+  claim if result is some(found) { 0 <= @section_number(found) <= Int(id) }
 
   section = try @sections.get(Int(id))
   section.own_settings.get(name) else @in_force(try section.parent, name)
@@ -94,6 +96,45 @@ pub spec fn Plant.place_of(self, from: SectionId, reference: Str) -> Place? {
       Place { section, setting: try @in_force(section, name) }
     }
   }
+}
+
+// The default that a name in a setting's formula builds on. That takes a dotted name that ends in
+// the setting's own, and whose section is around the one where the setting is written.
+spec fn Plant.default_named(self, id: SettingId, reference: Str) -> SettingId? {
+  opaque
+
+  setting = try @setting_at(id)
+  (path, some(name)) = reference.cut_last('.') else return none
+  named = try @section_at(path.parts('.'))
+  is_around = @is_within(try @parent(setting.section), named)
+  if name == setting.name and is_around { @in_force(named, name) } else { none }
+}
+
+spec fn Plant.builds_on(self, id: SettingId, base: SettingId) -> Bool {
+  opaque
+
+  claim if result { 0 <= @section_number(base) < @section_number(id) }
+
+  @setting_at(id) is some(setting)
+    and any reference in setting.formula.references { @default_named(id, reference) == base }
+}
+
+// Whether a setting is `base`, or builds on it through any number of overrides.
+pub spec fn Plant.leads_to(self, id: SettingId, base: SettingId) -> Bool {
+  decreases max(@section_number(id), 0)
+
+  id == base or any next: SettingId { @builds_on(id, next) and @leads_to(next, base) }
+}
+
+// A section has a lower number than those inside it, which is why a stack of overrides has an end.
+spec fn Plant.section_number(self, id: SettingId) -> Int { Int(@setting_at(id)?.section else top) }
+
+// What a name means in the formula at a place.
+pub spec fn Plant.input_of(self, place: Place, reference: Str) -> Place? {
+  opaque
+
+  base = @default_named(place.setting, reference) else return @place_of(place.section, reference)
+  Place { section: place.section, setting: base }
 }
 
 // The settings that come before any header are in this section, which has no name.
@@ -236,6 +277,67 @@ pub fn Plant.locate(self, from: SectionId, reference: Str) -> Place? {
   }
 
   Place { section, setting: try @find_setting(section, name) }
+}
+
+// Finds what a name means in a formula. A default that the formula builds on is worked out in the
+// same section as the formula, as if it were inherited.
+pub fn Plant.locate_input(self, place: Place, reference: Str) -> Place? {
+  claim result == @input_of(place, reference)
+
+  base = @find_default(place.setting, reference) else return @locate(place.section, reference)
+  Place { section: place.section, setting: base }
+}
+
+fn Plant.find_default(self, id: SettingId, reference: Str) -> SettingId? {
+  claim result == @default_named(id, reference)
+
+  setting = @setting(id)
+  (path, some(name)) = reference.cut_last('.') else return none
+  if name != setting.name { return none }
+  named = try @find_section(path)
+  if @is_around(named, setting.section) { @find_setting(named, name) } else { none }
+}
+
+fn Plant.is_around(self, outer: SectionId, inner: SectionId) -> Bool {
+  claim result == (@parent(inner) is some(parent) and @is_within(parent, outer))
+
+  var id = inner
+  while @section(id).parent is some(next) {
+    invariant (@parent(id) is some(parent) and @is_within(parent, outer))
+      == (@parent(inner) is some(parent) and @is_within(parent, outer))
+
+    if next == outer { return true }
+    id = next
+  }
+
+  false
+}
+
+// The defaults that a setting's formula builds on.
+pub fn Plant.defaults_of(self, id: SettingId) -> List<SettingId> {
+  claim every base in result { @builds_on(id, base) }
+
+  @setting(id).formula.references.filter_map(reference => @find_default(id, reference))
+}
+
+// Whether a setting only names the default that it replaces, as `p = wells.p` does.
+pub fn Plant.restates_default(self, id: SettingId) -> Bool {
+  // In any section, that name then means just what would be inherited without the line.
+  claim if result {
+    @setting_at(id) is some(written)
+      and written.formula.lone_reference() is some(name)
+      and @parent(written.section) is some(around)
+      and @in_force(around, written.name) is some(replaced)
+      and every section: SectionId {
+        @input_of(Place { section, setting: id }, name) == Place { section, setting: replaced }
+      }
+  }
+
+  setting = @setting(id)
+  setting.formula.lone_reference() is some(reference)
+    and @find_default(id, reference) is some(base)
+    and @section(setting.section).parent is some(parent)
+    and @find_setting(parent, setting.name) == base
 }
 
 pub fn Plant.path(self, section: SectionId) -> Text {

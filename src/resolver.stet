@@ -78,7 +78,7 @@ fn find_inputs(plant: Plant, place: Place) -> Pending {
   setting = plant.setting(place.setting)
   var inputs = List<Place>()
   for reference in setting.formula.references {
-    inputs.push(plant.locate(place.section, reference) else fail Fault {
+    inputs.push(plant.locate_input(place, reference) else fail Fault {
       place,
       message: "there's no setting named `{reference}`",
       is_incomplete: not reference.has('.'),

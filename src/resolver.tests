@@ -23,6 +23,21 @@ test "a dotted name has the value that it has in its own section" {
   expect outcome(text, "p.z") == "37"
 }
 
+test "only an override's own name, in a section around its line, builds on a default" {
+  text = "[w]\nx = 1\ny = x * 10\n[w.a]\nx = 2\ny = w.y + 1\nz = w.y\n[p]\nx = 3\ny = w.y + w.a.y"
+  expect outcome(text, "w.a.y") == "21"
+  expect outcome(text, "w.a.z") == "10"
+  expect outcome(text, "p.y") == "31"
+  expect outcome("y = 1\n[w]\ny = w.y + 1\n[w.a]", "w.a.y")
+    == "3: the formulas refer to themselves: w.y -> w.y"
+  expect outcome("[w.a]\ny = w.y", "w.a.y") == "2: there's no setting named `w.y`"
+}
+
+test "an air pressure can build on its default" {
+  text = "[w]\nair_pressure = 1 bara\np = 2 barg\n[w.a]\nair_pressure = w.air_pressure - 0.1 bar"
+  expect outcome(text, "w.a.p") == "290000"
+}
+
 test "a gauge pressure is measured from the air of its own section" {
   text = """
     air_pressure = 1 bara

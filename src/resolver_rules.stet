@@ -44,9 +44,7 @@ spec fn Pending.lists_needs(self, plant: Plant) -> Bool {
   needs_air = setting.formula.has_gauge_number() and setting.name != air_name
   @air == (if needs_air { plant.place_of(@place.section, air_name) } else { none })
     and @inputs.size == references.size
-    and every at in 0..references.size {
-      plant.place_of(@place.section, references[at]) == @inputs[at]
-    }
+    and every at in 0..references.size { plant.input_of(@place, references[at]) == @inputs[at] }
 }
 
 spec fn Pending.need(self, at: Int) -> Place? {

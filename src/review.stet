@@ -2,7 +2,7 @@
 import unicode
 import ./conversion
 import ./plan { Controller, Plan, Row }
-import ./plant { Place, Plant }
+import ./plant { Place, Plant, SectionId }
 import ./resolver
 import ./template { Field }
 
@@ -158,6 +158,8 @@ fn inputs(settings: Plant, controller: Controller) -> List<Place> {
     }
   }
 
+  // An exported setting shares its section and its name with the defaults that it builds on.
+  exported_names = Set.of(exported.map(place => section_and_name(settings, place)))
   var next = 0
   while next < found.size {
     place = found[next]
@@ -165,7 +167,9 @@ fn inputs(settings: Plant, controller: Controller) -> List<Place> {
 
     // An input from another section is followed only to its air pressure, or every controller that
     // uses a total would list the whole plant.
-    needs: List<Place> = if place.section == controller.section or exported.has(place) {
+    is_followed =
+      place.section == controller.section or exported_names.has(section_and_name(settings, place))
+    needs: List<Place> = if is_followed {
       resolver.inputs_of(settings, place)
     } else if resolver.air_of(settings, place) is some(air) {
       [air]
@@ -181,6 +185,10 @@ fn inputs(settings: Plant, controller: Controller) -> List<Place> {
   }
 
   found.split_off(exported.size)
+}
+
+fn section_and_name(settings: Plant, place: Place) -> (SectionId, Text) {
+  (place.section, settings.setting(place.setting).name)
 }
 
 // The settings that a field's unit and limits depend on.

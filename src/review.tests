@@ -158,9 +158,21 @@ fn review_of(settings_text: Str, template_text: Str) -> Text {
 
 test "the review shows why 14 barg and 1 bar come to 15.1 barg" {
   settings =
-    "air_pressure = 1 bara\n[w]\np = 14 barg\n[w.a]\nair_pressure = 0.9 bara\np = w.p + 1 bar"
-  review = review_of(settings, "[plc for w.a]\nP = p in barg, decimals 1")
+    "air_pressure = 1 bara\n[w]\np = 14 barg\n[w.a]\nair_pressure = 0.9 bara\nq = w.p + 1 bar"
+  review = review_of(settings, "[plc for w.a]\nQ = q in barg, decimals 1")
   expect review.contains(" 15.1 ") and review.contains(" 0.9 bara ") and review.contains(" 1 bara ")
+}
+
+test "another section's override is exported with its defaults and their inputs" {
+  settings = "[w]\np = x + 1\n[w.hill]\np = w.p + 10\n[w.hill.a]\nx = 2\np = w.hill.p + 100"
+  using = """
+    Using
+      p in [w.hill.a]  w.p + 10  line 4, inherited from [w.hill]
+      p in [w.hill.a]  x + 1     line 2, inherited from [w]
+      x in [w.hill.a]  2         line 6
+
+    """
+  expect review_of(settings, "[plc]\nP = w.hill.a.p").ends_with(using)
 }
 
 type AirKilopascals = Int where 80 <= it <= 105
