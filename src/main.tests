@@ -216,6 +216,46 @@ test "a circle through a default is an error" with scenarios {
   })
 }
 
+test "a number with a comma isn't taken for two values" with scenarios {
+  (settings, fields) = each(
+    ("opening = 80 %\nv = min(92,5 %, opening)", "[valve]\nV = v in %, decimals 1, min 0, max 100"),
+    ("x = 1200 ppm\ndose = min(1,500 ppm, x)", "[dosing]\nDOSE = dose in ppm"),
+  )
+  with_inputs(settings, fields, () => {
+    expect run_command("check settings template") == CommandResult {
+      exit_code: 1,
+      stderr: "settings:2: error: a comma between two digits is unclear; write a decimal point, "
+        + "leave out a thousands separator, or put a space after a comma between values\n"
+        + "plantset: the export is blocked by 1 error\n",
+    }
+  })
+}
+
+test "a comma between values, or in a comment, is allowed" with scenarios {
+  settings = """
+    a = 1200 ppm   # It was 1,250 ppm.
+    b = 900 ppm
+    dose = min(a,b) * max(1, 2)
+    """
+  fields = "[dosing]\nDOSE = dose in ppm"
+  stdout = """
+    Review copy from plantset
+
+    == dosing.conf, for the top level
+
+    Field  Setting  Original              Converted  Exported  Unit  Rounding  Min  Max  From
+    DOSE   dose     min(a,b) * max(1, 2)       1800      1800  ppm   -         -    -    line 3
+
+    Using
+      a  1200 ppm  line 1
+      b  900 ppm   line 2
+
+    """
+  with_inputs(settings, fields, () => {
+    expect run_command("check settings template") == CommandResult { stdout }
+  })
+}
+
 // Changes one character, or cuts the text there.
 fn damaged(text: Str, position: u16, new_character: Char?) -> Text {
   index = Int(position) % text.size
