@@ -146,3 +146,38 @@ test "each two operators group as they should, on either side" {
     }
   }
 }
+
+fn is_refused_for_a_comma(text: Str) -> Bool {
+  var input = scan.new(text)
+  _ = read_formula(edit input) catch mistake { return mistake.message.contains("comma") }
+  false
+}
+
+test "no number can be written with a comma, anywhere in a formula" (left: Tree, right: Tree) {
+  for operator in Operator.all {
+    text = Tree.pair(left, operator, right).text()
+    for at, byte in text.bytes {
+      if byte == '.' {
+        expect is_refused_for_a_comma("{text[..at]},{text[at + 1..]}")
+      }
+
+      if byte.is_digit() {
+        expect is_refused_for_a_comma("{text[..at + 1]},000{text[at + 1..]}")
+      }
+    }
+  }
+}
+
+test "a comma is refused just if it has a digit directly on each side" {
+  for text in ["min(1,2)", "min(1, 2,3)", "min(p1,2)", "min(3 m2,4 m2)", "min(1e1,5, 2)"] {
+    expect is_refused_for_a_comma(text)
+  }
+
+  for text in [
+    "min(1, 2)", "min(1 ,2)", "min(a,b)", "min(p1,p2)", "min(a,2)", "min(1,-2)", "min(1 m,2 m)",
+  ] {
+    var input = scan.new(text)
+    _ = read_formula(edit input)
+    expect input.is_at_end()
+  }
+}

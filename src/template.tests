@@ -60,5 +60,12 @@ test "every wrong line is reported" {
   ]
 }
 
+test "no number in a field can be written with a comma" (before: u8, after: u16) {
+  for field in ["x in N", "x in N m", "x, decimals N", "x, min N", "x, max -N m, round floor"] {
+    expect problems_in("[plc]\nX = {field.replace("N", "1")}").is_empty()
+    expect problems_in("[plc]\nX = {field.replace("N", "{before},{after}")}").size == 1
+  }
+}
+
 expect problems_in("# nothing") == ["1: there are no controllers"]
 expect problems_in("[a]\n[b]\nX = x") == ["1: a has no fields"]
