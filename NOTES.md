@@ -18,9 +18,6 @@
 - **Does anyone write in an export by hand?** A controller's file that was edited stops the next
   export, since it can't be told from someone else's. But notes that were added to review.txt are
   replaced with it. A checksum in the review could make those stop the export too.
-- **Does anyone write a comma inside a number?** It's an error everywhere but in `min` and `max`,
-  where it separates values, so `min(1,500 ppm, x)` is at most 500 ppm. Requiring a space between
-  that comma and a digit would catch it, but would refuse `min(1,2)`.
 - **Should a gauge pressure have a floor where there's no air pressure?** None is assumed, so
   `-5 barg` is exported there unless the field has a minimum.
 
@@ -39,6 +36,7 @@
    does, exports the same numbers as leaving that line out.
 6. The review copy shows the very numbers that are in the controller files, each beside what I wrote.
 7. An export is never half old and half new, and never destroys a file that it didn't write.
+8. A number written with a comma is never exported as some other number.
 
 ## Other rules
 

@@ -35,6 +35,9 @@ A section inherits from the sections around it, and an inherited formula uses th
 section that inherits it. A dotted name, such as `wells.w1.design_pressure`, starts from the top.
 Formulas have `+ - * /`, whole powers with `^`, parentheses, `min(…)` and `max(…)`.
 
+In a formula, a comma directly between two digits is an error. Write `92.5` and `1500`, and put a
+space after a comma between values: `min(1,2)` is refused, while `min(1, 2)` and `min(a,b)` are fine.
+
 A unit follows its number and has no spaces, as in `4.2 kJ/(kg*K)`. So put a space before an
 operator that follows one: `8 m/h` is a speed, and `8 m / h` divides by a setting named `h`.
 
@@ -128,7 +131,7 @@ Proved:
 Only tested:
 
 - Reading both files, including the numbers, the operators' precedence, the units' kinds, sizes and
-  zeros, and the original text that's kept for the review.
+  zeros, the refusal of a comma in a number, and the original text that's kept for the review.
 - That a valid plant is accepted, that circular formulas and clashing file names are refused, and the
   caps on size.
 - That adding a line such as `p = wells.p`, which only names its default, changes no export.

@@ -37,13 +37,15 @@ test "a file from another editor reads the same" {
 }
 
 test "every wrong line is reported" {
-  text = "a = 1\na = 2\n[w]\nb = 1,5 bar\nc = 1\n[w]\nc = 2\n[x.]\n3 = 4\nd 5"
+  text = "a = 1\na = 2\n[w]\nb = 1,5 bar\nc = 1\n[w]\nc = 2\n[x.]\n3 = 4\nd 5\ne = 1, 5 bar"
   expect problems_in(text) == [
     "2: a is already set on line 1",
-    "4: expected the end of the line, but found `,5 bar`",
+    "4: a comma between two digits is unclear; write a decimal point, "
+      + "leave out a thousands separator, or put a space after a comma between values",
     "6: [w] already began on line 3",
     "8: expected a name after the dot, but found `]`",
     "9: expected a setting's name or a [section], but found `3 = 4`",
     "10: expected `=`, but found `5`",
+    "11: expected the end of the line, but found `, 5 bar`",
   ]
 }
