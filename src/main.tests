@@ -256,6 +256,29 @@ test "a comma between values, or in a comment, is allowed" with scenarios {
   })
 }
 
+test "a long row keeps its unit, its rounding, its limits and its line" with scenarios {
+  settings = """
+    level = 55 %
+    inflow = 101 t/h + 102 t/h + 103 t/h + 104 t/h + 105 t/h + 106 t/h + 107 t/h + 108 t/h + 109 t/h + 110 t/h + 111 t/h + 112 t/h
+    steam = 18 %
+    """
+  fields = "[separator]\nLEVEL = level in %\nINFLOW = inflow in kg/s, round floor, min 0, max 1440 t/h\nSTEAM = steam in %, max 100"
+  stdout = """
+    Review copy from plantset
+
+    == separator.conf, for the top level
+
+    Field  Setting  Original  Converted  Exported  Unit  Rounding  Min  Max  From
+    LEVEL  level    55 %             55        55  %     -         -    -    line 1
+    INFLOW  inflow  101 t/h + 102 t/h + 103 t/h + 104 t/h + 105 t/h + 106 t/h + 107 t/h + 108 t/h + 109 t/h + 110 t/h + 111 t/h + 112 t/h  355  355  kg/s  floor  0  400 (1440 t/h)  line 2
+    STEAM  steam    18 %             18        18  %     -         -    100  line 3
+
+    """
+  with_inputs(settings, fields, () => {
+    expect run_command("check settings template") == CommandResult { stdout }
+  })
+}
+
 // Changes one character, or cuts the text there.
 fn damaged(text: Str, position: u16, new_character: Char?) -> Text {
   index = Int(position) % text.size

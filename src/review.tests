@@ -222,3 +222,43 @@ test "a long formula or name doesn't widen the other rows" (part: LongPart, coun
   expect review.contains(terms) or review.contains(letters)
   expect files_described(review).get("plc.conf") == "P=3\n{field_name}=3\nQ=1.0\n"
 }
+
+// These lie on each side of the size at which a row stops being lined up.
+table CellSize     | bytes: Size {
+  short            | 12
+  medium           | 30
+  longest_lined_up | 100
+  shortest_wide    | 101
+  very_long        | 3000
+}
+
+// Each cell says where it belongs, so none can stand in for another.
+fn numbered_cells(sizes: [List<CellSize>]) -> List<List<Text>> {
+  List.filled_by(sizes.size, row => List.filled_by(sizes[row].size, column => {
+    label = "{row}.{column} °C"
+    label + "x".repeat(sizes[row][column].bytes - label.size)
+  }))
+}
+
+fn expect_cells_read_back(sizes: [List<CellSize>], aligned: [unicode.Align]) {
+  rows = numbered_cells(sizes)
+  lines = lay_out(rows, aligned).lines()
+  expect lines.size == rows.size
+  for at, line in lines {
+    shown = line.split_text("  ").map(cell => cell.trim()).filter(cell => not cell.is_empty())
+    expect shown.join("|") == rows[at].join("|")
+  }
+}
+
+test "any table shows every cell of every row, in order" (
+  sizes: List<List<CellSize>>,
+  aligned: List<unicode.Align>,
+) {
+  expect_cells_read_back(sizes, aligned)
+}
+
+test "a long cell loses nothing, whichever row and column it's in" {
+  var sizes = List.filled(3, List.filled(columns.size, CellSize.short))
+  sizes[each(0..3)][each(0..columns.size)] = each(CellSize.shortest_wide, CellSize.very_long)
+  expect_cells_read_back(sizes, alignments)
+}
