@@ -35,6 +35,7 @@
    override builds on. An override that only names the default that it replaces, as `p = wells.p`
    does, exports the same numbers as leaving that line out.
 6. The review copy shows the very numbers that are in the controller files, each beside what I wrote.
+   It shows every cell of every row, in order, however long.
 7. An export is never half old and half new, and never destroys a file that it didn't write.
 8. A number written with a comma is never exported as some other number.
 

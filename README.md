@@ -127,6 +127,8 @@ Proved:
   has the right sign, digits and point. The review has a table for each controller, whose cells have
   that same text beside the setting's original and its converted value. Writing out that unrounded
   value's digits is only tested.
+- **Layout.** Apart from spaces, each of the review's tables and "Using" lists is exactly its rows,
+  one to a line, with every cell, in order, however long. A field's row has a cell for each heading.
 
 Only tested:
 
@@ -135,8 +137,8 @@ Only tested:
 - That a valid plant is accepted, that circular formulas and clashing file names are refused, and the
   caps on size.
 - That adding a line such as `p = wells.p`, which only names its default, changes no export.
-- The layout of the review's tables, including that no row is left out, its other columns and lists,
-  the warnings and the messages.
+- The spaces in the review's tables, what its other columns say, which settings it lists under
+  "Using", the warnings and the messages.
 - Saving. Kills, power cuts, failing disks and two exports at once are simulated, to test that the
   folder holds one whole export. Other people's files in it are kept, and so are controllers' files
   that were edited by hand, unless the change comes while the new export is being flushed to disk

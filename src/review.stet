@@ -19,6 +19,9 @@ const widest_cell = 100
 
 pub fn text(made: Plan) -> Text {
   claim every controller in made.controllers { result.contains(table_text(made.plant, controller)) }
+  claim every controller in made.controllers {
+    result.contains(inputs_text(made.plant, controller))
+  }
 
   var review = "{title}\n"
   for controller in made.controllers {
@@ -69,21 +72,60 @@ fn table_text(settings: Plant, controller: Controller) -> Text {
 fn is_wide(row: [Text]) -> Bool { row.any(cell => cell.size > widest_cell) }
 
 // Lines up the rows, apart from any with a very long cell, to which all the rest would be padded.
+// Cells aren't escaped, since the parsers let no control character into them.
 fn lay_out(rows: [List<Text>], aligned: [unicode.Align]) -> Text {
-  lined_up = unicode.format_table(rows.filter(row => not is_wide(row)), aligned)
-  lines = lined_up.lines()
-  var laid_out = "", next = 0
+  // Apart from spaces, it's just a line for each row, with all of that row's cells, in order.
+  claim unspaced(result) == rows.flat_map(row => unspaced_cells(row) + "\n")
+
+  widths = column_widths(rows)
+  var laid_out = ""
   for at, row in rows {
-    if is_wide(row) {
-      laid_out.add(unicode.format_table(rows[at..at + 1], aligned))
-    } else {
-      laid_out.add("{lines[next]}\n")
-      next += 1
-    }
+    invariant unspaced(laid_out) == rows[..at].flat_map(done => unspaced_cells(done) + "\n")
+
+    laid_out.add(row_text(row, if is_wide(row) { [] } else { widths }, aligned))
   }
 
   laid_out
 }
+
+fn column_widths(rows: [List<Text>]) -> List<Int> {
+  var widths = List<Int>()
+  for row in rows {
+    if is_wide(row) { continue }
+    widths.grow_to(row.size, 0)
+    for at, cell in row { widths[at] = max(widths[at], unicode.display_width(cell)) }
+  }
+
+  widths
+}
+
+// A cell isn't padded if its column has no width, and nor is the end of the line.
+fn row_text(row: [Text], widths: [Int], aligned: [unicode.Align]) -> Text {
+  claim unspaced(result) == unspaced_cells(row) + "\n"
+
+  var line = ""
+  for at, cell in row {
+    invariant unspaced(line) == unspaced_cells(row[..at])
+
+    room = if widths.get(at) is some(width) { width - unicode.display_width(cell) } else { 0 }
+    (before, after) = if aligned.get(at) is some(:right) { (room, 0) } else { (0, room) }
+    add_spaces(edit line, before)
+    line.add(cell)
+    if at < row.size - 1 { add_spaces(edit line, after + 2) }
+  }
+
+  line + "\n"
+}
+
+fn add_spaces(edit line: Text, count: Int) {
+  claim unspaced(line) == unspaced(old line)
+
+  for _ in 0..count { line.push(' ') }
+}
+
+spec fn unspaced(text: [u8]) -> [u8] { text.filter(byte => byte != ' ') }
+
+spec fn unspaced_cells(row: [Text]) -> [u8] { row.flat_map(cell => unspaced(cell)) }
 
 // Whether a line of the table has this text under that heading.
 spec fn shows(headings: [Text], line: [Text], heading: Str, cell: [u8]) -> Bool {
@@ -93,6 +135,7 @@ spec fn shows(headings: [Text], line: [Text], heading: Str, cell: [u8]) -> Bool 
 // The headings, and then a line for each field.
 fn grid(settings: Plant, controller: Controller) -> List<List<Text>> {
   claim result.size == 1 + controller.rows.size
+  claim every line in result { line.size == columns.size }
 
   // Each has the very text that's in the controller's file, beside what was written and the value
   // before it was rounded.

@@ -262,3 +262,24 @@ test "a long cell loses nothing, whichever row and column it's in" {
   sizes[each(0..3)][each(0..columns.size)] = each(CellSize.shortest_wide, CellSize.very_long)
   expect_cells_read_back(sizes, alignments)
 }
+
+test "rows with no long cell are lined up as the library does it" (
+  sizes: List<List<CellSize>>,
+  aligned: List<unicode.Align>,
+) {
+  rows = numbered_cells(sizes.map(row => row.filter(size => size.bytes <= 100)))
+  expect lay_out(rows, aligned) == unicode.format_table(rows, aligned)
+}
+
+test "no input puts a control character in the review" {
+  both = "x = 1 m + y # c\ny = 2 m|[plc]\nX = x in 0.1 m, max 9 m"
+  control = each("\u{0}", "\t", "\u{b}", "\u{c}", "\r", "\u{1b}", "\u{85}", "\u{202e}")
+  for at in 0..=both.size {
+    damaged = "{both[..at]}{control}{both[at..]}"
+    (settings_text, some(template_text)) = damaged.cut('|') else panic("it has both files")
+    (settings, unreadable) = plant.parse(settings_text)
+    (blocks, wrong) = template.parse(template_text)
+    if not (unreadable + wrong).is_empty() { continue }
+    expect not text(plan.make(settings, blocks)).contains(control)
+  }
+}
