@@ -2,24 +2,7 @@
 
 ## Open questions about the spec
 
-- **Do limits apply before rounding, or after?** The spec says that an exported number outside its
-  limits blocks the export, so they apply after. With a maximum of 100, a value of 100.4 that rounds
-  to 100 is exported, and a value of 99.5 with a maximum of 99.9 that rounds to 100 is not.
-- **What does a plain `bar` or `K` mean?** The spec doesn't say. Here `bar` is a pressure
-  difference, so a pressure has to say `bara` or `barg`. `K` is a temperature, so a difference has
-  to say `delta_K`.
-- **Is 1.1 times a pressure measured from the air or from vacuum?** The two differ, so the program
-  refuses to guess, and the formula has to say which zero it means.
-- **May another program write in the export's folder during an export?** The folder is examined
-  before the new files are written and again after, but they're then flushed to disk before the swap.
-  A file that arrives in that time, about half of a small export's run, is lost, against rule 7.
-  Ruling that out would take write access to the folder around `--out`, which the program doesn't
-  have, so that it could examine the old folder after the swap.
-- **Does anyone write in an export by hand?** A controller's file that was edited stops the next
-  export, since it can't be told from someone else's. But notes that were added to review.txt are
-  replaced with it. A checksum in the review could make those stop the export too.
-- **Should a gauge pressure have a floor where there's no air pressure?** None is assumed, so
-  `-5 barg` is exported there unless the field has a minimum.
+None.
 
 ## Rules that must always hold
 
@@ -36,7 +19,8 @@
    does, exports the same numbers as leaving that line out.
 6. The review copy shows the very numbers that are in the controller files, each beside what I wrote.
    It shows every cell of every row, in order, however long.
-7. An export is never half old and half new, and never destroys a file that it didn't write.
+7. An export is never half old and half new, and never destroys a file that it didn't write,
+   provided that nothing but plantset writes in the folder during the export.
 8. A number written with a comma is never exported as some other number.
 
 ## Other rules
@@ -56,9 +40,14 @@
 - A gauge pressure is measured from the air of the section that has it, even when another uses it.
   A field's gauge unit counts from the air of its controller's section. So 5 barg from a section
   with 0.9 bara of air is exported as 4.9 barg by a controller whose section has 1 bara.
+- Limits apply after rounding. With a maximum of 100, a value of 100.4 that rounds to 100 is
+  exported, and a value of 99.5 with a maximum of 99.9 that rounds to 100 is not.
+- Plain `bar` is a pressure difference, so a pressure has to say `bara` or `barg`. `K` is a
+  temperature, so a difference has to say `delta_K`.
+- A temperature or a pressure isn't multiplied until its zero is named, as in `1.1 * (p - 0 barg)`.
 - `air_pressure` has to be an absolute pressure above 0.
-- A setting below absolute zero or below vacuum is an error. A gauge pressure can be tested for that
-  only if its section has an air pressure.
+- A setting below absolute zero or below vacuum is an error. Without an air pressure, a gauge
+  pressure's only floor is its field's minimum, so `-5 barg` is exported if the field has none.
 - `rpm` is one per minute, with no factor of 2π. `Btu` is the International Table's.
 - An exact value can have about 5,000 digits above and below its fraction line, an exponent is from
   -99 to 99, and parentheses nest about 200 deep in a formula and 100 in a unit. The spec has no
@@ -73,7 +62,8 @@
 - `--out` names a new folder in an existing one, an empty folder, or an earlier export, and not `.`
   or a link. An earlier export is replaced whole. It's refused if it holds an input, a file that its
   review copy doesn't name, or a controller's file that differs from the review, as one that was
-  edited by hand does. Remove that file to go on.
+  edited by hand does. Remove that file to go on. Notes that were added to review.txt are replaced.
+- The program has write access to `--out` alone, and not to the folder around it.
 - A blocked export leaves the earlier one in place. Of two exports to one folder at once, one may
   fail as busy.
 - An export's files are new ones, with the usual permissions and not those of the files before.

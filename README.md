@@ -15,6 +15,10 @@ Build it with `stet release -o out/plantset`. Then:
 `FIELD=number` lines for each controller. Any error blocks the whole export. A setting that no
 controller uses gets a warning, since it may be a misspelled override.
 
+An export replaces the one before it. A controller's file that was edited by hand stops it, but notes
+added to review.txt are replaced, so keep signed copies elsewhere. Nothing but plantset may write in
+the folder during an export, since a file that arrives then can be lost.
+
 The exit code is 0 for success, 1 for errors in the settings or the template, 2 for a wrong command
 line or an unreadable file, and 3 if the folder, or the review that `check` prints, couldn't be
 written.
@@ -141,11 +145,12 @@ Only tested:
   "Using", the warnings and the messages.
 - Saving. Kills, power cuts, failing disks and two exports at once are simulated, to test that the
   folder holds one whole export. Other people's files in it are kept, and so are controllers' files
-  that were edited by hand, unless the change comes while the new export is being flushed to disk
-  ([NOTES.md](NOTES.md)).
+  that were edited by hand, provided that nothing else writes there during the export.
 
 Generated plants and fields are compared with independent models, and generated formulas are
 written out and read back.
 
 Checked at run time: that reducing a fraction leaves no remainder, and that each step of a formula
 has its operands.
+
+[NOTES.md](NOTES.md) has the rules that must always hold, and the finer ones.
