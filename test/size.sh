@@ -44,4 +44,18 @@ code=0
 test "$code" -eq 1
 test "$(grep -c 'error:' err)" -eq 1
 
+# 300 overrides that each name the one before twice, on a default that only the last can work out.
+awk 'BEGIN {
+  path = "s"
+  print "[s]\np = rated"
+  for (n = 0; n < 300; n++) {
+    print "[" path ".s]\np = max(" path ".p, " path ".p) + 1"
+    path = path ".s"
+  }
+  print "rated = 5"
+  print "[plc for " path "]\nP = p" > "stack.template"
+}' > stack.settings
+"$PROGRAM" export stack.settings stack.template --out out
+test "$(cat out/plc.conf)" = P=305
+
 echo "the large plants took $(( $(date +%s) - start )) s"
