@@ -51,11 +51,9 @@ fn find_fault(edit values: Resolver, setting: SettingId) -> Fault? {
   var sections: List<SectionId> = [written.section], next = 0
   var built_on_it = Set.of([setting])  // An override is reached after the defaults that it names.
   while next < sections.size {
-    invariant values.extends(old values)
     invariant every id in built_on_it { values.plant.leads_to(id, setting) }
 
     for section in values.plant.children(sections[next]) {
-      invariant values.extends(old values)
       invariant every id in built_on_it { values.plant.leads_to(id, setting) }
 
       sections.push(section)

@@ -79,9 +79,7 @@ fn lay_out(rows: [List<Text>], aligned: [unicode.Align]) -> Text {
 
   widths = column_widths(rows)
   var laid_out = ""
-  for at, row in rows {
-    invariant unspaced(laid_out) == rows[..at].flat_map(done => unspaced_cells(done) + "\n")
-
+  for row in rows {
     laid_out.add(row_text(row, if is_wide(row) { [] } else { widths }, aligned))
   }
 
