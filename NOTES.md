@@ -2,7 +2,9 @@
 
 ## Open questions about the spec
 
-None.
+- **Should a total's review list the defaults that its wells build on?** Here it doesn't. For
+  `inflow = wells.w1.flow + wells.w2.flow`, it lists w2's `wells.flow * 0.9` and stops, as it does for
+  any other input of another section's setting. Going on would add rows for every well.
 
 ## Rules that must always hold
 

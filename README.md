@@ -76,7 +76,7 @@ whose section is around the one where the line is written, at any distance. That
 formula in force in the named section, worked out with the values and the air pressure of the
 section that has or inherits the override. So `p = wells.p + 1 bar` on 14 barg is 15 barg, whatever
 the well's air. Overrides can stack, and each applies once, but a circle is an error. The review
-lists the default and its inputs under "Using".
+lists the default and its inputs under "Using", as it would an inherited setting.
 
 Any other dotted name, and every one in the template, has the value that it has in the section that
 it names. In w2, `spare = wells.alarm` would be 230 degC, and a gauge pressure that's named that way
