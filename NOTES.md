@@ -2,9 +2,12 @@
 
 ## Open questions about the spec
 
-- **Should a total's review list the defaults that its wells build on?** Here it doesn't. For
-  `inflow = wells.w1.flow + wells.w2.flow`, it lists w2's `wells.flow * 0.9` and stops, as it does for
-  any other input of another section's setting. Going on would add rows for every well.
+- **Should a number that's exported from `[wells]` count in `[wells.w1]`, which inherits the
+  setting?** Here it doesn't, since each section has its own values. If a shared `trip` is exported
+  only from `[wells]`, then w1's `alarm < trip` uses the exact trip. `alarm < wells.trip` uses the
+  rounded one.
+- **Is a section skipped if it lacks a name, and the requirement has another mistake there too?**
+  Here it is. A spare well with no `design` is skipped even if its `alarm` is of the wrong kind.
 
 ## Rules that must always hold
 
@@ -24,6 +27,9 @@
 7. An export is never half old and half new, and never destroys a file that it didn't write,
    provided that nothing but plantset writes in the folder during the export.
 8. A number written with a comma is never exported as some other number.
+9. No export breaks a requirement, either in my exact values or in the numbers that the controllers
+   get.
+10. A requirement can block an export, but never changes a controller's file.
 
 ## Other rules
 
@@ -44,6 +50,17 @@
   with 0.9 bara of air is exported as 4.9 barg by a controller whose section has 1 bara.
 - Limits apply after rounding. With a maximum of 100, a value of 100.4 that rounds to 100 is
   exported, and a value of 99.5 with a maximum of 99.9 that rounds to 100 is not.
+- A requirement is skipped in a section as a whole, even if one of its comparisons is false there.
+  Only the section's own air pressure can be what it lacks. If a gauge pressure from another section
+  can't be compared because that one has no air pressure, it's an error.
+- A requirement's comparisons are tried from the left, each with the exact values and then after
+  rounding, and the first that fails is reported. Its sides are shown in a usual unit for their kind,
+  such as `degC` or `bar`, with enough digits to tell them apart. A mistake in working it out is one
+  error on the requirement's line, however many sections it spoils.
+- A setting that a comparison names twice, with or without dots, has one value in each combination.
+  A gauge number counts from the exact air pressure, even if `air_pressure` is exported.
+- A controller with a field that fails exports nothing, so its other numbers are only tried against
+  the requirements once that field is mended.
 - Plain `bar` is a pressure difference, so a pressure has to say `bara` or `barg`. `K` is a
   temperature, so a difference has to say `delta_K`.
 - A temperature or a pressure isn't multiplied until its zero is named, as in `1.1 * (p - 0 barg)`.
