@@ -117,11 +117,15 @@ const dimension_names: List<(Dimension, Text)> = [
 
 fn Dimension.description(self) -> Text {
   if dimension_names.first_where(named => named.0 == self) is some(named) { return named.1 }
+  "an amount in {@base_units()}"
+}
+
+pub fn Dimension.base_units(self) -> Text {
   powers: List<(Str, Int)> = [("kg", @kg), ("m", @m), ("s", @s), ("K", @kelvin), ("A", @ampere)]
   factors = powers
     .filter(((_, power)) => power != 0)
     .map(((symbol, power)) => if power == 1 { "{symbol}" } else { "{symbol}^{power}" })
-  "an amount in {factors.join("*")}"
+  factors.join("*")
 }
 
 pub fn Kind.description(self) -> Text {

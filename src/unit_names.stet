@@ -165,3 +165,22 @@ pub fn read_unit(edit input: Scanner) -> Unit {
 
   from_zero(product.kind, product.value)
 }
+
+// The units that messages use. Any other kind is shown in SI base units.
+const usual_names: List<Text> = [
+  "degC", "delta_degC", "bara", "barg", "bar", "m2", "m3", "Hz", "m/s", "kg/s", "m3/h", "kg/m3",
+  "N", "kJ", "kJ/kg", "kW", "V", "degC/min",
+]
+
+// Writes a value for a message, with up to this many decimals.
+pub fn show(measured: Quantity, places: Size) -> Text {
+  for name in usual_names {
+    var input = scan.new(name)
+    usual = read_unit(edit input) catch _ { panic("each of the usual units is known") }
+    if usual.number_for(measured) is some(number) { return "{number.text(places)} {name}" }
+  }
+
+  :amount(dimension) = measured.kind else panic("each scale has a usual unit")
+  number = measured.value.text(places)
+  if dimension == kind.no_dimension { number } else { "{number} {dimension.base_units()}" }
+}

@@ -121,3 +121,19 @@ test "unclear units are refused" {
   expect refusal("m/(s + 1)").starts_with("expected `)`")
   expect refusal("m/" + "(".repeat(200)) == "the unit has too many nested parentheses"
 }
+
+test "a value is shown in a usual unit for its kind" {
+  (number, name, shown) = each(
+    (449, "degF", "231.666... degC"),
+    (9, "delta_degF", "5 delta_degC"),
+    (1250, "kPag", "12.5 barg"),
+    (970, "mbara", "0.97 bara"),
+    (-20, "kPa", "-0.2 bar"),
+    (72, "t/h", "20 kg/s"),
+    (18, "%", "0.18"),
+    (2, "km", "2000 m"),
+    (3, "g/m", "0.003 kg*m^-1"),
+  )
+  var input = scan.new(name)
+  expect show(read_unit(edit input).quantity(fraction.of(number)), 3) == shown
+}
