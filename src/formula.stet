@@ -26,6 +26,11 @@ pub fn read_formula(edit input: Scanner) -> Formula {
     }
   }
 
+  read_later_formula(edit input)
+}
+
+// Reads another formula on a line whose commas `read_formula` has already checked.
+pub fn read_later_formula(edit input: Scanner) -> Formula {
   var formula = Formula {}
   formula.read_sum(edit input) catch TooDeep(_) {
     fail Mistake { message: "the formula is nested too deeply" }

@@ -1,0 +1,82 @@
+// What follows `require` in the settings, such as `alarm + 0.2 bar <= trip < design`.
+import scan { Scanner }
+import ./formula { Formula }
+import ./quantity { Quantity }
+import ./syntax
+import ./unit { AirPressure }
+import ./unit_names
+
+// They're tried in this order, so `<=` has to come before `<`.
+table Relation | symbol: Str {
+  at_most      | "<="
+  below        | "<"
+  at_least     | ">="
+  above        | ">"
+  equal        | "=="
+}
+
+// Two neighboring formulas of a requirement.
+pub type Comparison {
+  left: Formula,
+  relation: Relation,
+  right: Formula,
+  pub readonly written: Text,
+}
+
+pub fn read_comparisons(edit input: Scanner) -> List<Comparison> {
+  var comparisons = List<Comparison>(), start = input.offset()
+  var left = formula.read_formula(edit input)
+  loop {
+    relation = read_relation(edit input)
+    next_start = input.offset()
+    right = formula.read_later_formula(edit input)
+    written = syntax.written_since(input, start)
+    comparisons.push(Comparison { left, relation, right, written })
+    if input.skip_to_token() is none { return comparisons }
+    left = right
+    start = next_start
+  }
+}
+
+fn read_relation(edit input: Scanner) -> Relation {
+  for relation in Relation.all {
+    if input.eat_token(relation.symbol) { return relation }
+  }
+
+  fail syntax.expected(input, "`<`, `<=`, `>`, `>=` or `==`")
+}
+
+pub fn Comparison.references(self) -> List<Text> { @left.references + @right.references }
+
+pub fn Comparison.needs_air(self) -> Bool { @left.needs_air() or @right.needs_air() }
+
+pub data Sides { left: Quantity, right: Quantity, is_true: Bool }
+
+// `inputs` has the value of each of the comparison's references, in order.
+pub fn Comparison.evaluate(self, inputs: [Quantity], air: AirPressure?) -> Sides {
+  left = @left.evaluate(inputs[..@left.references.size], air)
+  right = @right.evaluate(inputs[@left.references.size..], air)
+  is_true = @relation.test(left, right)
+  Sides { left, right, is_true }
+}
+
+fn Relation.test(self, left: Quantity, right: Quantity) -> Bool {
+  (is_below, is_above) = (left.is_below(right), right.is_below(left))
+  match self {
+    :at_most => not is_above
+    :below => is_below
+    :at_least => not is_below
+    :above => is_above
+    :equal => not is_below and not is_above
+  }
+}
+
+// Shows both values, with enough digits to tell them apart.
+pub fn Sides.text(self) -> Text {
+  var places: Size = 6
+  loop {
+    (left, right) = (unit_names.show(@left, places), unit_names.show(@right, places))
+    if left != right or @left == @right { return "its sides are {left} and {right}" }
+    places *= 2
+  }
+}
