@@ -101,7 +101,7 @@ pub fn problems(settings: Plant, faults: [Fault]) -> List<Problem> {
   found
 }
 
-fn name_heirs(settings: Plant, sections: [SectionId]) -> Text {
+pub fn name_heirs(settings: Plant, sections: [SectionId]) -> Text {
   in_file_order = sections.sorted_by(section => Int(section))
   labels = in_file_order.first_items(3).map(section => settings.label(section))
   more = if labels.size < sections.size { " and {sections.size - labels.size} more" } else { "" }

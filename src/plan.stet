@@ -2,6 +2,7 @@
 part plan_rules
 
 import ./audit
+import ./compliance { Checked }
 import ./conversion { Conversion }
 import ./plant { Plant, SectionId }
 import ./resolver { Fault, Resolver }
@@ -16,6 +17,7 @@ pub data Controller { file_name: Text, section: SectionId, rows: List<Row> }
 pub type Plan {
   pub readonly plant: read Plant,
   pub readonly controllers: List<Controller>,
+  pub readonly requirements: List<Checked>,
   pub readonly warnings: List<Problem>,
 }
   claim every controller in @controllers { controller.is_from(@plant) }
@@ -92,10 +94,12 @@ pub fn make(settings: Plant, blocks: [Block]) -> Plan {
   // This has to come before the audit, which needs every setting.
   warnings = audit.unused(settings, values.needed_settings())
   faults = findings.faults + audit.find_faults(edit values)
-  problems = audit.problems(settings, faults).sorted_by(problem => problem.line)
+  requirements = compliance.check(edit values, settings.requirements)
+  unmet = requirements.flat_map(checked => checked.problems(settings))
+  problems = (audit.problems(settings, faults) + unmet).sorted_by(problem => problem.line)
     + findings.problems.sorted_by(problem => problem.line)
   if not problems.is_empty() { fail Blocked { problems } }
-  Plan { plant: settings, controllers, warnings }
+  Plan { plant: settings, controllers, requirements, warnings }
 }
 
 fn requests(settings: Plant, blocks: [Block], edit findings: Findings) -> List<Request> {

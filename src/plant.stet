@@ -1,12 +1,15 @@
 // The settings file: nested sections, each of which inherits the settings of those around it.
 import scan { Scanner }
 import ./formula { Formula }
+import ./requirement { Comparison }
 import ./syntax { Mistake, Problem }
 
 pub type SectionId = distinct Int
 pub type SettingId = distinct Int
 
 pub data Setting { name: Text, section: SectionId, line: Int, written: Text, formula: Formula }
+
+pub data Requirement { section: SectionId, line: Int, written: Text, comparisons: List<Comparison> }
 
 // A setting as one section has it. The same formula can have another value in each section.
 pub data Place { section: SectionId, setting: SettingId }
@@ -19,7 +22,11 @@ type Section {
   own_settings: Map<Text, SettingId> = Map(),
 }
 
-pub type Plant { sections: List<Section>, settings: List<Setting> = [] }
+pub type Plant {
+  sections: List<Section>,
+  settings: List<Setting> = [],
+  pub readonly requirements: List<Requirement> = [],
+}
   // The sections are a tree, in which each is listed under its name by its parent, and by no other.
   claim @sections.size > 0
   claim every id, section in @sections {
@@ -148,6 +155,8 @@ pub fn parse(text: Str) -> (Plant, List<Problem>) {
     if input.eat_token("[") {
       current = none  // If the header is wrong, its settings mustn't go to the section before.
       current = plant.read_header(edit input, line)
+    } else if eat_require(edit input) {
+      plant.read_requirement(edit input, line, current)
     } else {
       plant.read_setting(edit input, line, current)
     }
@@ -197,6 +206,22 @@ fn Plant.read_setting(edit self, edit input: Scanner, line: Int, current: Sectio
   @settings.push(Setting { name, section, line, written, formula: parsed })
 }
 
+// The word isn't reserved, so `require = 3` is a setting.
+fn eat_require(edit input: Scanner) -> Bool {
+  var ahead = input
+  if not syntax.eat_keyword(edit ahead, "require") or ahead.skip_to_token() == '=' { return false }
+  input = ahead
+  true
+}
+
+fn Plant.read_requirement(edit self, edit input: Scanner, line: Int, current: SectionId?) {
+  start = input.offset()
+  comparisons = requirement.read_comparisons(edit input)
+  section = current else return
+  written = syntax.written_since(input, start)
+  @requirements.push(Requirement { section, line, written, comparisons })
+}
+
 fn Plant.section(self, id: SectionId) -> read Section { @sections[Int(id)] }
 
 pub fn Plant.setting(self, id: SettingId) -> read Setting { @settings[Int(id)] }
@@ -209,6 +234,17 @@ pub fn Plant.children(self, id: SectionId) -> List<SectionId> {
   claim every other: SectionId { result.has(other) == (@parent(other) == id) }
 
   @section(id).children.values()
+}
+
+// Lists a section and all that are inside it, in the order in which headers first name them.
+pub fn Plant.sections_within(self, outer: SectionId) -> List<SectionId> {
+  var found: List<SectionId> = [outer], next = 0
+  while next < found.size {
+    found += @children(found[next])
+    next += 1
+  }
+
+  found.sorted_by(section => Int(section))
 }
 
 pub fn Plant.section_name(self, id: SectionId) -> Str { @section(id).name }

@@ -49,3 +49,13 @@ test "every wrong line is reported" {
     "11: expected the end of the line, but found `, 5 bar`",
   ]
 }
+
+test "a line that begins with the word require is a requirement, unless it sets that name" {
+  (plant, problems) =
+    parse("require=3\nrequired = 4\n[w]\n\trequire(require)  <\t4 # Why.\nrequire = 2")
+  expect problems.is_empty()
+  expect plant.setting_ids().map(id => plant.full_name(id)) == ["require", "required", "w.require"]
+  expect plant.requirements.map(each => "{each.line} {plant.label(each.section)} {each.written}")
+    == ["4 [w] (require) < 4"]
+  expect problems_in("require\nrequire == 3\nrequires a < b").size == 3
+}

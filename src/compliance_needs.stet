@@ -1,0 +1,45 @@
+// What a comparison needs from a section, directly or through other settings.
+part of compliance
+
+type Needs { section: SectionId, places: Set<Place> = Set(), has_gauge_number: Bool = false }
+
+// Finds a plain name or an air pressure that a comparison needs and the section lacks. The obstacle
+// alone doesn't tell: it's only the first that was met, and it may be for another section's air.
+fn find_lack(
+  settings: Plant,
+  section: SectionId,
+  comparison: Comparison,
+  obstacle: Obstacle,
+) -> Text? {
+  var needs = Needs { section }, next = 0
+  if comparison.needs_air() { needs.add_air(settings) }
+  for name in comparison.references() {
+    if not needs.add(name, settings.locate(section, name)) { return name }
+  }
+
+  while next < needs.places.size {
+    place = needs.places.key_at(next)
+    next += 1
+    written = settings.setting(place.setting).formula
+    if written.needs_air() { needs.add_air(settings) }
+    for name in written.references {
+      if not needs.add(name, settings.locate_input(place, name)) { return name }
+    }
+  }
+
+  lacks_air = needs.has_gauge_number and settings.locate(section, resolver.air_name) is none
+  if lacks_air and obstacle.is_incomplete { resolver.air_name } else { none }
+}
+
+// Returns false if it's a plain name that wasn't found.
+fn Needs.add(edit self, name: Str, found: Place?) -> Bool {
+  place = found else return name.has('.')
+  if place.section == @section { @places.add(place) }
+  true
+}
+
+// Gauge pressures can be compared with one another, so a missing air pressure isn't a lack yet.
+fn Needs.add_air(edit self, settings: Plant) {
+  @has_gauge_number = true
+  if settings.locate(@section, resolver.air_name) is some(air) { @places.add(air) }
+}
