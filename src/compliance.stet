@@ -1,7 +1,10 @@
-// Checks each requirement in every section where it applies.
+// Checks each requirement in every section where it applies, with the exact values and after
+// rounding.
 part compliance_needs
 
 import ./audit
+import ./exports { Combination, Exports, max_combinations }
+import ./plan { Controller }
 import ./plant { Place, Plant, Requirement, SectionId }
 import ./quantity { Quantity }
 import ./requirement { Comparison }
@@ -12,6 +15,7 @@ import ./unit { AirPressure }
 pub type Verdict =
   | holds
   | skipped(Text)     // with the name that the section lacks
+  | unchecked(Text)   // with what it lacks, and why it can't be skipped
   | broken(Text)      // with the comparison that fails, and its values
   | unworkable(Text)  // with the mistake in working it out
 
@@ -25,12 +29,21 @@ type Obstacle { message: Text, is_incomplete: Bool = false }
 // The settings that a comparison names in one section, in order, with their exact values.
 type Inputs { places: List<Place> = [], exact: List<Quantity> = [], air: AirPressure? = none }
 
-pub fn check(edit values: Resolver, requirements: [Requirement]) -> List<Checked> {
+pub fn check(
+  edit values: Resolver,
+  requirements: [Requirement],
+  controllers: [Controller],
+) -> List<Checked> {
+  from requirements
+
+  if requirements.is_empty() { return [] }  // This saves converting every number back.
+
+  exported = Exports(controllers)
   var all_checked = List<Checked>()
   for required in requirements {
     var outcomes = List<Outcome>()
     for section in values.plant.sections_within(required.section) {
-      outcomes.push(Outcome { section, verdict: judge(edit values, section, required) })
+      outcomes.push(Outcome { section, verdict: judge(edit values, exported, section, required) })
     }
 
     all_checked.push(Checked { required, outcomes })
@@ -40,12 +53,17 @@ pub fn check(edit values: Resolver, requirements: [Requirement]) -> List<Checked
 }
 
 // This goes on past a comparison that fails, since a later one may have the whole section skipped.
-fn judge(edit values: Resolver, section: SectionId, required: Requirement) -> Verdict {
+fn judge(
+  edit values: Resolver,
+  exported: Exports,
+  section: SectionId,
+  required: Requirement,
+) -> Verdict {
   var first_failure = Verdict.holds
   for comparison in required.comparisons {
-    verdict = compare(edit values, section, comparison) catch obstacle {
+    verdict = compare(edit values, exported, section, comparison) catch obstacle {
       match find_lack(values.plant, section, comparison, obstacle) {
-        some(name) => return :skipped(name)
+        some(name) => return skip(values.plant, exported, section, required, name)
         none => :unworkable(obstacle.message)
       }
     }
@@ -56,7 +74,33 @@ fn judge(edit values: Resolver, section: SectionId, required: Requirement) -> Ve
   first_failure
 }
 
-fn compare(edit values: Resolver, section: SectionId, comparison: Comparison) -> Verdict {
+// A section can't be skipped if it exports a setting that the requirement names without dots.
+fn skip(
+  settings: Plant,
+  exported: Exports,
+  section: SectionId,
+  required: Requirement,
+  lacking: Str,
+) -> Verdict {
+  for comparison in required.comparisons {
+    for name in comparison.references() {
+      if not name.has('.')
+          and settings.locate(section, name) is some(place)
+          and exported.has(place) {
+        return :unchecked("`{name}` is exported from there, but there's no `{lacking}`")
+      }
+    }
+  }
+
+  :skipped(lacking)
+}
+
+fn compare(
+  edit values: Resolver,
+  exported: Exports,
+  section: SectionId,
+  comparison: Comparison,
+) -> Verdict {
   inputs = look_up(edit values, section, comparison) catch Fault(fault) {
     fail obstacle_from(values.plant, section, fault)
   }
@@ -65,7 +109,39 @@ fn compare(edit values: Resolver, section: SectionId, comparison: Comparison) ->
     fail Obstacle { message: refusal.message(), is_incomplete: refusal.is_for_lack_of_air() }
   }
 
-  if sides.is_true { :holds } else { :broken("`{comparison.written}` is false: {sides.text()}") }
+  if not sides.is_true {
+    return :broken("`{comparison.written}` is false: {sides.text()}")
+  }
+
+  compare_rounded(exported, comparison, inputs)
+}
+
+fn compare_rounded(exported: Exports, comparison: Comparison, inputs: Inputs) -> Verdict {
+  places = exported.among(inputs.places)
+  count = exported.count_combinations(places) else return :unworkable(
+    "`{comparison.written}` has more than {max_combinations.with_commas()} combinations"
+      + " of exported values"
+  )
+
+  for number in 0..count {
+    chosen = exported.combination(places, number)
+    if find_failure(comparison, inputs.replaced(chosen), inputs.air) is some(why) {
+      fields = exported.name_fields(chosen)
+      return :broken("`{comparison.written}` fails after rounding for {fields}: {why}")
+    }
+  }
+
+  :holds
+}
+
+fn Inputs.replaced(self, chosen: Combination) -> List<Quantity> {
+  List.filled_by(@places.size, at => chosen.get(@places[at]) else @exact[at])
+}
+
+// Rounding can also leave a side with no value, as when a divisor rounds to 0.
+fn find_failure(comparison: Comparison, rounded: [Quantity], air: AirPressure?) -> Text? {
+  sides = comparison.evaluate(rounded, air) catch refusal { return refusal.message() }
+  if sides.is_true { none } else { sides.text() }
 }
 
 fn look_up(edit values: Resolver, section: SectionId, comparison: Comparison) -> Inputs {
@@ -98,6 +174,8 @@ pub fn Checked.problems(self, settings: Plant) -> List<Problem> {
   for outcome in @outcomes {
     match outcome.verdict {
       :holds | :skipped(_) => {}
+      :unchecked(why) =>
+        complaints.push("can't be skipped in {settings.label(outcome.section)}: {why}")
       :broken(how) => complaints.push("is broken in {settings.label(outcome.section)}: {how}")
       :unworkable(why) => spoiled.get_or_insert(why, []).push(outcome.section)
     }

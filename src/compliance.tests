@@ -95,3 +95,77 @@ test "a mistake is one error, however many sections it spoils" {
   expect outcome("require a.x > 0\n[a]\n[b]\n[c]")
     == ["2: can't be checked in the top level, [a], [b] and 1 more: there's no setting named `a.x`"]
 }
+
+test "a section can't be skipped if it exports a setting that's named without dots" {
+  text = "[w]\ntrip = 1\nrequire trip < design\n[w.a]\ndesign = 2\n[w.b]"
+  for fields in ["[plc for w.*]\nT = trip", "[plc]\nT = w.b.trip"] {
+    expect outcome(text, fields)
+      == ["4: can't be skipped in [w.b]: `trip` is exported from there, but there's no `design`"]
+  }
+
+  listed: List<Text> = ["skipped in [w]", "holds in [w.a]", "skipped in [w.b]"]
+  expect outcome(text, "[plc for w.b]\nT = w.a.trip\nN = n, max trip") == listed
+  expect outcome(text.replace("require ", "require w.b."), "[plc for w.*]\nT = trip") == listed
+}
+
+test "a number stands for that many steps of its unit, from its controller's air" {
+  text = "air_pressure = 1 bara\n[w]\nair_pressure = 0.93 bara\np = 5 barg\nrequire p >= 5 barg"
+  expect outcome(text, "[plc]\nP = w.p in 0.5 barg, decimals 1, round floor\nQ = w.p in kPaa") == [
+    "6: is broken in [w]: `p >= 5 barg` fails after rounding for P in plc.conf: "
+      + "its sides are 5.9 bara and 5.93 bara",
+  ]
+}
+
+test "rounding doesn't excuse exact values that fail" {
+  expect outcome("x = 1.4\nrequire x <= 1", "[plc]\nX = x, round floor")
+    == ["3: is broken in the top level: `x <= 1` is false: its sides are 1.4 and 1"]
+}
+
+test "the first comparison that fails is reported, even if it fails only after rounding" {
+  expect outcome(
+    "x = 0.4\nrequire 1 / x > 2 > 3",
+    "[a]\nX = x, round floor\n[b]\nY = x, round floor",
+  )
+    == [
+      "3: is broken in the top level: `1 / x > 2` fails after rounding for X in a.conf, "
+        + "Y in b.conf: division by zero",
+    ]
+}
+
+test "only the very setting that's exported, from its own section, is replaced" {
+  text = "x = 1.4\n[w]\ny = x\nrequire y == 1.4\n[v]\nrequire x == 1.4"
+  expect outcome(text, "[plc]\nX = x, round floor\nW = w.x, round floor")
+    == ["holds in [w]", "holds in [v]"]
+}
+
+test "a setting that's named twice has one value at a time" {
+  fields = "[plc for w]\nLOW = x, round floor\nHIGH = x, round ceiling"
+  expect outcome("[w]\nx = 1.5\nrequire x + x == 2 * w.x", fields) == ["holds in [w]"]
+}
+
+// Exports a setting of 1 as 1, 2, 3 and so on, and each of those twice.
+fn stepped_fields(name: Str, count: Int) -> Text {
+  var fields = "[{name}]\n"
+  for step in 1..=count {
+    fields.add("A{step} = {name} in {step}, round ceiling\n")
+    fields.add("B{step} = {name} in {step}000 %, decimals 1, round ceiling\n")
+  }
+
+  fields
+}
+
+test "one comparison may have 1,000 combinations of different values, and no more" {
+  ones = "[w]\nrequire a + b + c > 0\nrequire a + b > 0 < c"
+  for (a, b, c) in [(10, 10, 10), (7, 11, 13)] {
+    fields = (stepped_fields("a", a) + stepped_fields("b", b) + stepped_fields("c", c))
+    found = outcome("a = 1\nb = 1\nc = 1\n{ones}", fields.replace("]", " for w]"))
+    if a * b * c == 1000 {
+      expect found == ["holds in [w]", "holds in [w]"]
+    } else {
+      expect found == [
+        "6: can't be checked in [w]: `a + b + c > 0` has more than 1,000 combinations "
+          + "of exported values",
+      ]
+    }
+  }
+}

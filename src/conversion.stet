@@ -91,6 +91,9 @@ pub fn convert(edit values: Resolver, section: SectionId, field: Field) -> Conve
   }
 }
 
+// The value that the exported number stands for.
+pub fn Conversion.rounded_value(self) -> Quantity { @unit.quantity(@exported.number()) }
+
 fn locate(values: Resolver, section: SectionId, reference: Str) -> Place {
   values.plant.locate(section, reference)
     else fail Mistake { message: "there's no setting named `{reference}`" }

@@ -102,5 +102,11 @@ pub fn Exported.text(self) -> Text {
   fraction.fixed_text(@count, @encoding.decimals)
 }
 
+// The number that the controller reads.
+pub fn Exported.number(self) -> Fraction {
+  fraction.whole(@count).divided_by(fraction.whole(fraction.power_of_ten(@encoding.decimals)))
+    else panic("a power of ten isn't zero")
+}
+
 // Shows an unrounded number with enough digits to see how it rounds.
 pub fn Encoding.show(self, number: Fraction) -> Text { number.text(places: @decimals + 4) }

@@ -94,7 +94,7 @@ pub fn make(settings: Plant, blocks: [Block]) -> Plan {
   // This has to come before the audit, which needs every setting.
   warnings = audit.unused(settings, values.needed_settings())
   faults = findings.faults + audit.find_faults(edit values)
-  requirements = compliance.check(edit values, settings.requirements)
+  requirements = compliance.check(edit values, settings.requirements, controllers)
   unmet = requirements.flat_map(checked => checked.problems(settings))
   problems = (audit.problems(settings, faults) + unmet).sorted_by(problem => problem.line)
     + findings.problems.sorted_by(problem => problem.line)
