@@ -5,7 +5,7 @@ part compliance_needs
 import ./audit
 import ./exports { Combination, Exports, max_combinations }
 import ./plan { Controller }
-import ./plant { Place, Plant, Requirement, SectionId }
+import ./plant { Place, Plant, Requirement, SectionId, SettingId }
 import ./quantity { Quantity }
 import ./requirement { Comparison }
 import ./resolver { Fault, Resolver }

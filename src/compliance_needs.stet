@@ -43,3 +43,24 @@ fn Needs.add_air(edit self, settings: Plant) {
   @has_gauge_number = true
   if settings.locate(@section, resolver.air_name) is some(air) { @places.add(air) }
 }
+
+// The settings that the requirements need in the sections where they hold.
+pub fn needed_settings(settings: Plant, all_checked: [Checked]) -> Set<SettingId> {
+  var places = Set<Place>(), next = 0
+  for checked in all_checked {
+    comparisons = checked.required.comparisons
+    var names = comparisons.flat_map(comparison => comparison.references())
+    if comparisons.any(comparison => comparison.needs_air()) { names.push(resolver.air_name) }
+    for outcome in checked.outcomes {
+      if outcome.verdict is not :holds { continue }
+      places.extend(names.filter_map(name => settings.locate(outcome.section, name)))
+    }
+  }
+
+  while next < places.size {
+    places.extend(resolver.inputs_of(settings, places.key_at(next)))
+    next += 1
+  }
+
+  Set.of(places.map(place => place.setting))
+}

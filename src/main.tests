@@ -279,6 +279,214 @@ test "a long row keeps its unit, its rounding, its limits and its line" with sce
   })
 }
 
+// Both commands report just this error, and nothing is written.
+fn expect_blocked(settings: Str, fields: Str, message: Str) {
+  stderr = "{message}\nplantset: the export is blocked by 1 error\n"
+  with_inputs(settings, fields, () => {
+    expect run_command("check settings template") == CommandResult { exit_code: 1, stderr }
+    expect run_command(export_example) == CommandResult { exit_code: 1, stderr }
+    expect read_file("out/review.txt") is none
+  })
+}
+
+test "the review lists where a requirement holds and where it's skipped" with scenarios {
+  settings = """
+    air_pressure = 0.97 bara
+    [wells]
+    trip = 12.5 barg
+    require alarm + 0.2 bar <= trip < design
+    alarm = 12.3 barg
+    [wells.w1]
+    design = 200 psig
+    [wells.spare]
+    depth = 1800 m
+    """
+  fields = """
+    [dcs for wells.w1]
+    ALARM = alarm in 0.1 barg
+    [safety for wells.w1]
+    TRIP = trip in kPaa
+    """
+  stdout = """
+    Review copy from plantset
+
+    == dcs.conf, for [wells.w1]
+
+    Field  Setting  Original   Converted  Exported  Unit      Rounding  Min  Max  From
+    ALARM  alarm    12.3 barg        123       123  0.1 barg  -         -    -    line 5, inherited from [wells]
+
+    Using
+      air_pressure  0.97 bara  line 1, inherited from the top level
+
+    == safety.conf, for [wells.w1]
+
+    Field  Setting  Original   Converted  Exported  Unit  Rounding  Min  Max  From
+    TRIP   trip     12.5 barg       1347      1347  kPaa  -         -    -    line 3, inherited from [wells]
+
+    Using
+      air_pressure  0.97 bara  line 1, inherited from the top level
+
+    Requirements
+
+    line 4: alarm + 0.2 bar <= trip < design
+      skipped in [wells]
+      holds in [wells.w1]
+      skipped in [wells.spare]
+
+    Warnings
+
+    line 9: no controller uses wells.spare.depth
+
+    """
+  stderr = "settings:9: warning: no controller uses wells.spare.depth\n"
+  with_inputs(settings, fields, () => {
+    expect run_command("check settings template") == CommandResult { stdout, stderr }
+  })
+}
+
+test "the review lists requirements by line, and sections as headers first name them"
+    with scenarios {
+  settings = """
+    require = 3
+    require require == 3   # The first word is the keyword.
+    [wells.w2]
+    alarm = 449 degF
+    trip = 240 degC
+    margin = trip - alarm
+    require margin == 15 delta_degF
+    require trip > alarm >= 449 degF
+    [pump]
+    require wells.w2.alarm <= 231.7 degC
+    [wells.w1]
+    """
+  fields = "[well for wells.w2]\nALARM = alarm in 0.1 degC, round nearest"
+  stdout = """
+    Review copy from plantset
+
+    == well.conf, for [wells.w2]
+
+    Field  Setting  Original     Converted  Exported  Unit      Rounding  Min  Max  From
+    ALARM  alarm    449 degF  2316.6666...      2317  0.1 degC  nearest   -    -    line 4
+
+    Requirements
+
+    line 2: require == 3
+      holds in the top level
+      holds in [wells]
+      holds in [wells.w2]
+      holds in [pump]
+      holds in [wells.w1]
+    line 7: margin == 15 delta_degF
+      holds in [wells.w2]
+    line 8: trip > alarm >= 449 degF
+      holds in [wells.w2]
+    line 10: wells.w2.alarm <= 231.7 degC
+      holds in [pump]
+
+    """
+  with_inputs(settings, fields, () => {
+    expect run_command("check settings template") == CommandResult { stdout }
+  })
+}
+
+test "a requirement is checked in a section that isn't exported" with scenarios {
+  settings = """
+    [wells]
+    alarm = 12 barg
+    trip = design - 1.5 bar
+    require alarm < trip
+    [wells.w1]
+    design = 14 barg
+    [wells.w2]
+    design = 13.5 barg
+    """
+  fields = "[well for wells.w1]\nALARM = alarm in barg"
+  message = "settings:4: error: the requirement is broken in [wells.w2]: "
+    + "`alarm < trip` is false: its sides are 12 barg and 12 barg"
+  expect_blocked(settings, fields, message)
+}
+
+test "another controller's rounding can't put a trip below its alarm" with scenarios {
+  settings = """
+    [well]
+    alarm = 12.6 barg
+    trip = 12.9 barg
+    require alarm < trip
+    """
+  fields = """
+    [dcs for well]
+    ALARM = alarm in barg, decimals 1, max trip
+    [safety]
+    TRIP = well.trip in barg, round floor
+    """
+  message = "settings:4: error: the requirement is broken in [well]: "
+    + "`alarm < trip` fails after rounding for ALARM in dcs.conf, TRIP in safety.conf: "
+    + "its sides are 12.6 barg and 12 barg"
+  expect_blocked(settings, fields, message)
+}
+
+test "fields of different controllers count together" with scenarios {
+  settings = """
+    [well]
+    alarm = 12.4 barg
+    trip = 13.6 barg
+    require alarm < trip
+    """
+  fields = """
+    [dcs for well]
+    ALARM = alarm in barg, round ceiling
+    TRIP = trip in 0.1 barg
+    [safety for well]
+    ALARM = alarm in 0.1 barg
+    TRIP = trip in barg, round floor
+    """
+  message = "settings:4: error: the requirement is broken in [well]: "
+    + "`alarm < trip` fails after rounding for ALARM in dcs.conf, TRIP in safety.conf: "
+    + "its sides are 13 barg and 13 barg"
+  expect_blocked(settings, fields, message)
+}
+
+test "a misspelled name can't have an exported section skipped" with scenarios {
+  settings = """
+    [wells]
+    trip = 12 barg
+    require trip < design
+    [wells.w1]
+    design = 14 barg
+    [wells.w2]
+    desing = 11 barg
+    """
+  fields = "[well for wells.*]\nTRIP = trip in barg"
+  message = "settings:3: error: the requirement can't be skipped in [wells.w2]: "
+    + "`trip` is exported from there, but there's no `design`"
+  expect_blocked(settings, fields, message)
+}
+
+test "a requirement has to be checked somewhere" with scenarios {
+  settings = """
+    [well]
+    trip = 12 barg
+    require alarm < design
+    """
+  fields = "[well for well]\nTRIP = trip in barg"
+  message = "settings:3: error: the requirement is skipped everywhere: [well] has no `alarm`"
+  expect_blocked(settings, fields, message)
+}
+
+test "a requirement can't take a temperature for a difference" with scenarios {
+  settings = """
+    [well]
+    alarm = 225 degC
+    trip = 240 degC
+    require trip - alarm <= 20 degC
+    """
+  fields = "[well for well]\nTRIP = trip in degC"
+  message = "settings:4: error: the requirement can't be checked in [well]: "
+    + "can't compare a temperature difference with a temperature; "
+    + "degC is a temperature, and delta_degC a difference"
+  expect_blocked(settings, fields, message)
+}
+
 // Changes one character, or cuts the text there.
 fn damaged(text: Str, position: u16, new_character: Char?) -> Text {
   index = Int(position) % text.size

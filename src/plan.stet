@@ -92,13 +92,15 @@ pub fn make(settings: Plant, blocks: [Block]) -> Plan {
   }
 
   // This has to come before the audit, which needs every setting.
-  warnings = audit.unused(settings, values.needed_settings())
+  used = values.needed_settings()
   faults = findings.faults + audit.find_faults(edit values)
   requirements = compliance.check(edit values, settings.requirements, controllers)
   unmet = requirements.flat_map(checked => checked.problems(settings))
   problems = (audit.problems(settings, faults) + unmet).sorted_by(problem => problem.line)
     + findings.problems.sorted_by(problem => problem.line)
   if not problems.is_empty() { fail Blocked { problems } }
+
+  warnings = audit.unused(settings, used.union(compliance.needed_settings(settings, requirements)))
   Plan { plant: settings, controllers, requirements, warnings }
 }
 

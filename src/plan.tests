@@ -42,6 +42,28 @@ test "a misspelled override is warned of" {
     == ["plc.conf: F=1\n", "warning:5: no controller uses w.a.flwo"]
 }
 
+test "a setting counts as used if a requirement needs it, but only where that holds" {
+  settings = """
+    n = 1
+    [w]
+    trip = rated - 1 bar
+    require 1 barg < trip < design
+    [w.a]
+    air_pressure = 1 bara
+    trip = w.trip - 1 bar
+    rated = 9 bara
+    design = 9 bara
+    [w.spare]
+    air_pressure = 1 bara
+    rated = 8 bara
+    """
+  expect outcome(settings, "[plc]\nN = n") == [
+    "plc.conf: N=1\n",
+    "warning:11: no controller uses w.spare.air_pressure",
+    "warning:12: no controller uses w.spare.rated",
+  ]
+}
+
 test "a dotted name in the template never builds on a default" {
   settings = "[w]\nx = 5\np = x\n[w.a]\nx = 2\np = w.p + 1"
   expect outcome(settings, "[plc for w.a]\np = w.p\nQ = p, max w.p") == ["plc.conf: p=5\nQ=3\n"]

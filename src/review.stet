@@ -29,9 +29,29 @@ pub fn text(made: Plan) -> Text {
     review.add(inputs_text(made.plant, controller))
   }
 
+  review.add(requirements_text(made))
   if not made.warnings.is_empty() { review.add("\nWarnings\n\n") }
   for warning in made.warnings { review.add("line {warning.line}: {warning.message}\n") }
   review
+}
+
+fn requirements_text(made: Plan) -> Text {
+  if made.requirements.is_empty() { return "" }
+  var listed = "\nRequirements\n\n"
+  for checked in made.requirements {
+    listed.add("line {checked.required.line}: {checked.required.written}\n")
+    for outcome in checked.outcomes {
+      word = match outcome.verdict {
+        :holds => "holds"
+        :skipped(_) => "skipped"
+        :unchecked(_) | :broken(_) | :unworkable(_) => panic("that blocks the plan")
+      }
+
+      listed.add("  {word} in {made.plant.label(outcome.section)}\n")
+    }
+  }
+
+  listed
 }
 
 // Gives the name and the text of each file in the export that a review copy describes, including
