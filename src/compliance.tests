@@ -169,3 +169,164 @@ test "one comparison may have 1,000 combinations of different values, and no mor
     }
   }
 }
+
+// The model below judges a requirement by the numbers in the files that are exported without it.
+table ModelSection | path: Str {
+  all_wells        | "w"
+  first            | "w.a"
+  second           | "w.b"
+}
+
+table Symbol | text: Str | lowest_sign: Int | highest_sign: Int {
+  below      | "<"       | -1               | -1
+  at_most    | "<="      | -1               | 0
+  equal      | "=="      | 0                | 0
+  at_least   | ">="      | 0                | 1
+  above      | ">"       | 1                | 1
+}
+
+// Both are in tenths of a bar, counted from the air.
+table ModelUnit | text: Str  | step: Int | zero: Int {
+  tenths        | "0.1 barg" | 1         | 0
+  halves        | "50 kPag"  | 5         | 0
+  absolute      | "bara"     | 10        | -9
+}
+
+type Name = alarm | trip
+type Mode = floor | ceiling | nearest
+type Tenths = Int where 0 <= it <= 12
+
+data ModelField { section: ModelSection, name: Name, unit: ModelUnit, mode: Mode, is_dotted: Bool }
+
+data ModelPlant {
+  tenths: [[Tenths?; 2]; 3],  // Each section's own alarm and trip.
+  symbol: Symbol,
+  fields: List<ModelField>,
+}
+
+fn ModelPlant.settings_text(self) -> Text {
+  var text = "n = 1\nair_pressure = 0.9 bara\n"
+  for section in ModelSection.all {
+    text.add("[{section.path}]\n")
+    for name in Name.all {
+      if @tenths[Int(section)][Int(name)] is some(own) { text.add("{name.name} = {own}0 kPag\n") }
+    }
+  }
+
+  text
+}
+
+fn ModelPlant.template_text(self) -> Text {
+  var text = ""
+  for at, field in @fields {
+    path = field.section.path
+    text.add(if field.is_dotted { "[c{at}]\nX = {path}." } else { "[c{at} for {path}]\nX = " })
+    text.add("{field.name.name} in {field.unit.text}, round {field.mode.name}\n")
+  }
+
+  text + "[other]\nN = n"
+}
+
+fn ModelPlant.files(self, required: Str) -> List<Text> {
+  (settings, unreadable) = plant.parse("{required}\n{@settings_text()}")
+  (blocks, wrong) = template.parse(@template_text())
+  expect unreadable.is_empty() and wrong.is_empty()
+  plan.make(settings, blocks).controllers.map(controller => controller.text())
+}
+
+fn ModelPlant.exact(self, section: ModelSection, name: Name) -> Int? {
+  Int(try (@tenths[Int(section)][Int(name)] else @tenths[0][Int(name)]))
+}
+
+fn ModelPlant.received(self, files: [Text], section: ModelSection, name: Name) -> List<Int> {
+  var found = List<Int>()
+  for at, field in @fields {
+    if field.section != section or field.name != name { continue }
+    number = files[at].trim_prefix("X=").trim().to_int() else panic("it has one whole number")
+    found.push(field.unit.zero + number * field.unit.step)
+  }
+
+  found
+}
+
+fn Symbol.accepts(self, alarm: Int, trip: Int) -> Bool {
+  @lowest_sign <= (alarm - trip).sign() <= @highest_sign
+}
+
+// How each error begins.
+fn ModelPlant.errors(self, files: [Text]) -> List<Text> {
+  var errors = List<Text>(), skipped_count = 0
+  for section in ModelSection.all {
+    var alarms = @received(files, section, :alarm), trips = @received(files, section, :trip)
+    (some(alarm), some(trip)) = (@exact(section, :alarm), @exact(section, :trip)) else {
+      if (alarms + trips).is_empty() {
+        skipped_count += 1
+      } else {
+        errors.push("can't be skipped in [{section.path}]")
+      }
+
+      continue
+    }
+
+    if alarms.is_empty() { alarms.push(alarm) }
+    if trips.is_empty() { trips.push(trip) }
+    broken = "is broken in [{section.path}]: `alarm {@symbol.text} trip`"
+    if not @symbol.accepts(alarm, trip) {
+      errors.push("{broken} is false")
+    } else if not alarms.all(left => trips.all(right => @symbol.accepts(left, right))) {
+      errors.push("{broken} fails after rounding")
+    }
+  }
+
+  if skipped_count == ModelSection.all.size { ["is skipped everywhere"] } else { errors }
+}
+
+fn expect_as_modeled(drawn: ModelPlant) {
+  fields = drawn.fields.filter(field => drawn.exact(field.section, field.name) is not none)
+  model = ModelPlant { ..drawn, fields }
+  files = model.files("")
+  errors = model.errors(files)
+  required_files = model.files("require alarm {model.symbol.text} trip") catch blocked {
+    expect blocked.problems.size == errors.size
+    for at, problem in blocked.problems {
+      expect problem.line == 1 and problem.message.starts_with("the requirement {errors[at]}")
+    }
+
+    return
+  }
+
+  expect errors.is_empty() and required_files == files
+}
+
+test "a requirement blocks just the exports that break it, and changes no file" (
+  drawn: ModelPlant,
+) {
+  expect_as_modeled(drawn)
+}
+
+test "each pair of roundings meets each relation, with values that are close or equal" {
+  (symbol, trip) = (each(Symbol.all), each(3, 6, 7, 8, 11))
+  alarm = ModelField {
+    section: :first,
+    name: :alarm,
+    unit: :tenths,
+    mode: :floor,
+    is_dotted: false,
+  }
+
+  for alarm_mode in Mode.all {
+    for trip_mode in Mode.all {
+      fields: List<ModelField> = [
+        alarm,
+        ModelField { ..alarm, name: :trip },
+        ModelField { ..alarm, unit: :halves, mode: alarm_mode },
+        ModelField { ..alarm, name: :trip, unit: :absolute, mode: trip_mode, is_dotted: true },
+      ]
+      expect_as_modeled(ModelPlant {
+        tenths: [[7, none], [none, trip], [none, none]],
+        symbol,
+        fields,
+      })
+    }
+  }
+}
