@@ -18,6 +18,18 @@ awk 'BEGIN {
 test "$(ls out | wc -l)" -eq 2001
 grep -qx 'P49=2433' out/plc-w1999.conf
 
+# The same with 49 requirements for every well, and then one that each breaks after rounding.
+awk 'BEGIN { for (n = 1; n < 50; n++) print "require p" n - 1 " + 0.05 bar <= p" n }' > required
+cat wide.settings >> required
+"$PROGRAM" export required wide.template --out out
+test "$(grep -c '^  holds in' out/review.txt)" -eq 98000
+grep -qx 'P49=2433' out/plc-w1999.conf
+{ echo 'require p0 + 1 psi <= p1'; cat wide.settings; } > broken
+code=0
+"$PROGRAM" check broken wide.template 2> err || code=$?
+test "$code" -eq 1
+test "$(grep -c 'after rounding' err)" -eq 2000
+
 # The total of 2,000 wells is one long formula, which the review shows along with each well.
 awk 'BEGIN {
   printf "half = total / 2\ntotal = 0 kg/s"
@@ -36,6 +48,12 @@ printf '[plc]\nX = x0 in m\n' > chain.template
 { cat chain.settings; echo 'x200000 = 1 m'; } > ended.settings
 "$PROGRAM" export ended.settings chain.template --out out
 test "$(cat out/plc.conf)" = X=201
+
+# A requirement that needs the whole chain, whose end only a subsection has.
+{ echo 'require x0 == 201 m'; cat chain.settings; printf '[s]\nx200000 = 1 m\n'; } > required
+printf '[plc for s]\nX = x200000 in m\n' > end.template
+"$PROGRAM" export required end.template --out out
+test "$(tail -n 1 out/review.txt)" = '  holds in [s]'
 
 # The same chain closed into a circle is one error, and not 200,000.
 echo 'x200000 = x0' >> chain.settings
