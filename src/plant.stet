@@ -63,7 +63,7 @@ pub spec fn Plant.name_at(self, id: SectionId) -> Text? { @sections.get(Int(id))
 pub spec fn Plant.parent(self, id: SectionId) -> SectionId? { @sections.get(Int(id))?.parent }
 
 // Whether `inner` is `outer`, or is nested in it at any depth.
-spec fn Plant.is_within(self, inner: SectionId, outer: SectionId) -> Bool {
+pub spec fn Plant.is_within(self, inner: SectionId, outer: SectionId) -> Bool {
   decreases max(Int(inner), 0)
   claim if result { Int(outer) <= Int(inner) }
 
@@ -238,13 +238,42 @@ pub fn Plant.children(self, id: SectionId) -> List<SectionId> {
 
 // Lists a section and all that are inside it, in the order in which headers first name them.
 pub fn Plant.sections_within(self, outer: SectionId) -> List<SectionId> {
+  claim every section: SectionId { result.has(section) == @is_within(section, outer) }
+
   var found: List<SectionId> = [outer], next = 0
   while next < found.size {
+    invariant found.has(outer) and every section in found { @is_within(section, outer) }
+    invariant every at in 0..next {
+      every child: SectionId {
+        if @parent(child) == found[at] { found.has(child) }
+      }
+    }
+
     found += @children(found[next])
     next += 1
   }
 
+  prove every section: SectionId {
+    if @is_within(section, outer) { found.has(section) }
+  } by {
+    children_reach_all(self, found, section, outer)
+  }
+
   found.sorted_by(section => Int(section))
+}
+
+proof fn children_reach_all(plant: Plant, found: [SectionId], inner: SectionId, outer: SectionId) {
+  require found.has(outer)
+  require every section in found {
+    every child: SectionId {
+      if plant.parent(child) == section { found.has(child) }
+    }
+  }
+
+  decreases max(Int(inner), 0)
+  claim if plant.is_within(inner, outer) { found.has(inner) }
+
+  if plant.parent(inner) is some(parent) { children_reach_all(plant, found, parent, outer) }
 }
 
 pub fn Plant.section_name(self, id: SectionId) -> Str { @section(id).name }

@@ -2,6 +2,7 @@
 import scan { Scanner }
 import ./formula { Formula }
 import ./quantity { Quantity }
+import ./ratio { Ratio }
 import ./syntax
 import ./unit { AirPressure }
 import ./unit_names
@@ -21,6 +22,35 @@ pub type Comparison {
   relation: Relation,
   right: Formula,
   pub readonly written: Text,
+}
+
+spec fn Relation.is_true_of(self, left: Ratio, right: Ratio) -> Bool {
+  (a, b) = (left.top * right.bottom, right.top * left.bottom)
+  match self {
+    :at_most => a <= b
+    :below => a < b
+    :at_least => a >= b
+    :above => a > b
+    :equal => a == b
+  }
+}
+
+pub spec fn Comparison.names(self) -> [Text] { @left.references + @right.references }
+
+pub spec fn Comparison.has_gauge_number(self) -> Bool {
+  @left.has_gauge_number() or @right.has_gauge_number()
+}
+
+// Whether both formulas make sense, are of one kind, and stand in the relation.
+pub spec fn Comparison.is_true_of(self, inputs: [Quantity], air: AirPressure?) -> Bool {
+  opaque
+
+  inputs.size == @names().size
+    and @left.meaning(inputs[..@left.references.size], air) is some(left)
+    and @right.meaning(inputs[@left.references.size..], air) is some(right)
+    and left.powers == right.powers
+    and left.scale == right.scale
+    and @relation.is_true_of(left.value, right.value)
 }
 
 pub fn read_comparisons(edit input: Scanner) -> List<Comparison> {
@@ -46,17 +76,33 @@ fn read_relation(edit input: Scanner) -> Relation {
   fail syntax.expected(input, "`<`, `<=`, `>`, `>=` or `==`")
 }
 
-pub fn Comparison.references(self) -> List<Text> { @left.references + @right.references }
+pub fn Comparison.references(self) -> List<Text> {
+  claim result == @names()
 
-pub fn Comparison.needs_air(self) -> Bool { @left.needs_air() or @right.needs_air() }
+  @left.references + @right.references
+}
+
+pub fn Comparison.needs_air(self) -> Bool {
+  claim result == @has_gauge_number()
+
+  @left.needs_air() or @right.needs_air()
+}
 
 pub data Sides { left: Quantity, right: Quantity, is_true: Bool }
 
 // `inputs` has the value of each of the comparison's references, in order.
 pub fn Comparison.evaluate(self, inputs: [Quantity], air: AirPressure?) -> Sides {
+  claim if succeeds { result.is_true == @is_true_of(inputs, air) }
+
   left = @left.evaluate(inputs[..@left.references.size], air)
   right = @right.evaluate(inputs[@left.references.size..], air)
   is_true = @relation.test(left, right)
+  proof if @left.meaning(inputs[..@left.references.size], air) is some(meant_left)
+      and @right.meaning(inputs[@left.references.size..], air) is some(meant_right) {
+    ratio.same_answers(left.ratio(), right.ratio(), meant_left.value, meant_right.value)
+    ratio.same_answers(right.ratio(), left.ratio(), meant_right.value, meant_left.value)
+  }
+
   Sides { left, right, is_true }
 }
 
