@@ -91,8 +91,20 @@ pub fn convert(edit values: Resolver, section: SectionId, field: Field) -> Conve
   }
 }
 
-// The value that the exported number stands for.
-pub fn Conversion.rounded_value(self) -> Quantity { @unit.quantity(@exported.number()) }
+// Whether the exported number, in the field's unit, is this value.
+pub spec fn Conversion.stands_for(self, value: Quantity) -> Bool {
+  opaque
+
+  any number: Fraction {
+    @exported.is_number(number) and @unit.measures(value, number)
+  }
+}
+
+pub fn Conversion.rounded_value(self) -> Quantity {
+  claim @stands_for(result)
+
+  @unit.quantity(@exported.number())
+}
 
 fn locate(values: Resolver, section: SectionId, reference: Str) -> Place {
   values.plant.locate(section, reference)

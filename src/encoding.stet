@@ -102,8 +102,14 @@ pub fn Exported.text(self) -> Text {
   fraction.fixed_text(@count, @encoding.decimals)
 }
 
+pub spec fn Exported.is_number(self, number: Fraction) -> Bool {
+  number.is_ratio(@count.value(), @encoding.scale())
+}
+
 // The number that the controller reads.
 pub fn Exported.number(self) -> Fraction {
+  claim @is_number(result)
+
   fraction.whole(@count).divided_by(fraction.whole(fraction.power_of_ten(@encoding.decimals)))
     else panic("a power of ten isn't zero")
 }
