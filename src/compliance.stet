@@ -1,6 +1,6 @@
 // Checks each requirement in every section where it applies, with the exact values and after
 // rounding.
-part compliance_needs
+part compliance_needs, compliance_rules
 
 import ./audit
 import ./exports { Combination, Exports, max_combinations }
@@ -26,8 +26,10 @@ pub data Checked { required: read Requirement, outcomes: List<Outcome> }
 // Why a comparison can't be worked out. As in a Fault, it's incomplete if something is missing.
 type Obstacle { message: Text, is_incomplete: Bool = false }
 
-// The settings that a comparison names in one section, in order, with their exact values.
-type Inputs { places: List<Place> = [], exact: List<Quantity> = [], air: AirPressure? = none }
+type Input { place: Place, exact: Quantity }
+
+// The settings that a comparison names in one section, in order, and the air for its gauge numbers.
+type Inputs { named: List<Input> = [], air: AirPressure? = none }
 
 pub fn check(
   edit values: Resolver,
@@ -35,21 +37,42 @@ pub fn check(
   controllers: [Controller],
 ) -> List<Checked> {
   from requirements
+  claim values.extends(old values)
+  claim are_checks_of(result, requirements, values, controllers)
 
   if requirements.is_empty() { return [] }  // This saves converting every number back.
 
   exported = Exports(controllers)
   var all_checked = List<Checked>()
-  for required in requirements {
-    var outcomes = List<Outcome>()
-    for section in values.plant.sections_within(required.section) {
-      outcomes.push(Outcome { section, verdict: judge(edit values, exported, section, required) })
+  for done, required in requirements {
+    invariant values.extends(old values) and all_checked.size == done
+    invariant every at, checked in all_checked {
+      identical(checked.required, requirements[at]) and checked.is_sound(values, exported)
     }
 
-    all_checked.push(Checked { required, outcomes })
+    all_checked.push(check_sections(edit values, exported, required))
   }
 
   all_checked
+}
+
+fn check_sections(edit values: Resolver, exported: Exports, required: Requirement) -> Checked {
+  from required
+  claim values.extends(old values)
+  claim identical(result.required, required) and result.is_sound(values, exported)
+
+  sections = values.plant.sections_within(required.section)
+  var outcomes = List<Outcome>()
+  for done, section in sections {
+    invariant values.extends(old values) and outcomes.size == done
+    invariant every at, outcome in outcomes {
+      outcome.section == sections[at] and outcome.is_sound(values, exported, required)
+    }
+
+    outcomes.push(Outcome { section, verdict: judge(edit values, exported, section, required) })
+  }
+
+  Checked { required, outcomes }
 }
 
 // This goes on past a comparison that fails, since a later one may have the whole section skipped.
@@ -59,8 +82,16 @@ fn judge(
   section: SectionId,
   required: Requirement,
 ) -> Verdict {
+  claim values.extends(old values)
+  claim Outcome { section, verdict: result }.is_sound(values, exported, required)
+
   var first_failure = Verdict.holds
-  for comparison in required.comparisons {
+  for done, comparison in required.comparisons {
+    invariant values.extends(old values) and first_failure is not :skipped(_)
+    invariant if first_failure is :holds {
+      every at in 0..done { is_met(values, exported, section, required.comparisons[at]) }
+    }
+
     verdict = compare(edit values, exported, section, comparison) catch obstacle {
       match find_lack(values.plant, section, comparison, obstacle) {
         some(name) => return skip(values.plant, exported, section, required, name)
@@ -82,6 +113,11 @@ fn skip(
   required: Requirement,
   lacking: Str,
 ) -> Verdict {
+  claim result is :unchecked(_)
+    or (result is :skipped(_) and every comparison in required.comparisons {
+      exports_no_plain_name(settings, exported, section, comparison)
+    })
+
   for comparison in required.comparisons {
     for name in comparison.references() {
       if not name.has('.')
@@ -101,11 +137,15 @@ fn compare(
   section: SectionId,
   comparison: Comparison,
 ) -> Verdict {
+  claim values.extends(old values)
+  claim if succeeds { result is not :skipped(_) }
+  claim if succeeds and result is :holds { is_met(values, exported, section, comparison) }
+
   inputs = look_up(edit values, section, comparison) catch Fault(fault) {
     fail obstacle_from(values.plant, section, fault)
   }
 
-  sides = comparison.evaluate(inputs.exact, inputs.air) catch refusal {
+  sides = comparison.evaluate(inputs.named.map(input => input.exact), inputs.air) catch refusal {
     fail Obstacle { message: refusal.message(), is_incomplete: refusal.is_for_lack_of_air() }
   }
 
@@ -117,14 +157,29 @@ fn compare(
 }
 
 fn compare_rounded(exported: Exports, comparison: Comparison, inputs: Inputs) -> Verdict {
-  places = exported.among(inputs.places)
+  claim result is not :skipped(_)
+  claim if result is :holds { inputs.survives_rounding(exported, comparison) }
+
+  places = exported.among(inputs.named.map(input => input.place))
   count = exported.count_combinations(places) else return :unworkable(
     "`{comparison.written}` has more than {max_combinations.with_commas()} combinations"
       + " of exported values"
   )
 
   for number in 0..count {
+    invariant every wanted: Combination {
+      if exported.number_of(places, wanted) < number and inputs.can_become(exported, wanted) {
+        comparison.is_true_of(inputs.with_values(wanted), inputs.air)
+      }
+    }
+
     chosen = exported.combination(places, number)
+    prove every wanted: Combination {
+      if exported.number_of(places, wanted) == number and inputs.can_become(exported, wanted) {
+        inputs.with_values(wanted) == inputs.with_values(chosen)
+      }
+    }
+
     if find_failure(comparison, inputs.replaced(chosen), inputs.air) is some(why) {
       fields = exported.name_fields(chosen)
       return :broken("`{comparison.written}` fails after rounding for {fields}: {why}")
@@ -135,22 +190,31 @@ fn compare_rounded(exported: Exports, comparison: Comparison, inputs: Inputs) ->
 }
 
 fn Inputs.replaced(self, chosen: Combination) -> List<Quantity> {
-  List.filled_by(@places.size, at => chosen.get(@places[at]) else @exact[at])
+  claim result == @with_values(chosen)
+
+  @named.map(input => chosen.get(input.place) else input.exact)
 }
 
 // Rounding can also leave a side with no value, as when a divisor rounds to 0.
 fn find_failure(comparison: Comparison, rounded: [Quantity], air: AirPressure?) -> Text? {
+  claim if result is none { comparison.is_true_of(rounded, air) }
+
   sides = comparison.evaluate(rounded, air) catch refusal { return refusal.message() }
   if sides.is_true { none } else { sides.text() }
 }
 
 fn look_up(edit values: Resolver, section: SectionId, comparison: Comparison) -> Inputs {
+  claim values.extends(old values)
+  claim if succeeds { result.is_from(values, section, comparison) }
+
   var inputs = Inputs {}
-  for reference in comparison.references() {
+  for done, reference in comparison.references() {
+    invariant values.extends(old values)
+    invariant inputs.has_values_of(values, section, comparison.names()[..done])
+
     place = values.plant.locate(section, reference)
       else fail Obstacle { message: "there's no setting named `{reference}`" }
-    inputs.places.push(place)
-    inputs.exact.push(values.value(place))
+    inputs.named.push(Input { place, exact: values.value(place) })
   }
 
   if comparison.needs_air() { inputs.air = values.air(section) }
@@ -170,8 +234,13 @@ fn obstacle_from(settings: Plant, section: SectionId, fault: Fault) -> Obstacle 
 // Each section where the requirement is broken is a problem. So is each mistake, however many
 // sections it spoils.
 pub fn Checked.problems(self, settings: Plant) -> List<Problem> {
+  claim result.is_empty() == @passes()
+
   var complaints = List<Text>(), spoiled = Map<Text, List<SectionId>>()
-  for outcome in @outcomes {
+  for done, outcome in @outcomes {
+    invariant (complaints.is_empty() and spoiled.is_empty())
+      == every at in 0..done { @outcomes[at].verdict is :holds | :skipped(_) }
+
     match outcome.verdict {
       :holds | :skipped(_) => {}
       :unchecked(why) =>

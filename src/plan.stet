@@ -47,6 +47,16 @@ pub fn make(settings: Plant, blocks: [Block]) -> Plan {
     }
   }
 
+  // So does a requirement that's broken, by the exact values or by these very controllers' numbers.
+  claim if succeeds {
+    (every checked in result.requirements { checked.passes() }) and any solved: Resolver {
+      identical(solved.plant, settings)
+        and compliance.are_checks_of(
+          result.requirements, settings.requirements, solved, result.controllers,
+        )
+    }
+  }
+
   // It has every controller that the template asks for, and no other.
   claim if succeeds {
     every block in blocks {

@@ -1,0 +1,116 @@
+// What it means for a requirement to be kept.
+part of compliance
+
+// Whether these are the values that the comparison's names have in the section, with its air.
+spec fn Inputs.is_from(self, values: Resolver, section: SectionId, comparison: Comparison) -> Bool {
+  @has_values_of(values, section, comparison.names())
+    and (not comparison.has_gauge_number() or values.has_air(section, @air))
+}
+
+spec fn Inputs.has_values_of(self, values: Resolver, section: SectionId, names: [Text]) -> Bool {
+  @named.size == names.size and every at, input in @named {
+    values.plant.place_of(section, names[at]) == input.place
+      and values.named(section, names[at]) == input.exact
+  }
+}
+
+spec fn Inputs.can_become(self, exported: Exports, chosen: Combination) -> Bool {
+  every input in @named { exported.allows(chosen, input.place) }
+}
+
+spec fn Inputs.with_values(self, chosen: Combination) -> [Quantity] {
+  @named.map(input => if chosen.get(input.place) is some(rounded) { rounded } else { input.exact })
+}
+
+// Whether it's true however each exported setting is replaced by one of its exported values.
+spec fn Inputs.survives_rounding(self, exported: Exports, comparison: Comparison) -> Bool {
+  opaque
+
+  every chosen: Combination {
+    if @can_become(exported, chosen) { comparison.is_true_of(@with_values(chosen), @air) }
+  }
+}
+
+spec fn is_met(
+  values: Resolver,
+  exported: Exports,
+  section: SectionId,
+  comparison: Comparison,
+) -> Bool {
+  opaque
+
+  any inputs: Inputs {
+    inputs.is_from(values, section, comparison)
+      and comparison.is_true_of(inputs.named.map(input => input.exact), inputs.air)
+      and inputs.survives_rounding(exported, comparison)
+  }
+}
+
+spec fn exports_no_plain_name(
+  settings: Plant,
+  exported: Exports,
+  section: SectionId,
+  comparison: Comparison,
+) -> Bool {
+  every name in comparison.names() {
+    if not name.bytes.has('.') and settings.place_of(section, name) is some(place) {
+      not exported.has(place)
+    }
+  }
+}
+
+// Whether the verdict is earned, if it's one that lets the export go ahead.
+spec fn Outcome.is_sound(self, values: Resolver, exported: Exports, required: Requirement) -> Bool {
+  every comparison in required.comparisons {
+    match @verdict {
+      :holds => is_met(values, exported, @section, comparison)
+      :skipped(_) => exports_no_plain_name(values.plant, exported, @section, comparison)
+      :unchecked(_) | :broken(_) | :unworkable(_) => true
+    }
+  }
+}
+
+// Whether it has a sound outcome for the requirement's section and each inside it, and no other.
+spec fn Checked.is_sound(self, values: Resolver, exported: Exports) -> Bool {
+  (every outcome in @outcomes { outcome.is_sound(values, exported, @required) })
+    and every section: SectionId {
+      values.plant.is_within(section, @required.section)
+        == any outcome in @outcomes { outcome.section == section }
+    }
+}
+
+// Whether it holds in at least one section, and is skipped in the rest.
+pub spec fn Checked.passes(self) -> Bool {
+  (any outcome in @outcomes { outcome.verdict is :holds })
+    and every outcome in @outcomes { outcome.verdict is :holds | :skipped(_) }
+}
+
+// Whether these are sound checks of the requirements against the numbers of these controllers.
+pub spec fn are_checks_of(
+  all_checked: [Checked],
+  requirements: [Requirement],
+  values: Resolver,
+  controllers: [Controller],
+) -> Bool {
+  opaque
+
+  all_checked.size == requirements.size
+    and (requirements.is_empty() or any exported: Exports {
+      exported.is_from(controllers) and every at, checked in all_checked {
+        identical(checked.required, requirements[at]) and checked.is_sound(values, exported)
+      }
+    })
+}
+
+proof fn stays_met(
+  earlier: Resolver,
+  later: Resolver,
+  exported: Exports,
+  section: SectionId,
+  comparison: Comparison,
+) {
+  about later.extends(earlier), is_met(earlier, exported, section, comparison)
+  claim if later.extends(earlier) and is_met(earlier, exported, section, comparison) {
+    is_met(later, exported, section, comparison)
+  }
+}
