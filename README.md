@@ -2,7 +2,7 @@
 
 Checks a geothermal station's settings, whose numbers carry units, and exports the plain numbers
 that each controller expects. It resolves defaults and formulas, checks dimensions, converts
-exactly, rounds as declared and tests limits.
+exactly, rounds as declared, and tests limits and requirements.
 
 Build it with `stet release -o out/plantset`. Then:
 
@@ -13,7 +13,8 @@ Build it with `stet release -o out/plantset`. Then:
 `check` prints the review copy, which has each original beside its converted value, as in
 [example/review.txt](example/review.txt). `export` writes a folder with that review and a file of
 `FIELD=number` lines for each controller. Any error blocks the whole export. A setting that no
-controller uses gets a warning, since it may be a misspelled override.
+controller uses, and no requirement needs where it holds, gets a warning, since it may be a
+misspelled override.
 
 An export replaces the one before it. A controller's file that was edited by hand stops it, but notes
 added to review.txt are replaced, so keep signed copies elsewhere. Nothing but plantset may write in
@@ -103,6 +104,44 @@ subsection, and `[name]` reads from the top level. After a field's setting, ever
 | `, round MODE` | `nearest` (a tie goes away from zero), `nearest_even`, `floor`, `ceiling`, `toward_zero` or `away_from_zero`. Without it, a value that doesn't fit exactly is an error |
 | `, min X` `, max X` | Inclusive limits on the number after rounding. X is a number with a unit, a setting, or a bare number as it would appear in the controller's file |
 
+## Requirements
+
+A line in the settings can say how they have to relate, whichever controllers get them:
+
+    [wells]
+    require alarm + 0.2 bar <= trip < design
+
+    [wells.w1]
+    alarm = 12.6 barg
+    trip = 12.9 barg
+    design = 14 barg
+
+`require` takes two or more formulas, joined by `<`, `<=`, `>`, `>=` or `==`, and each neighboring
+pair has to be true. Comparisons are exact, and accept the kinds that `min` accepts together. A bare
+100 is a plain number, and not 100 %.
+
+A requirement is checked in its own section and in every one inside it, exported or not, each with
+its own values and air pressure. A section that lacks a plain name or an air pressure that's needed
+is skipped, as `[wells]` is here. That's an error if a setting that the requirement names without
+dots is exported from that section, or if every section is skipped. The review lists where each
+requirement holds and where it's skipped.
+
+Each comparison has to be true of the exact values, and again with each exported setting that it
+names replaced by what its number stands for. A field exports a setting from its controller's
+section, or from the one that its dotted name gives. So if `[safety for wells.w1]` has
+`TRIP = trip in barg, round floor`, the export is blocked:
+
+    the requirement is broken in [wells.w1]: `alarm + 0.2 bar <= trip` fails after rounding for TRIP in safety.conf: its sides are 12.8 barg and 12 barg
+
+There are two limits:
+
+- **A setting that isn't exported keeps its exact value,** even if it's worked out from exported
+  ones. With `margin = trip - alarm`, `require margin >= 0.2 bar` doesn't see the trip's rounding.
+  Write `require trip - alarm >= 0.2 bar`.
+- **One comparison can have at most 1,000 combinations in one section,** and more is an error. If
+  several fields export a setting, every combination of one value for each setting has to pass.
+  Equal values count once.
+
 ## What's proved and what's tested
 
 The proofs start from the settings and the template as they were read, and end at the text that's
@@ -127,6 +166,12 @@ Proved:
   saved if one field fails, a block matches no section, a setting works in no section, or a line was
   reported as unreadable. The one setting that needn't work anywhere is an override that only names
   the default that it replaces. `check` writes no file.
+- **Requirements.** Nothing is saved unless each requirement holds or is skipped in its section and
+  in every one inside it, and holds in at least one. Where it holds, each comparison is between
+  values of one kind, and is true of that section's exact values and of every combination of the
+  values that the exported numbers stand for. No section is skipped if a setting that the
+  requirement names without dots is exported from it. That a skipped section really lacks something
+  is only tested.
 - **Text.** A controller's file has one `FIELD=number` line for each field, in order, and each number
   has the right sign, digits and point. The review has a table for each controller, whose cells have
   that same text beside the setting's original and its converted value. Writing out that unrounded
@@ -141,14 +186,17 @@ Only tested:
 - That a valid plant is accepted, that circular formulas and clashing file names are refused, and the
   caps on size.
 - That adding a line such as `p = wells.p`, which only names its default, changes no export.
+- That a requirement blocks an export only for a true reason, and that adding one changes no
+  controller's file.
+- The limit of 1,000 combinations, and the review's list of requirements.
 - The spaces in the review's tables, what its other columns say, which settings it lists under
   "Using", the warnings and the messages.
 - Saving. Kills, power cuts, failing disks and two exports at once are simulated, to test that the
   folder holds one whole export. Other people's files in it are kept, and so are controllers' files
   that were edited by hand, provided that nothing else writes there during the export.
 
-Generated plants and fields are compared with independent models, and generated formulas are
-written out and read back.
+Generated plants, fields and requirements are compared with independent models, and generated
+formulas are written out and read back.
 
 Checked at run time: that reducing a fraction leaves no remainder, and that each step of a formula
 has its operands.
