@@ -24,15 +24,18 @@ pub fn text(made: Plan) -> Text {
   }
 
   var review = "{title}\n"
-  for controller in made.controllers {
+  for done, controller in made.controllers {
+    // Without this, the proof takes a long search.
+    invariant every at in 0..done {
+      review.contains(table_text(made.plant, made.controllers[at]))
+        and review.contains(inputs_text(made.plant, made.controllers[at]))
+    }
+
     review.add(table_text(made.plant, controller))
     review.add(inputs_text(made.plant, controller))
   }
 
-  review.add(requirements_text(made))
-  if not made.warnings.is_empty() { review.add("\nWarnings\n\n") }
-  for warning in made.warnings { review.add("line {warning.line}: {warning.message}\n") }
-  review
+  review + (requirements_text(made) + warnings_text(made))
 }
 
 fn requirements_text(made: Plan) -> Text {
@@ -51,6 +54,13 @@ fn requirements_text(made: Plan) -> Text {
     }
   }
 
+  listed
+}
+
+fn warnings_text(made: Plan) -> Text {
+  if made.warnings.is_empty() { return "" }
+  var listed = "\nWarnings\n\n"
+  for warning in made.warnings { listed.add("line {warning.line}: {warning.message}\n") }
   listed
 }
 
