@@ -86,11 +86,8 @@ fn judge(
   claim Outcome { section, verdict: result }.is_sound(values, exported, required)
 
   var first_failure = Verdict.holds
-  for done, comparison in required.comparisons {
+  for comparison in required.comparisons {
     invariant values.extends(old values) and first_failure is not :skipped(_)
-    invariant if first_failure is :holds {
-      every at in 0..done { is_met(values, exported, section, required.comparisons[at]) }
-    }
 
     verdict = compare(edit values, exported, section, comparison) catch obstacle {
       match find_lack(values.plant, section, comparison, obstacle) {
@@ -209,7 +206,6 @@ fn look_up(edit values: Resolver, section: SectionId, comparison: Comparison) ->
 
   var inputs = Inputs {}
   for done, reference in comparison.references() {
-    invariant values.extends(old values)
     invariant inputs.has_values_of(values, section, comparison.names()[..done])
 
     place = values.plant.locate(section, reference)

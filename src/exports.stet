@@ -70,11 +70,6 @@ pub fn Exports.new(controllers: [Controller]) -> Exports {
       }
 
       invariant every at in 0..added { found.includes(controller.rows[at]) }
-      invariant every place: Place {
-        every value: Quantity {
-          if found.sends(place, value) { is_sent(controllers, place, value) }
-        }
-      }
 
       field = "{row.field.name} in {controller.file_name}"
       found.add(row.converted.place, row.converted.rounded_value(), field)
@@ -146,7 +141,6 @@ pub fn Exports.count_combinations(self, places: [Place]) -> Int? {
   for at, place in places {
     invariant count > 0 and count * @product(places[at..]) == @product(places)
 
-    prove places[at..][1..] == places[at + 1..]
     count *= @by_place[place].size
     if count > max_combinations { return none }
   }
@@ -165,7 +159,6 @@ pub fn Exports.combination(self, places: [Place], number: Int) -> Combination {
 
   var chosen = Combination(), rest = number
   for at, place in places {
-    invariant every known, _ in chosen { places.has(known) }
     invariant every wanted: Combination {
       if @is_numbered(places, wanted, number) {
         @is_numbered(places[at..], wanted, rest)
@@ -173,7 +166,6 @@ pub fn Exports.combination(self, places: [Place], number: Int) -> Combination {
       }
     }
 
-    prove places[at..][1..] == places[at + 1..]
     values = @by_place[place]
     chosen[place] = values.key_at(rest % values.size)
     rest /= values.size

@@ -243,6 +243,8 @@ pub fn Plant.sections_within(self, outer: SectionId) -> List<SectionId> {
   var found: List<SectionId> = [outer], next = 0
   while next < found.size {
     invariant found.has(outer) and every section in found { @is_within(section, outer) }
+
+    // So at the end, it has the children of every section that it has.
     invariant every at in 0..next {
       every child: SectionId {
         if @parent(child) == found[at] { found.has(child) }
