@@ -3,7 +3,8 @@
 part compliance_needs, compliance_rules
 
 import ./audit
-import ./exports { Combination, Exports, max_combinations }
+import ./choices { Combination, max_combinations }
+import ./exports { Exports }
 import ./plan { Controller }
 import ./plant { Place, Plant, Requirement, SectionId, SettingId }
 import ./quantity { Quantity }
@@ -157,22 +158,23 @@ fn compare_rounded(exported: Exports, comparison: Comparison, inputs: Inputs) ->
   claim result is not :skipped(_)
   claim if result is :holds { inputs.survives_rounding(exported, comparison) }
 
-  places = exported.among(inputs.named.map(input => input.place))
-  count = exported.count_combinations(places) else return :unworkable(
+  offered = exported.choices_for(inputs.named.map(input => input.place))
+  places = offered.places()
+  count = offered.count_combinations(places) else return :unworkable(
     "`{comparison.written}` has more than {max_combinations.with_commas()} combinations"
       + " of exported values"
   )
 
   for number in 0..count {
     invariant every wanted: Combination {
-      if exported.number_of(places, wanted) < number and inputs.can_become(exported, wanted) {
+      if offered.number_of(places, wanted) < number and inputs.can_become(exported, wanted) {
         comparison.is_true_of(inputs.with_values(wanted), inputs.air)
       }
     }
 
-    chosen = exported.combination(places, number)
+    chosen = offered.combination(places, number)
     prove every wanted: Combination {
-      if exported.number_of(places, wanted) == number and inputs.can_become(exported, wanted) {
+      if offered.number_of(places, wanted) == number and inputs.can_become(exported, wanted) {
         inputs.with_values(wanted) == inputs.with_values(chosen)
       }
     }
