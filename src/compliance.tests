@@ -171,10 +171,17 @@ test "one comparison may have 1,000 combinations of different values, and no mor
 }
 
 // The model below judges a requirement by the numbers in the files that are exported without it.
-table ModelSection | path: Str {
-  all_wells        | "w"
-  first            | "w.a"
-  second           | "w.b"
+table ModelSection | path: Str | label: Str {
+  top              | ""        | "the top level"
+  all_wells        | "w"       | "[w]"
+  first            | "w.a"     | "[w.a]"
+  valve            | "w.a.v"   | "[w.a.v]"
+  second           | "w.b"     | "[w.b]"
+}
+
+// The section and those around it, nearest first.
+fn ModelSection.outward(self) -> List<ModelSection> {
+  ModelSection.all.filter(outer => @path.starts_with(outer.path)).reversed()
 }
 
 table Symbol | text: Str | lowest_sign: Int | highest_sign: Int {
@@ -185,29 +192,45 @@ table Symbol | text: Str | lowest_sign: Int | highest_sign: Int {
   above      | ">"       | 1                | 1
 }
 
-// Both are in tenths of a bar, counted from the air.
-table ModelUnit | text: Str  | step: Int | zero: Int {
-  tenths        | "0.1 barg" | 1         | 0
-  halves        | "50 kPag"  | 5         | 0
-  absolute      | "bara"     | 10        | -9
+// The model counts pressures in tenths of a bar.
+table ModelUnit | text: Str  | step: Int | is_gauge: Bool {
+  tenths        | "0.1 barg" | 1         | true
+  halves        | "50 kPag"  | 5         | true
+  absolute      | "bara"     | 10        | false
 }
 
 type Name = alarm | trip
 type Mode = floor | ceiling | nearest
 type Tenths = Int where 0 <= it <= 12
+type Air = Int where 9 <= it <= 10
 
 data ModelField { section: ModelSection, name: Name, unit: ModelUnit, mode: Mode, is_dotted: Bool }
 
+// A dotted field is in a controller for the top level, whose own settings have no dotted names.
+fn ModelField.controller_section(self) -> ModelSection {
+  if @is_dotted { :top } else { @section }
+}
+
 data ModelPlant {
-  tenths: [[Tenths?; 2]; 3],  // Each section's own alarm and trip.
+  tenths: [[Tenths?; 2]; 5],    // Each section's own alarm and trip, above the air.
+  airs: [Air?; 5] = [none; 5],  // Each section's own air pressure.
   symbol: Symbol,
+  trip_section: ModelSection? = none,  // With this, the requirement names that trip with dots.
   fields: List<ModelField>,
 }
 
+fn ModelPlant.air(self, section: ModelSection) -> Int {
+  section.outward().filter_map(outer => @airs[Int(outer)]).first() else 9
+}
+
 fn ModelPlant.settings_text(self) -> Text {
-  var text = "n = 1\nair_pressure = 0.9 bara\n"
+  var text = "n = 1\n"
   for section in ModelSection.all {
-    text.add("[{section.path}]\n")
+    if section != :top { text.add("[{section.path}]\n") }
+    if section == :top or @airs[Int(section)] is not none {
+      text.add("air_pressure = {@air(section)}0 kPaa\n")
+    }
+
     for name in Name.all {
       if @tenths[Int(section)][Int(name)] is some(own) { text.add("{name.name} = {own}0 kPag\n") }
     }
@@ -220,11 +243,21 @@ fn ModelPlant.template_text(self) -> Text {
   var text = ""
   for at, field in @fields {
     path = field.section.path
-    text.add(if field.is_dotted { "[c{at}]\nX = {path}." } else { "[c{at} for {path}]\nX = " })
+    text.add(match (field.section, field.is_dotted) {
+      (:top, _) => "[c{at}]\nX = "
+      (_, true) => "[c{at}]\nX = {path}."
+      (_, false) => "[c{at} for {path}]\nX = "
+    })
+
     text.add("{field.name.name} in {field.unit.text}, round {field.mode.name}\n")
   }
 
   text + "[other]\nN = n"
+}
+
+fn ModelPlant.comparison(self) -> Text {
+  trip = if @trip_section is some(named) { "{named.path}.trip" } else { "trip" }
+  "alarm {@symbol.text} {trip}"
 }
 
 fn ModelPlant.files(self, required: Str) -> List<Text> {
@@ -234,16 +267,26 @@ fn ModelPlant.files(self, required: Str) -> List<Text> {
   plan.make(settings, blocks).controllers.map(controller => controller.text())
 }
 
+// This is counted from vacuum.
 fn ModelPlant.exact(self, section: ModelSection, name: Name) -> Int? {
-  Int(try (@tenths[Int(section)][Int(name)] else @tenths[0][Int(name)]))
+  in_force = section.outward().filter_map(outer => @tenths[Int(outer)][Int(name)])
+  @air(section) + try in_force.first()
 }
 
-fn ModelPlant.received(self, files: [Text], section: ModelSection, name: Name) -> List<Int> {
+// The pressure that a field's controller reads in its file.
+fn ModelPlant.received(self, files: [Text], at: Int) -> Int {
+  field = @fields[at]
+  number = files[at].trim_prefix("X=").trim().to_int() else panic("it has one whole number")
+  zero = if field.unit.is_gauge { @air(field.controller_section()) } else { 0 }
+  zero + number * field.unit.step
+}
+
+// The numbers that are exported from the section, or from one around it with the same exact value.
+fn ModelPlant.counted(self, files: [Text], section: ModelSection, name: Name) -> List<Int> {
+  sharing = section.outward().filter(outer => @exact(outer, name) == @exact(section, name))
   var found = List<Int>()
   for at, field in @fields {
-    if field.section != section or field.name != name { continue }
-    number = files[at].trim_prefix("X=").trim().to_int() else panic("it has one whole number")
-    found.push(field.unit.zero + number * field.unit.step)
+    if field.name == name and sharing.has(field.section) { found.push(@received(files, at)) }
   }
 
   found
@@ -257,20 +300,22 @@ fn Symbol.accepts(self, alarm: Int, trip: Int) -> Bool {
 fn ModelPlant.errors(self, files: [Text]) -> List<Text> {
   var errors = List<Text>(), skipped_count = 0
   for section in ModelSection.all {
-    var alarms = @received(files, section, :alarm), trips = @received(files, section, :trip)
-    (some(alarm), some(trip)) = (@exact(section, :alarm), @exact(section, :trip)) else {
-      if (alarms + trips).is_empty() {
-        skipped_count += 1
+    trip_section = @trip_section else section
+    (some(alarm), some(trip)) = (@exact(section, :alarm), @exact(trip_section, :trip)) else {
+      plain_names: List<Name> = if @trip_section is none { [:alarm, :trip] } else { [:alarm] }
+      if @fields.any(field => field.section == section and plain_names.has(field.name)) {
+        errors.push("can't be skipped in {section.label}")
       } else {
-        errors.push("can't be skipped in [{section.path}]")
+        skipped_count += 1
       }
 
       continue
     }
 
+    var alarms = @counted(files, section, :alarm), trips = @counted(files, trip_section, :trip)
     if alarms.is_empty() { alarms.push(alarm) }
     if trips.is_empty() { trips.push(trip) }
-    broken = "is broken in [{section.path}]: `alarm {@symbol.text} trip`"
+    broken = "is broken in {section.label}: `{@comparison()}`"
     if not @symbol.accepts(alarm, trip) {
       errors.push("{broken} is false")
     } else if not alarms.all(left => trips.all(right => @symbol.accepts(left, right))) {
@@ -281,12 +326,18 @@ fn ModelPlant.errors(self, files: [Text]) -> List<Text> {
   if skipped_count == ModelSection.all.size { ["is skipped everywhere"] } else { errors }
 }
 
+// Leaves out the fields and the dotted name that don't name a setting.
+fn ModelPlant.without_misnamed(self) -> ModelPlant {
+  fields = @fields.filter(field => @exact(field.section, field.name) is not none)
+  is_named = @trip_section is some(named) and named != :top and @exact(named, :trip) is not none
+  ModelPlant { ..self, fields, trip_section: if is_named { @trip_section } else { none } }
+}
+
 fn expect_as_modeled(drawn: ModelPlant) {
-  fields = drawn.fields.filter(field => drawn.exact(field.section, field.name) is not none)
-  model = ModelPlant { ..drawn, fields }
+  model = drawn.without_misnamed()
   files = model.files("")
   errors = model.errors(files)
-  required_files = model.files("require alarm {model.symbol.text} trip") catch blocked {
+  required_files = model.files("require {model.comparison()}") catch blocked {
     expect blocked.problems.size == errors.size
     for at, problem in blocked.problems {
       expect problem.line == 1 and problem.message.starts_with("the requirement {errors[at]}")
@@ -323,10 +374,54 @@ test "each pair of roundings meets each relation, with values that are close or 
         ModelField { ..alarm, name: :trip, unit: :absolute, mode: trip_mode, is_dotted: true },
       ]
       expect_as_modeled(ModelPlant {
-        tenths: [[7, none], [none, trip], [none, none]],
+        tenths: [[none, none], [7, none], [none, trip], [none, none], [none, none]],
         symbol,
         fields,
       })
+    }
+  }
+}
+
+test "a trip that's exported from each section meets an alarm in each, however it's overridden" {
+  (source, alarmed) = (each(ModelSection.all), each(ModelSection.all))
+  trip = ModelField { section: source, name: :trip, unit: :halves, mode: :floor, is_dotted: false }
+  for overridden in ModelSection.all {
+    // The same trip again, another one, other air, and both together, which cancel out.
+    for (own_trip, own_air) in [(9, 9), (8, 9), (9, 10), (8, 10)] {
+      var model = ModelPlant { tenths: [[none; 2]; 5], symbol: :below, fields: [trip] }
+      model.tenths[0] = [0, 9]
+      model.tenths[Int(alarmed)][Int(Name.alarm)] = 7
+      model.tenths[Int(overridden)][Int(Name.trip)] = own_trip
+      model.airs[Int(overridden)] = own_air
+      expect_as_modeled(model)
+      expect_as_modeled(ModelPlant { ..model, trip_section: alarmed })
+    }
+  }
+}
+
+// This knows nothing of which numbers count, and just reads the files.
+test "no well gets an alarm at or above the one trip that the station shares" (
+  alarms: [Tenths; 5],
+  trip: Tenths,
+  fields: List<ModelField>,
+) {
+  var model = ModelPlant { tenths: [[none; 2]; 5], symbol: :below, fields }
+  for at, alarm in alarms {
+    model.tenths[at][Int(Name.alarm)] = min(alarm, max(trip - 1, 0))
+  }
+
+  model.tenths[0][Int(Name.trip)] = trip
+  for edit field in model.fields {
+    if field.name is :trip and field.section != :top { field.section = :all_wells }
+  }
+
+  files = model.files("require alarm < trip") catch _ { return }
+  for alarm_at, alarm_field in model.fields {
+    if alarm_field.name is not :alarm or alarm_field.section is :top { continue }
+    for trip_at, trip_field in model.fields {
+      if trip_field.name is :trip {
+        expect model.received(files, alarm_at) < model.received(files, trip_at)
+      }
     }
   }
 }
