@@ -24,16 +24,19 @@ pub spec fn Choices.allows(self, chosen: Combination, place: Place) -> Bool {
 
 pub fn Choices.new() -> Choices { Choices {} }
 
-pub fn Choices.add(edit self, place: Place, value: Quantity) {
-  claim every other: Place { @has(other) == ((old self).has(other) or other == place) }
-  claim @offers(place, value)
+pub fn Choices.add(edit self, place: Place, values: [Quantity]) {
+  claim every other: Place {
+    @has(other) == ((old self).has(other) or (other == place and not values.is_empty()))
+  }
+
+  claim every value in values { @offers(place, value) }
   claim every other: Place {
     every offered: Quantity {
       if (old self).offers(other, offered) { @offers(other, offered) }
     }
   }
 
-  @by_place.get_or_insert(place, Set()).add(value)
+  if not values.is_empty() { @by_place.get_or_insert(place, Set()).extend(values) }
 }
 
 pub fn Choices.places(self) -> List<Place> {

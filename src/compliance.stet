@@ -4,7 +4,7 @@ part compliance_needs, compliance_rules
 
 import ./audit
 import ./choices { Combination, max_combinations }
-import ./exports { Exports }
+import ./exports { Exports, Input }
 import ./plan { Controller }
 import ./plant { Place, Plant, Requirement, SectionId, SettingId }
 import ./quantity { Quantity }
@@ -27,8 +27,6 @@ pub data Checked { required: read Requirement, outcomes: List<Outcome> }
 // Why a comparison can't be worked out. As in a Fault, it's incomplete if something is missing.
 type Obstacle { message: Text, is_incomplete: Bool = false }
 
-type Input { place: Place, exact: Quantity }
-
 // The settings that a comparison names in one section, in order, and the air for its gauge numbers.
 type Inputs { named: List<Input> = [], air: AirPressure? = none }
 
@@ -43,7 +41,7 @@ pub fn check(
 
   if requirements.is_empty() { return [] }  // This saves converting every number back.
 
-  exported = Exports(controllers)
+  exported = Exports(values.plant, controllers)
   var all_checked = List<Checked>()
   for done, required in requirements {
     invariant values.extends(old values) and all_checked.size == done
@@ -158,7 +156,7 @@ fn compare_rounded(exported: Exports, comparison: Comparison, inputs: Inputs) ->
   claim result is not :skipped(_)
   claim if result is :holds { inputs.survives_rounding(exported, comparison) }
 
-  offered = exported.choices_for(inputs.named.map(input => input.place))
+  offered = exported.choices_for(inputs.named)
   places = offered.places()
   count = offered.count_combinations(places) else return :unworkable(
     "`{comparison.written}` has more than {max_combinations.with_commas()} combinations"
@@ -180,7 +178,7 @@ fn compare_rounded(exported: Exports, comparison: Comparison, inputs: Inputs) ->
     }
 
     if find_failure(comparison, inputs.replaced(chosen), inputs.air) is some(why) {
-      fields = exported.name_fields(chosen)
+      fields = exported.name_fields(inputs.named, chosen)
       return :broken("`{comparison.written}` fails after rounding for {fields}: {why}")
     }
   }

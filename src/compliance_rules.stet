@@ -15,14 +15,14 @@ spec fn Inputs.has_values_of(self, values: Resolver, section: SectionId, names: 
 }
 
 spec fn Inputs.can_become(self, exported: Exports, chosen: Combination) -> Bool {
-  every input in @named { exported.allows(chosen, input.place) }
+  every input in @named { exported.allows(chosen, input) }
 }
 
 spec fn Inputs.with_values(self, chosen: Combination) -> [Quantity] {
   @named.map(input => if chosen.get(input.place) is some(rounded) { rounded } else { input.exact })
 }
 
-// Whether it's true however each exported setting is replaced by one of its exported values.
+// Whether it's true however each setting is replaced by an exported value that counts for it.
 spec fn Inputs.survives_rounding(self, exported: Exports, comparison: Comparison) -> Bool {
   opaque
 
@@ -96,7 +96,7 @@ pub spec fn are_checks_of(
 
   all_checked.size == requirements.size
     and (requirements.is_empty() or any exported: Exports {
-      exported.is_from(controllers) and every at, checked in all_checked {
+      exported.is_from(values.plant, controllers) and every at, checked in all_checked {
         identical(checked.required, requirements[at]) and checked.is_sound(values, exported)
       }
     })

@@ -1,113 +1,192 @@
-// The values that the controllers get for each setting, after rounding.
+// The values that the controllers get for each setting, after rounding, and where each one counts.
 import ./choices { Choices, Combination }
 import ./plan { Controller, Row }
-import ./plant { Place }
+import ./plant { Place, Plant, SectionId }
 import ./quantity { Quantity }
 
-// For each place, its different values, each with the fields that export it.
-pub type Exports { by_place: Map<Place, Map<Quantity, List<Text>>> = Map() }
-  claim every _, values in @by_place { values.size > 0 }
+// A setting that a comparison names.
+pub data Input { place: Place, exact: Quantity }
 
-spec fn Exports.sends(self, place: Place, value: Quantity) -> Bool {
-  @by_place.get(place) is some(values) and values.has(value)
+// A setting that's exported, with the exact value that it has in that section.
+data Source { section: SectionId, name: Text, exact: Quantity }
+
+pub type Exports {
+  settings: read Plant,
+  places: Set<Place> = Set(),
+  // For each source, its different values, each with the fields that export it.
+  by_source: Map<Source, Map<Quantity, List<Text>>> = Map(),
+}
+
+spec fn Exports.sends(self, source: Source, value: Quantity) -> Bool {
+  @by_source.get(source) is some(values) and values.has(value)
+}
+
+spec fn Source.is_of(self, settings: Plant, row: Row) -> Bool {
+  @section == row.converted.place.section
+    and settings.setting_at(row.converted.place.setting)?.name == @name
+    and @exact == row.converted.value
+}
+
+// Whether the input has the source's name and exact value, in its section or any inside that one.
+spec fn Source.reaches(self, settings: Plant, input: Input) -> Bool {
+  settings.is_within(input.place.section, @section)
+    and settings.setting_at(input.place.setting)?.name == @name
+    and @exact == input.exact
 }
 
 // Whether these are the values that the controllers' numbers stand for, and no others.
-pub spec fn Exports.is_from(self, controllers: [Controller]) -> Bool {
+pub spec fn Exports.is_from(self, settings: Plant, controllers: [Controller]) -> Bool {
   opaque
 
-  (every controller in controllers {
-    every row in controller.rows { @includes(row) }
-  })
-    and every place: Place {
+  identical(@settings, settings)
+    and (every controller in controllers {
+      every row in controller.rows { @includes(row) }
+    })
+    and every source: Source {
       every value: Quantity {
-        if @sends(place, value) { is_sent(controllers, place, value) }
+        if @sends(source, value) { is_sent(settings, controllers, source, value) }
       }
     }
 }
 
 spec fn Exports.includes(self, row: Row) -> Bool {
-  any value: Quantity {
-    @sends(row.converted.place, value) and row.converted.stands_for(value)
-  }
-}
-
-spec fn is_sent(controllers: [Controller], place: Place, value: Quantity) -> Bool {
-  any controller in controllers {
-    any row in controller.rows {
-      row.converted.place == place and row.converted.stands_for(value)
+  @has(row.converted.place) and any source: Source {
+    any value: Quantity {
+      @sends(source, value) and source.is_of(@settings, row) and row.converted.stands_for(value)
     }
   }
 }
 
-// Whether it has one of the place's exported values, or none if the place isn't exported.
-pub spec fn Exports.allows(self, chosen: Combination, place: Place) -> Bool {
-  if chosen.get(place) is some(value) { @sends(place, value) } else { not @has(place) }
+spec fn is_sent(
+  settings: Plant,
+  controllers: [Controller],
+  source: Source,
+  value: Quantity,
+) -> Bool {
+  any controller in controllers {
+    any row in controller.rows {
+      source.is_of(settings, row) and row.converted.stands_for(value)
+    }
+  }
 }
 
-pub fn Exports.new(controllers: [Controller]) -> Exports {
-  claim result.is_from(controllers)
+spec fn Exports.counts(self, input: Input, value: Quantity) -> Bool {
+  any source: Source { source.reaches(@settings, input) and @sends(source, value) }
+}
 
-  var found = Exports {}
+// Whether it has one of the values that count for the input, or none if no value does.
+pub spec fn Exports.allows(self, chosen: Combination, input: Input) -> Bool {
+  match chosen.get(input.place) {
+    some(value) => @counts(input, value)
+    none => every value: Quantity { not @counts(input, value) }
+  }
+}
+
+pub fn Exports.new(settings: Plant, controllers: [Controller]) -> Exports {
+  from settings
+  claim result.is_from(settings, controllers)
+
+  var found = Exports { settings }
   for done, controller in controllers {
+    invariant identical(found.settings, settings)
     invariant every at in 0..done {
       every row in controllers[at].rows { found.includes(row) }
     }
 
-    invariant every place: Place {
+    invariant every source: Source {
       every value: Quantity {
-        if found.sends(place, value) { is_sent(controllers, place, value) }
+        if found.sends(source, value) { is_sent(settings, controllers, source, value) }
       }
     }
 
     for added, row in controller.rows {
+      invariant identical(found.settings, settings)
       invariant every at in 0..done {
         every earlier in controllers[at].rows { found.includes(earlier) }
       }
 
       invariant every at in 0..added { found.includes(controller.rows[at]) }
 
-      field = "{row.field.name} in {controller.file_name}"
-      found.add(row.converted.place, row.converted.rounded_value(), field)
+      place = row.converted.place
+      source = found.source_at(place, row.converted.value)
+      found.places.add(place)
+      found.add(source, row.converted.rounded_value(), "{row.field.name} in {controller.file_name}")
     }
   }
 
   found
 }
 
-fn Exports.add(edit self, place: Place, value: Quantity, take field: Text) {
-  claim @sends(place, value)
-  claim every other: Place {
+fn Exports.source_at(self, place: Place, exact: Quantity) -> Source {
+  Source { section: place.section, name: @settings.setting(place.setting).name, exact }
+}
+
+fn Exports.add(edit self, source: Source, value: Quantity, take field: Text) {
+  claim @sends(source, value)
+  claim every other: Source {
     every sent: Quantity {
-      @sends(other, sent) == ((old self).sends(other, sent) or (other == place and sent == value))
+      @sends(other, sent) == ((old self).sends(other, sent) or (other == source and sent == value))
     }
   }
 
-  @by_place.get_or_insert(place, Map()).get_or_insert(value, []).push(field)
+  @by_source.get_or_insert(source, Map()).get_or_insert(value, []).push(field)
 }
 
-pub fn Exports.has(self, place: Place) -> Bool { @by_place.has(place) }
+// Whether the setting is exported from that very section.
+pub fn Exports.has(self, place: Place) -> Bool { @places.has(place) }
 
-pub fn Exports.choices_for(self, places: [Place]) -> Choices {
-  claim every place: Place {
-    if result.has(place) { places.has(place) and @has(place) }
+// Lists the sources whose numbers count for an input.
+fn Exports.sources_for(self, input: Input) -> List<Source> {
+  claim every source: Source {
+    result.has(source) == (@by_source.has(source) and source.reaches(@settings, input))
   }
 
-  claim every place in places {
+  source = @source_at(input.place, input.exact)
+  if @by_source.has(source) { [source] } else { [] }
+}
+
+fn Exports.values_for(self, input: Input) -> List<Quantity> {
+  claim every value: Quantity { result.has(value) == @counts(input, value) }
+
+  @sources_for(input).flat_map(source => @by_source[source].keys())
+}
+
+pub fn Exports.choices_for(self, inputs: [Input]) -> Choices {
+  claim every input in inputs {
     every value: Quantity {
-      if @sends(place, value) { result.offers(place, value) }
+      if @counts(input, value) { result.offers(input.place, value) }
+    }
+  }
+
+  claim every place: Place {
+    if result.has(place) {
+      any input in inputs {
+        input.place == place and any value: Quantity { @counts(input, value) }
+      }
     }
   }
 
   var found = Choices()
-  for place in places {
-    values = @by_place.get(place) else continue
-    for value, _ in values { found.add(place, value) }
+  for done, input in inputs {
+    invariant every at in 0..done {
+      every value: Quantity {
+        if @counts(inputs[at], value) { found.offers(inputs[at].place, value) }
+      }
+    }
+
+    found.add(input.place, @values_for(input))
   }
 
   found
 }
 
-pub fn Exports.name_fields(self, chosen: Combination) -> Text {
-  chosen.map((place, value) => @by_place[place][value].join(", ")).join(", ")
+pub fn Exports.name_fields(self, inputs: [Input], chosen: Combination) -> Text {
+  var named = Set<Text>()
+  for input in inputs {
+    for source in @sources_for(input) {
+      if @by_source[source].get(chosen[input.place]) is some(fields) { named.extend(fields) }
+    }
+  }
+
+  named.keys().join(", ")
 }
