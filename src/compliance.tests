@@ -132,10 +132,50 @@ test "the first comparison that fails is reported, even if it fails only after r
     ]
 }
 
-test "only the very setting that's exported, from its own section, is replaced" {
-  text = "x = 1.4\n[w]\ny = x\nrequire y == 1.4\n[v]\nrequire x == 1.4"
-  expect outcome(text, "[plc]\nX = x, round floor\nW = w.x, round floor")
-    == ["holds in [w]", "holds in [v]"]
+test "only a setting of the exported name is replaced, even if another is equal to it" {
+  text = "x = 1.4\n[w]\ny = x\nrequire y == 1.4"
+  expect outcome(text, "[plc]\nX = x, round floor\nW = w.x, round floor") == ["holds in [w]"]
+}
+
+test "a shared number counts however a section got that value, and past one that differs" {
+  same = each("x = w.x", "x = 140 %", "x = 7 / 5", "x = w.a.x - 1")
+  text = "[w]\nx = 1.4\n[w.a]\nx = 2.4\nrequire x > 1\n[w.a.v]\n{same}"
+  expect outcome(text, "[plc for w]\nX = x, round floor") == [
+    "6: is broken in [w.a.v]: `x > 1` fails after rounding for X in plc.conf: "
+      + "its sides are 1 and 1",
+  ]
+}
+
+test "a shared number doesn't count where the value is of another kind" {
+  fields = "[plc]\nP = p in barg, round floor"
+  expect outcome("p = 1.5 barg\n[w]\np = 1.5 bara\nrequire p > 1 bara", fields) == ["holds in [w]"]
+  expect outcome("p = 1.5 barg\n[w]\nair_pressure = 1 bara\nrequire p > 1 barg", fields)
+    == ["holds in [w]"]
+}
+
+test "a shared gauge number stands for the same pressure in a section with other air" {
+  text = "air_pressure = 1 bara\np = 5.5 bara\n[w]\nair_pressure = 0.9 bara\nrequire p > 5 bara"
+  expect outcome(text, "[plc]\nP = p in barg, round floor") == [
+    "6: is broken in [w]: `p > 5 bara` fails after rounding for P in plc.conf: "
+      + "its sides are 5 bara and 5 bara",
+  ]
+}
+
+test "a message names each field that gives the value once, from the nearest section outward" {
+  fields = "[a]\nX = x, round floor\n[b for w]\nX = x, round floor\n[c]\nX = w.v.x, round floor"
+  expect outcome("x = 1.4\n[w.v]\nrequire x + w.x > 2", fields) == [
+    "4: is broken in [w.v]: `x + w.x > 2` fails after rounding for X in c.conf, X in b.conf, "
+      + "X in a.conf: its sides are 2 and 2",
+  ]
+}
+
+test "a section's setting and the one around it each take a shared number on their own" {
+  text = "[w]\nx = 1.5\n[w.a]\nrequire x == w.x"
+  expect outcome(text, "[plc for w]\nLOW = x, round floor") == ["holds in [w.a]"]
+  expect outcome(text, "[plc for w]\nLOW = x, round floor\nHIGH = x, round ceiling") == [
+    "5: is broken in [w.a]: `x == w.x` fails after rounding for HIGH in plc.conf, "
+      + "LOW in plc.conf: its sides are 2 and 1",
+  ]
 }
 
 test "a setting that's named twice has one value at a time" {
@@ -168,6 +208,16 @@ test "one comparison may have 1,000 combinations of different values, and no mor
       ]
     }
   }
+}
+
+test "shared values count toward the 1,000 with a section's own, and equal ones count once" {
+  outer = stepped_fields("a", 10) + stepped_fields("b", 10) + stepped_fields("c", 10)
+  text = "a = 1\nb = 1\nc = 1\n[w]\nrequire a + b + c > 0"
+  expect outcome(text, "{outer}[own for w]\nA = a in 10, round ceiling") == ["holds in [w]"]
+  expect outcome(text, "{outer}[own for w]\nA = a in 11, round ceiling") == [
+    "6: can't be checked in [w]: `a + b + c > 0` has more than 1,000 combinations "
+      + "of exported values",
+  ]
 }
 
 // The model below judges a requirement by the numbers in the files that are exported without it.

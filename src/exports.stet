@@ -135,14 +135,15 @@ fn Exports.add(edit self, source: Source, value: Quantity, take field: Text) {
 // Whether the setting is exported from that very section.
 pub fn Exports.has(self, place: Place) -> Bool { @places.has(place) }
 
-// Lists the sources whose numbers count for an input.
+// Lists the sources whose numbers count for an input, nearest first.
 fn Exports.sources_for(self, input: Input) -> List<Source> {
   claim every source: Source {
     result.has(source) == (@by_source.has(source) and source.reaches(@settings, input))
   }
 
-  source = @source_at(input.place, input.exact)
-  if @by_source.has(source) { [source] } else { [] }
+  own = @source_at(input.place, input.exact)
+  sources = @settings.sections_around(own.section).map(section => Source { ..own, section })
+  sources.filter(source => @by_source.has(source))
 }
 
 fn Exports.values_for(self, input: Input) -> List<Quantity> {

@@ -278,6 +278,21 @@ proof fn children_reach_all(plant: Plant, found: [SectionId], inner: SectionId, 
   if plant.parent(inner) is some(parent) { children_reach_all(plant, found, parent, outer) }
 }
 
+// Lists a section and all that it's inside, nearest first.
+pub fn Plant.sections_around(self, inner: SectionId) -> List<SectionId> {
+  claim every section: SectionId { result.has(section) == @is_within(inner, section) }
+
+  var found = List<SectionId>(), id = inner
+  loop {
+    invariant every section: SectionId {
+      @is_within(inner, section) == (found.has(section) or @is_within(id, section))
+    }
+
+    found.push(id)
+    id = @section(id).parent else return found
+  }
+}
+
 pub fn Plant.section_name(self, id: SectionId) -> Str { @section(id).name }
 
 pub fn Plant.find_section(self, path: Str) -> SectionId? {
