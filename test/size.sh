@@ -30,6 +30,21 @@ code=0
 test "$code" -eq 1
 test "$(grep -c 'after rounding' err)" -eq 2000
 
+# 2,000 wells share a trip that's exported as 1,000 different values. The lowest fails one well.
+awk 'BEGIN {
+  print "trip = 1.5\n[wells]\nrequire alarm < trip"
+  for (n = 0; n < 2000; n++) print "[wells.w" n "]\nalarm = " (n == 1999 ? 1.2 : 0.5)
+}' > shared.settings
+awk 'BEGIN {
+  print "[safety]\nT1 = trip, round floor"
+  for (n = 2; n <= 1000; n++) print "T" n " = trip in " n ", round ceiling"
+}' > shared.template
+code=0
+"$PROGRAM" check shared.settings shared.template 2> err || code=$?
+test "$code" -eq 1
+test "$(grep -c 'error:' err)" -eq 1
+grep -q 'broken in .wells.w1999.*after rounding for T1 in safety.conf:' err
+
 # The total of 2,000 wells is one long formula, which the review shows along with each well.
 awk 'BEGIN {
   printf "half = total / 2\ntotal = 0 kg/s"
