@@ -2,12 +2,7 @@
 
 ## Open questions about the spec
 
-- **Should a number that's exported from `[wells]` count in `[wells.w1]`, which inherits the
-  setting?** Here it doesn't, since each section has its own values. If a shared `trip` is exported
-  only from `[wells]`, then w1's `alarm < trip` uses the exact trip. `alarm < wells.trip` uses the
-  rounded one.
-- **Is a section skipped if it lacks a name, and the requirement has another mistake there too?**
-  Here it is. A spare well with no `design` is skipped even if its `alarm` is of the wrong kind.
+None.
 
 ## Rules that must always hold
 
@@ -28,7 +23,7 @@
    provided that nothing but plantset writes in the folder during the export.
 8. A number written with a comma is never exported as some other number.
 9. No export breaks a requirement, either in my exact values or in the numbers that the controllers
-   get.
+   get, including a number that several sections share.
 10. A requirement can block an export, but never changes a controller's file.
 
 ## Other rules
@@ -50,15 +45,21 @@
   with 0.9 bara of air is exported as 4.9 barg by a controller whose section has 1 bara.
 - Limits apply after rounding. With a maximum of 100, a value of 100.4 that rounds to 100 is
   exported, and a value of 99.5 with a maximum of 99.9 that rounds to 100 is not.
-- A requirement is skipped in a section as a whole, even if one of its comparisons is false there.
-  Only the section's own air pressure can be what it lacks. If a gauge pressure from another section
-  can't be compared because that one has no air pressure, it's an error.
+- A requirement is skipped in a section as a whole, even if one of its comparisons is false there,
+  or has another mistake, such as a value of the wrong kind. Only the section's own air pressure can
+  be what it lacks. If a gauge pressure from another section can't be compared because that one has
+  no air pressure, it's an error.
 - A requirement's comparisons are tried from the left, each with the exact values and then after
   rounding, and the first that fails is reported. Its sides are shown in a usual unit for their kind,
   such as `degC` or `bar`, with enough digits to tell them apart. A mistake in working it out is one
   error on the requirement's line, however many sections it spoils.
 - A setting that a comparison names twice, with or without dots, has one value in each combination.
   A gauge number counts from the exact air pressure, even if `air_pressure` is exported.
+- In `[wells.w1]`, `trip` and `wells.trip` are two settings, even if they share their numbers. So if
+  two different numbers count for both, each setting takes each of them.
+- A shared number counts in a section even if one in between has another value. A gauge pressure
+  with no air pressure never has the same value as one with it, so they share no number.
+- A message names every field that gives a failing value, from the nearest section outward.
 - A controller with a field that fails exports nothing, so its other numbers are only tried against
   the requirements once that field is mended.
 - Plain `bar` is a pressure difference, so a pressure has to say `bara` or `barg`. `K` is a

@@ -133,14 +133,25 @@ section, or from the one that its dotted name gives. So if `[safety for wells.w1
 
     the requirement is broken in [wells.w1]: `alarm + 0.2 bar <= trip` fails after rounding for TRIP in safety.conf: its sides are 12.8 barg and 12 barg
 
-There are two limits:
+A number that's exported from a section, or from the top level, also counts in every section inside
+that one where the setting of that name has the same exact value, however it got it. It stands for
+the same value there, together with that section's own numbers, whether the requirement names the
+setting with dots or without. So a trip that's exported once from `[wells]` is compared with the
+alarm of each well that shares it. A number never counts in a section around or beside its own, and
+a shared one doesn't keep a spare well from being skipped.
 
-- **A setting that isn't exported keeps its exact value,** even if it's worked out from exported
-  ones. With `margin = trip - alarm`, `require margin >= 0.2 bar` doesn't see the trip's rounding.
-  Write `require trip - alarm >= 0.2 bar`.
+There are three limits:
+
+- **A setting keeps its exact value if no exported number counts for it,** even if it's worked out
+  from exported ones. With `margin = trip - alarm`, `require margin >= 0.2 bar` doesn't see the
+  trip's rounding. Write `require trip - alarm >= 0.2 bar`.
+- **A shared number doesn't count where the exact value differs,** even just by the section's own
+  air pressure. With `trip = 12.9 barg` in `[wells]`, a well that has other air has another trip, and
+  its alarm isn't compared with the number that's exported from `[wells]`. Write
+  `require alarm < wells.trip` to compare them.
 - **One comparison can have at most 1,000 combinations in one section,** and more is an error. If
   several fields export a setting, every combination of one value for each setting has to pass.
-  Equal values count once.
+  Shared numbers are among them, and equal values count once.
 
 ## What's proved and what's tested
 
@@ -169,9 +180,10 @@ Proved:
 - **Requirements.** Nothing is saved unless each requirement holds or is skipped in its section and
   in every one inside it, and holds in at least one. Where it holds, each comparison is between
   values of one kind, and is true of that section's exact values and of every combination of the
-  values that the exported numbers stand for. No section is skipped if a setting that the
-  requirement names without dots is exported from it. That a skipped section really lacks something
-  is only tested.
+  values that the exported numbers stand for. That takes in each number that's exported from around
+  a setting's section, for the same name and exact value. No section is skipped if a setting that
+  the requirement names without dots is exported from it. That a skipped section really lacks
+  something is only tested, and so is that equal values are recognized however they were worked out.
 - **Text.** A controller's file has one `FIELD=number` line for each field, in order, and each number
   has the right sign, digits and point. The review has a table for each controller, whose cells have
   that same text beside the setting's original and its converted value. Writing out that unrounded
