@@ -54,8 +54,6 @@ fn find_fault(edit values: Resolver, setting: SettingId) -> Fault? {
     invariant every id in built_on_it { values.plant.leads_to(id, setting) }
 
     for section in values.plant.children(sections[next]) {
-      invariant every id in built_on_it { values.plant.leads_to(id, setting) }
-
       sections.push(section)
       in_force = values.plant.find_setting(section, written.name) else panic("it has a default")
       if not built_on_it.has(in_force) {

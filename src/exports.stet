@@ -175,7 +175,11 @@ pub fn Exports.choices_for(self, inputs: [Input]) -> Choices {
       }
     }
 
-    found.add(input.place, @values_for(input))
+    values = @values_for(input)
+
+    // So a place is listed only if some value counts for it.
+    prove if not values.is_empty() { @counts(input, values[0]) }
+    found.add(input.place, values)
   }
 
   found
