@@ -25,6 +25,8 @@ None.
 9. No export breaks a requirement, either in my exact values or in the numbers that the controllers
    get, including a number that several sections share.
 10. A requirement can block an export, but never changes a controller's file.
+11. A well that I add is never silently left out of a total over its section, or counted twice.
+12. Settings that exported before there were totals export the same files, even if one is named `sum`.
 
 ## Other rules
 
@@ -40,6 +42,15 @@ None.
   wherever it's used. By rule 5, an override that only names the default that it replaces need only
   work where it's used.
 - A default counts as used when an override that builds on it is used.
+- A starred name takes in the same subsections as the template's `*`, so also a spare well, and one
+  that's only named on the way to another, as in `[wells.w3.valve]`. If several lack the setting, the
+  message names the first.
+- `sum` adds as `+` does, so two temperatures or two pressures are an error, while the sum of one
+  value is that value. It adds all that I list, so `sum(wells.*.flow, wells.w1.flow)` has w1's flow
+  once for the star and once for its name.
+- In a requirement, a starred name counts as naming each subsection's setting with dots. So by rule 9
+  it's also tried with the wells' exported numbers, which count toward the 1,000 combinations, and a
+  well that lacks the setting is an error, and not a reason to skip.
 - A gauge pressure is measured from the air of the section that has it, even when another uses it.
   A field's gauge unit counts from the air of its controller's section. So 5 barg from a section
   with 0.9 bara of air is exported as 4.9 barg by a controller whose section has 1 bara.
