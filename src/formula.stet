@@ -39,7 +39,7 @@ pub fn read_later_formula(edit input: Scanner) -> Formula {
   formula
 }
 
-// In min or max, a number such as 92,5 or 1,500 would otherwise be read as two values.
+// In sum, min or max, a number such as 92,5 or 1,500 would otherwise be read as two values.
 fn has_comma_between_digits(text: [u8]) -> Bool {
   for at in 1..text.size - 1 {
     if text[at] == ',' and text[at - 1].is_digit() and text[at + 1].is_digit() { return true }
@@ -113,9 +113,10 @@ fn Formula.read_named(edit self, edit input: Scanner) {
   }
 
   operator: Operator = match name {
+    "sum" => :add
     "min" => :minimum
     "max" => :maximum
-    else => fail Mistake { message: "there's no function named `{name}`, only min and max" }
+    else => fail Mistake { message: "there's no function named `{name}`, only sum, min and max" }
   }
 
   @read_sum(edit input)

@@ -45,6 +45,16 @@ test "gauge and absolute pressures meet only where there's an air pressure" {
   expect outcome("0 barg + 1.1 * (10 barg - 0 barg)", air) == "1190000, an absolute pressure"
 }
 
+test "sum adds up two or more values, as + does" {
+  expect outcome("2 * sum(1, 2 * 3, min(4, sum(5, 6)))^2") == "242, a plain number"
+  expect outcome("sum(36 t/h, 5 kg/s)") == "15, a mass flow"
+  expect outcome("sum(5 delta_degC, 20 degC, 9 delta_degF)") == "303.15, a temperature"
+  expect outcome("sum(20 degC, 5 degC)") == "can't add a temperature to a temperature"
+  expect outcome("sum(1 barg, 2 barg)") == "can't add a gauge pressure to a gauge pressure"
+  expect outcome("sum(1)") == "expected `,`, but found `)`"
+  expect is_refused_for_a_comma("sum(1,500)")
+}
+
 test "references are listed in order, and take their values from the caller" {
   var input = scan.new("flow - wells.w1.flow")
   formula = read_formula(edit input)
@@ -57,7 +67,7 @@ test "broken formulas are refused" {
   expect outcome("1 +") == "expected a number, a setting or `(`, but found the end of the line"
   expect outcome("(1") == "expected `)`, but found the end of the line"
   expect outcome("min(1)") == "expected `,`, but found `)`"
-  expect outcome("sqrt(4)") == "there's no function named `sqrt`, only min and max"
+  expect outcome("sqrt(4)") == "there's no function named `sqrt`, only sum, min and max"
   expect outcome("1 / (2 - 2)") == "division by zero"
   expect outcome("(".repeat(500)) == "the formula is nested too deeply"
 }

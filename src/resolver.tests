@@ -33,6 +33,8 @@ test "only an override's own name, in a section around its line, builds on a def
   expect outcome("[w.a]\ny = w.y", "w.a.y") == "2: there's no setting named `w.y`"
 }
 
+test "a setting can be named sum" { expect outcome("sum = 2\nx = sum(sum, 1) * sum", "x") == "6" }
+
 test "an air pressure can build on its default" {
   text = "[w]\nair_pressure = 1 bara\np = 2 barg\n[w.a]\nair_pressure = w.air_pressure - 0.1 bar"
   expect outcome(text, "w.a.p") == "290000"
