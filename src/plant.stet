@@ -361,6 +361,22 @@ pub fn Plant.locate(self, from: SectionId, reference: Str) -> Place? {
   Place { section, setting: try @find_setting(section, name) }
 }
 
+// Finds the settings that `PATH.*.NAME` stands for, in the order of the template's `*`.
+fn Plant.locate_starred(self, path: Str, name: Str) -> List<Place> {
+  outer = @find_section(path) else fail Mistake { message: "there's no section [{path}]" }
+  sections = @children(outer)
+  if sections.is_empty() { fail Mistake { message: "[{path}] has no subsections" } }
+
+  var places = List<Place>()
+  for section in sections {
+    setting = @find_setting(section, name)
+      else fail Mistake { message: "{@label(section)} has no setting named `{name}`" }
+    places.push(Place { section, setting })
+  }
+
+  places
+}
+
 // Finds what a name means in a formula. A default that the formula builds on is worked out in the
 // same section as the formula, as if it were inherited.
 pub fn Plant.locate_input(self, place: Place, reference: Str) -> Place? {

@@ -59,3 +59,30 @@ test "a line that begins with the word require is a requirement, unless it sets 
     == ["4 [w] (require) < 4"]
   expect problems_in("require\nrequire == 3\nrequires a < b").size == 3
 }
+
+// Lists each section with its setting as it's written, or else gives the mistake.
+fn starred_in(text: Str, path: Str, name: Str) -> Text {
+  (plant, problems) = parse(text)
+  expect problems.is_empty()
+  places = plant.locate_starred(path, name) catch mistake { return mistake.message }
+  places
+    .map(place => "{plant.path(place.section)} {plant.setting(place.setting).written}")
+    .join(", ")
+}
+
+test "a starred name is that setting in each direct subsection, as headers first name them" {
+  text = "x = 1\n[f.w.c.v]\nx = 2\n[f.w.b]\nx = 3\n[f.ww.d]\n[f.w.a.v]\n[f.w.c]\nx = 4\n[w.e]"
+  expect starred_in(text, "f.w", "x") == "f.w.c 4, f.w.b 3, f.w.a 1"
+  expect starred_in(text, "w", "x") == "w.e 1"
+}
+
+test "a starred name needs its section, a subsection, and the setting in each one" {
+  text = "[w.a]\nx = 1\n[w.b.v]\nx = 2\n[w.c]"
+  expect starred_in(text, "b", "x") == "there's no section [b]"
+  expect starred_in(text, "w.a", "x") == "[w.a] has no subsections"
+  expect starred_in(text, "w", "x") == "[w.b] has no setting named `x`"
+}
+
+test "a starred name can't be set, or be a header" {
+  expect problems_in(each("w.*.x = 1", "[w.*]", "[w.*.valve]")).size == 1
+}

@@ -119,9 +119,35 @@ pub fn eat_keyword(edit input: Scanner, keyword: Str) -> Bool {
   input.eat_keyword(keyword, name_letters)
 }
 
+pub type Reference =
+  | single(Text)                     // flow or wells.w1.flow
+  | starred(path: Text, name: Text)  // wells.*.flow
+
+pub fn read_reference(edit input: Scanner, wanted: Str) -> Reference {
+  var path = read_name(edit input, wanted)
+  while input.eat(".") {
+    if input.eat("*.") { return :starred(path, read_name_after_star(edit input)) }
+    path += "." + read_name(edit input, "a name after the dot")
+  }
+
+  :single(path)
+}
+
+fn read_name_after_star(edit input: Scanner) -> Text {
+  name = read_name(edit input, "a setting's name after `*.`")
+  if input.peek_byte() == '.' {
+    fail Mistake { message: "a starred name has one `*`, just before the setting's name" }
+  }
+
+  name
+}
+
 // Reads names that are joined by dots, as in wells.north.w1.
 pub fn read_path(edit input: Scanner, wanted: Str) -> Text {
-  var path = read_name(edit input, wanted)
-  while input.eat(".") { path += "." + read_name(edit input, "a name after the dot") }
-  path
+  match read_reference(edit input, wanted) {
+    :single(path) => path
+    :starred(path, name) => fail Mistake {
+      message: "`{path}.*.{name}` can only be a whole value of sum, min or max in a formula",
+    }
+  }
 }

@@ -67,5 +67,10 @@ test "no number in a field can be written with a comma" (before: u8, after: u16)
   }
 }
 
+test "a starred name can't be a field's setting or its limit" {
+  expect problems_in("[plc]\nX = {each("w.*.x in m", "y, min w.*.x", "y, max w.*.x")}")
+    == ["2: `w.*.x` can only be a whole value of sum, min or max in a formula"]
+}
+
 expect problems_in("# nothing") == ["1: there are no controllers"]
 expect problems_in("[a]\n[b]\nX = x") == ["1: a has no fields"]
