@@ -5,12 +5,13 @@ part compliance_needs, compliance_rules
 import ./audit
 import ./choices { Combination, max_combinations }
 import ./exports { Exports, Input }
+import ./formula { Values }
 import ./plan { Controller }
 import ./plant { Place, Plant, Requirement, SectionId, SettingId }
 import ./quantity { Quantity }
 import ./requirement { Comparison }
 import ./resolver { Fault, Resolver }
-import ./syntax { Problem }
+import ./syntax { Problem, Reference }
 import ./unit { AirPressure }
 
 pub type Verdict =
@@ -27,8 +28,8 @@ pub data Checked { required: read Requirement, outcomes: List<Outcome> }
 // Why a comparison can't be worked out. As in a Fault, it's incomplete if something is missing.
 type Obstacle { message: Text, is_incomplete: Bool = false }
 
-// The settings that a comparison names in one section, in order, and the air for its gauge numbers.
-type Inputs { named: List<Input> = [], air: AirPressure? = none }
+// The settings for each of a comparison's references in one section, and its gauge numbers' air.
+type Inputs { named: List<List<Input>> = [], air: AirPressure? = none }
 
 pub fn check(
   edit values: Resolver,
@@ -115,8 +116,8 @@ fn skip(
     })
 
   for comparison in required.comparisons {
-    for name in comparison.references() {
-      if not name.has('.')
+    for reference in comparison.references() {
+      if reference.plain_name() is some(name)
           and settings.locate(section, name) is some(place)
           and exported.has(place) {
         return :unchecked("`{name}` is exported from there, but there's no `{lacking}`")
@@ -141,7 +142,8 @@ fn compare(
     fail obstacle_from(values.plant, section, fault)
   }
 
-  sides = comparison.evaluate(inputs.named.map(input => input.exact), inputs.air) catch refusal {
+  exact = inputs.named.map(group => group.map(input => input.exact))
+  sides = comparison.evaluate(exact, inputs.air) catch refusal {
     fail Obstacle { message: refusal.message(), is_incomplete: refusal.is_for_lack_of_air() }
   }
 
@@ -156,7 +158,8 @@ fn compare_rounded(exported: Exports, comparison: Comparison, inputs: Inputs) ->
   claim result is not :skipped(_)
   claim if result is :holds { inputs.survives_rounding(exported, comparison) }
 
-  offered = exported.choices_for(inputs.named)
+  all_named = inputs.named.join([])
+  offered = exported.choices_for(all_named)
   places = offered.places()
   count = offered.count_combinations(places) else return :unworkable(
     "`{comparison.written}` has more than {max_combinations.with_commas()} combinations"
@@ -178,7 +181,7 @@ fn compare_rounded(exported: Exports, comparison: Comparison, inputs: Inputs) ->
     }
 
     if find_failure(comparison, inputs.replaced(chosen), inputs.air) is some(why) {
-      fields = exported.name_fields(inputs.named, chosen)
+      fields = exported.name_fields(all_named, chosen)
       return :broken("`{comparison.written}` fails after rounding for {fields}: {why}")
     }
   }
@@ -186,14 +189,14 @@ fn compare_rounded(exported: Exports, comparison: Comparison, inputs: Inputs) ->
   :holds
 }
 
-fn Inputs.replaced(self, chosen: Combination) -> List<Quantity> {
+fn Inputs.replaced(self, chosen: Combination) -> List<Values> {
   claim result == @with_values(chosen)
 
-  @named.map(input => chosen.get(input.place) else input.exact)
+  @named.map(group => group.map(input => chosen.get(input.place) else input.exact))
 }
 
 // Rounding can also leave a side with no value, as when a divisor rounds to 0.
-fn find_failure(comparison: Comparison, rounded: [Quantity], air: AirPressure?) -> Text? {
+fn find_failure(comparison: Comparison, rounded: [Values], air: AirPressure?) -> Text? {
   claim if result is none { comparison.is_true_of(rounded, air) }
 
   sides = comparison.evaluate(rounded, air) catch refusal { return refusal.message() }
@@ -208,13 +211,27 @@ fn look_up(edit values: Resolver, section: SectionId, comparison: Comparison) ->
   for done, reference in comparison.references() {
     invariant inputs.has_values_of(values, section, comparison.names()[..done])
 
-    place = values.plant.locate(section, reference)
-      else fail Obstacle { message: "there's no setting named `{reference}`" }
-    inputs.named.push(Input { place, exact: values.value(place) })
+    places = values.plant.locate_all(section, reference) catch mistake {
+      fail Obstacle { message: mistake.message }
+    }
+
+    inputs.named.push(inputs_at(edit values, places))
   }
 
   if comparison.needs_air() { inputs.air = values.air(section) }
   inputs
+}
+
+fn inputs_at(edit values: Resolver, places: [Place]) -> List<Input> {
+  claim values.extends(old values)
+  claim if succeeds { result.map(input => input.place) == places }
+  claim if succeeds {
+    every input in result { values.solved(input.place) == input.exact }
+  }
+
+  var found = List<Input>()
+  for place in places { found.push(Input { place, exact: values.value(place) }) }
+  found
 }
 
 fn obstacle_from(settings: Plant, section: SectionId, fault: Fault) -> Obstacle {

@@ -13,8 +13,10 @@ fn find_lack(
 ) -> Text? {
   var needs = Needs { section }, next = 0
   if comparison.needs_air() { needs.add_air(settings) }
-  for name in comparison.references() {
-    if not needs.add(name, settings.locate(section, name)) { return name }
+  for reference in comparison.references() {
+    needs.add(settings.locate_all(section, reference)) catch _ {
+      if reference.plain_name() is some(name) { return name }
+    }
   }
 
   while next < needs.places.size {
@@ -22,8 +24,10 @@ fn find_lack(
     next += 1
     written = settings.setting(place.setting).formula
     if written.needs_air() { needs.add_air(settings) }
-    for name in written.references {
-      if not needs.add(name, settings.locate_input(place, name)) { return name }
+    for reference in written.references {
+      needs.add(settings.locate_inputs(place, reference)) catch _ {
+        if reference.plain_name() is some(name) { return name }
+      }
     }
   }
 
@@ -31,11 +35,10 @@ fn find_lack(
   if lacks_air and obstacle.is_incomplete { resolver.air_name } else { none }
 }
 
-// Returns false if it's a plain name that wasn't found.
-fn Needs.add(edit self, name: Str, found: Place?) -> Bool {
-  place = found else return name.has('.')
-  if place.section == @section { @places.add(place) }
-  true
+fn Needs.add(edit self, found: [Place]) {
+  for place in found {
+    if place.section == @section { @places.add(place) }
+  }
 }
 
 // Gauge pressures can be compared with one another, so a missing air pressure isn't a lack yet.
@@ -49,11 +52,19 @@ pub fn needed_settings(settings: Plant, all_checked: [Checked]) -> Set<SettingId
   var places = Set<Place>(), next = 0
   for checked in all_checked {
     comparisons = checked.required.comparisons
-    var names = comparisons.flat_map(comparison => comparison.references())
-    if comparisons.any(comparison => comparison.needs_air()) { names.push(resolver.air_name) }
+    references = comparisons.flat_map(comparison => comparison.references())
+    needs_air = comparisons.any(comparison => comparison.needs_air())
     for outcome in checked.outcomes {
       if outcome.verdict is not :holds { continue }
-      places.extend(names.filter_map(name => settings.locate(outcome.section, name)))
+      if needs_air and settings.locate(outcome.section, resolver.air_name) is some(air) {
+        places.add(air)
+      }
+
+      for reference in references {
+        places.extend(settings.locate_all(outcome.section, reference)) catch _ {
+          panic("a requirement that holds has its inputs")
+        }
+      }
     }
   }
 

@@ -7,19 +7,28 @@ spec fn Inputs.is_from(self, values: Resolver, section: SectionId, comparison: C
     and (not comparison.has_gauge_number() or values.has_air(section, @air))
 }
 
-spec fn Inputs.has_values_of(self, values: Resolver, section: SectionId, names: [Text]) -> Bool {
-  @named.size == names.size and every at, input in @named {
-    values.plant.place_of(section, names[at]) == input.place
-      and values.named(section, names[at]) == input.exact
+spec fn Inputs.has_values_of(
+  self,
+  values: Resolver,
+  section: SectionId,
+  names: [Reference],
+) -> Bool {
+  @named.size == names.size and every at, group in @named {
+    values.plant.are_named(group.map(input => input.place), section, names[at])
+      and every input in group { values.solved(input.place) == input.exact }
   }
 }
 
 spec fn Inputs.can_become(self, exported: Exports, chosen: Combination) -> Bool {
-  every input in @named { exported.allows(chosen, input) }
+  every group in @named {
+    every input in group { exported.allows(chosen, input) }
+  }
 }
 
-spec fn Inputs.with_values(self, chosen: Combination) -> [Quantity] {
-  @named.map(input => if chosen.get(input.place) is some(rounded) { rounded } else { input.exact })
+spec fn Inputs.with_values(self, chosen: Combination) -> [Values] {
+  @named.map(group => group.map(input => {
+    if chosen.get(input.place) is some(rounded) { rounded } else { input.exact }
+  }))
 }
 
 // Whether it's true however each setting is replaced by an exported value that counts for it.
@@ -41,7 +50,10 @@ spec fn is_met(
 
   any inputs: Inputs {
     inputs.is_from(values, section, comparison)
-      and comparison.is_true_of(inputs.named.map(input => input.exact), inputs.air)
+      and comparison.is_true_of(
+        inputs.named.map(group => group.map(input => input.exact)),
+        inputs.air,
+      )
       and inputs.survives_rounding(exported, comparison)
   }
 }
@@ -52,8 +64,10 @@ spec fn exports_no_plain_name(
   section: SectionId,
   comparison: Comparison,
 ) -> Bool {
-  every name in comparison.names() {
-    if not name.bytes.has('.') and settings.place_of(section, name) is some(place) {
+  every reference in comparison.names() {
+    if reference is :single(name)
+        and not name.bytes.has('.')
+        and settings.place_of(section, name) is some(place) {
       not exported.has(place)
     }
   }

@@ -7,7 +7,7 @@ import ./kind { Exponent, Scale }
 import ./meaning { Measure }
 import ./ratio
 import ./quantity { Quantity }
-import ./syntax { Mistake }
+import ./syntax { Mistake, Reference }
 import ./unit { AirPressure, Unit }
 import ./unit_names
 
@@ -16,7 +16,10 @@ type Operator = add | subtract | multiply | divide | minimum | maximum
 type Step = literal(Fraction, Unit) | reference(Size) | negate | power(Exponent) | combine(Operator)
 
 // The steps are in postfix order, so that a sum of any length is worked out without recursion.
-pub type Formula { steps: List<Step> = [], pub readonly references: List<Text> = [] }
+pub type Formula { steps: List<Step> = [], pub readonly references: List<Reference> = [] }
+
+// The values of the settings that one reference stands for.
+pub type Values = List<Quantity>
 
 pub fn read_formula(edit input: Scanner) -> Formula {
   if has_comma_between_digits(input.rest) {
@@ -108,7 +111,7 @@ fn Formula.read_named(edit self, edit input: Scanner) {
   name = syntax.read_path(edit input, "a number, a setting or `(`")
   if not input.eat_token("(") {
     @steps.push(:reference(@references.size))
-    @references.push(name)
+    @references.push(:single(name))
     return
   }
 
@@ -134,7 +137,7 @@ fn Formula.read_named(edit self, edit input: Scanner) {
 pub fn Formula.lone_reference(self) -> Str? {
   claim if result is not none { @steps.size == 1 }
 
-  if @steps is [:reference(index)] { @references[index] } else { none }
+  if @steps is [:reference(index)] and @references[index] is :single(name) { name } else { none }
 }
 
 pub spec fn Formula.has_gauge_number(self) -> Bool {
@@ -172,7 +175,7 @@ fn pop(edit stack: List<Quantity>) -> Quantity {
 fn Step.evaluate(
   self,
   edit stack: List<Quantity>,
-  inputs: [Quantity],
+  inputs: [Values],
   air: AirPressure?,
 ) -> Quantity {
   spec meant = @meaning((old stack).map(exact => meaning.of(exact)), inputs, air)
@@ -182,7 +185,7 @@ fn Step.evaluate(
 
   match self {
     :literal(number, written) => written.in_air(air).quantity(number)
-    :reference(index) => inputs[index]
+    :reference(index) => inputs[index][0]
     :negate => pop(edit stack).negated()
     :power(exponent) => pop(edit stack).power(exponent)
     :combine(operator) => {
@@ -192,8 +195,8 @@ fn Step.evaluate(
   }
 }
 
-// `inputs` has the value of each of the formula's references, in order.
-pub fn Formula.evaluate(self, inputs: [Quantity], air: AirPressure?) -> Quantity {
+// `inputs` has the values of each of the formula's references, in order.
+pub fn Formula.evaluate(self, inputs: [Values], air: AirPressure?) -> Quantity {
   require inputs.size == @references.size
   claim if succeeds {
     @meaning(inputs, air) is some(meant) and meant.describes(result)

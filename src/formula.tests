@@ -58,8 +58,8 @@ test "sum adds up two or more values, as + does" {
 test "references are listed in order, and take their values from the caller" {
   var input = scan.new("flow - wells.w1.flow")
   formula = read_formula(edit input)
-  expect formula.references == ["flow", "wells.w1.flow"]
-  inputs = [quantity.plain(fraction.of(5)), quantity.plain(fraction.of(3))]
+  expect formula.references == [:single("flow"), :single("wells.w1.flow")]
+  inputs: List<Values> = [[plain(5)], [plain(3)]]
   expect formula.evaluate(inputs, none) == quantity.plain(fraction.of(2))
 }
 
@@ -123,6 +123,11 @@ fn value_of(name: Str) -> Quantity {
   plain(if name == "a" { 7 } else { -11 })
 }
 
+fn values_of(reference: Reference) -> Values {
+  :single(name) = reference else panic("no tree has a starred name")
+  [value_of(name)]
+}
+
 fn Tree.value(self) -> Quantity fails quantity.Refusal {
   match self {
     :tenths(count) => plain(count).divided_by(plain(10))
@@ -139,7 +144,7 @@ fn expect_to_read_back(tree: Tree) {
   var input = scan.new(text)
   formula = read_formula(edit input)
   expect input.is_at_end()
-  inputs = formula.references.map(name => value_of(name))
+  inputs = formula.references.map(reference => values_of(reference))
   actual = some(formula.evaluate(inputs, none)) catch _ { none }
   expected = some(tree.value()) catch _ { none }
   expect (text, actual) == (text, expected)

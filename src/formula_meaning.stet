@@ -20,14 +20,14 @@ spec fn Step.operand_count(self) -> Int {
   }
 }
 
-spec fn Step.meaning(self, stack: [Measure], inputs: [Quantity], air: AirPressure?) -> Measure? {
+spec fn Step.meaning(self, stack: [Measure], inputs: [Values], air: AirPressure?) -> Measure? {
   opaque
 
   claim if result is not none { @operand_count() <= stack.size }
 
   match self {
     :literal(number, written) => meaning.of_written(number, written, air)
-    :reference(index) => meaning.of(try inputs.get(index))
+    :reference(index) => meaning.of(try inputs.get(index)?.first())
     :negate => stack.last()?.negated()
     :power(exponent) => stack.last()?.power(exponent)
     :combine(operator) => operator.meaning(try stack.get(stack.size - 2), try stack.last())
@@ -35,7 +35,7 @@ spec fn Step.meaning(self, stack: [Measure], inputs: [Quantity], air: AirPressur
 }
 
 // The values that these steps leave for later ones, or none if one of them makes no sense.
-spec fn stack_after(steps: [Step], inputs: [Quantity], air: AirPressure?) -> List<Measure>? {
+spec fn stack_after(steps: [Step], inputs: [Values], air: AirPressure?) -> List<Measure>? {
   step = steps.last() else return []
   stack = try stack_after(steps[..steps.size - 1], inputs, air)
   value = try step.meaning(stack, inputs, air)
@@ -43,11 +43,11 @@ spec fn stack_after(steps: [Step], inputs: [Quantity], air: AirPressure?) -> Lis
 }
 
 // Returns none if the formula makes no sense, as when it adds two temperatures or divides by zero.
-pub spec fn Formula.meaning(self, inputs: [Quantity], air: AirPressure?) -> Measure? {
+pub spec fn Formula.meaning(self, inputs: [Values], air: AirPressure?) -> Measure? {
   stack_after(@steps, inputs, air)?.last()
 }
 
-proof fn nonsense_lasts(steps: [Step], count: Int, inputs: [Quantity], air: AirPressure?) {
+proof fn nonsense_lasts(steps: [Step], count: Int, inputs: [Values], air: AirPressure?) {
   require 0 <= count <= steps.size
   claim if stack_after(steps[..count], inputs, air) is none {
     stack_after(steps, inputs, air) is none
@@ -83,7 +83,7 @@ proof fn steps_agree(
   step: Step,
   stack: [Measure],
   like: [Measure],
-  inputs: [Quantity],
+  inputs: [Values],
   air: AirPressure?,
 ) {
   require stack.size == like.size, every at in 0..stack.size { agree(stack[at], like[at]) }
@@ -105,7 +105,7 @@ proof fn steps_agree(
 // For gauge pressures, it says that no answer rests on a guess at the air pressure.
 pub proof fn zero_does_not_matter(
   written: Formula,
-  inputs: [Quantity],
+  inputs: [Values],
   air: AirPressure?,
   scale: Scale,
   shift: Int,
@@ -119,7 +119,7 @@ pub proof fn zero_does_not_matter(
 // Works the steps out with each number and each input shifted.
 spec fn shifted_stack_after(
   steps: [Step],
-  inputs: [Quantity],
+  inputs: [Values],
   air: AirPressure?,
   scale: Scale,
   shift: Int,
@@ -139,7 +139,7 @@ proof fn operator_shifts(operator: Operator, a: Measure, b: Measure, scale: Scal
 proof fn step_shifts(
   step: Step,
   stack: [Measure],
-  inputs: [Quantity],
+  inputs: [Values],
   air: AirPressure?,
   scale: Scale,
   shift: Int,
@@ -156,7 +156,7 @@ proof fn step_shifts(
 
 proof fn stack_shifts(
   steps: [Step],
-  inputs: [Quantity],
+  inputs: [Values],
   air: AirPressure?,
   scale: Scale,
   shift: Int,

@@ -2,7 +2,7 @@
 import scan { Scanner }
 import ./formula { Formula }
 import ./requirement { Comparison }
-import ./syntax { Mistake, Problem }
+import ./syntax { Mistake, Problem, Reference }
 
 pub type SectionId = distinct Int
 pub type SettingId = distinct Int
@@ -122,8 +122,9 @@ spec fn Plant.builds_on(self, id: SettingId, base: SettingId) -> Bool {
 
   claim if result { 0 <= @section_number(base) < @section_number(id) }
 
-  @setting_at(id) is some(setting)
-    and any reference in setting.formula.references { @default_named(id, reference) == base }
+  @setting_at(id) is some(setting) and any reference in setting.formula.references {
+    reference is :single(name) and @default_named(id, name) == base
+  }
 }
 
 // Whether a setting is `base`, or builds on it through any number of overrides.
@@ -142,6 +143,37 @@ pub spec fn Plant.input_of(self, place: Place, reference: Str) -> Place? {
 
   base = @default_named(place.setting, reference) else return @place_of(place.section, reference)
   Place { section: place.section, setting: base }
+}
+
+// Whether these are the setting of that name as each direct subsection has it, with none left out,
+// none twice and nothing else. There has to be a subsection.
+spec fn Plant.are_starred(self, places: [Place], path: Str, name: Str) -> Bool {
+  opaque
+
+  outer = @section_at(path.parts('.')) else return false
+  places.size > 0
+    and (every place in places {
+      @parent(place.section) == outer and @in_force(place.section, name) == place.setting
+    })
+    and every section: SectionId {
+      if @parent(section) == outer { places.count(place => place.section == section) == 1 }
+    }
+}
+
+// Whether these are the settings that a reference stands for in a section.
+pub spec fn Plant.are_named(self, places: [Place], from: SectionId, reference: Reference) -> Bool {
+  match reference {
+    :single(name) => places is [only] and @place_of(from, name) == only
+    :starred(path, name) => @are_starred(places, path, name)
+  }
+}
+
+// The same in the formula at a place.
+pub spec fn Plant.are_inputs(self, places: [Place], place: Place, reference: Reference) -> Bool {
+  match reference {
+    :single(name) => places is [only] and @input_of(place, name) == only
+    :starred(path, name) => @are_starred(places, path, name)
+  }
 }
 
 // The settings that come before any header are in this section, which has no name.
@@ -361,8 +393,22 @@ pub fn Plant.locate(self, from: SectionId, reference: Str) -> Place? {
   Place { section, setting: try @find_setting(section, name) }
 }
 
+// Finds the settings that a reference stands for in a section.
+pub fn Plant.locate_all(self, from: SectionId, reference: Reference) -> List<Place> {
+  claim if succeeds { @are_named(result, from, reference) }
+
+  match reference {
+    :single(name) => [
+      @locate(from, name) else fail Mistake { message: "there's no setting named `{name}`" },
+    ]
+    :starred(path, name) => @locate_starred(path, name)
+  }
+}
+
 // Finds the settings that `PATH.*.NAME` stands for, in the order of the template's `*`.
 fn Plant.locate_starred(self, path: Str, name: Str) -> List<Place> {
+  claim if succeeds { @are_starred(result, path, name) }
+
   outer = @find_section(path) else fail Mistake { message: "there's no section [{path}]" }
   sections = @children(outer)
   if sections.is_empty() { fail Mistake { message: "[{path}] has no subsections" } }
@@ -377,13 +423,17 @@ fn Plant.locate_starred(self, path: Str, name: Str) -> List<Place> {
   places
 }
 
-// Finds what a name means in a formula. A default that the formula builds on is worked out in the
-// same section as the formula, as if it were inherited.
-pub fn Plant.locate_input(self, place: Place, reference: Str) -> Place? {
-  claim result == @input_of(place, reference)
+// Finds what a reference means in a formula. A default that the formula builds on is worked out in
+// the same section as the formula, as if it were inherited. A starred name never builds on one.
+pub fn Plant.locate_inputs(self, place: Place, reference: Reference) -> List<Place> {
+  claim if succeeds { @are_inputs(result, place, reference) }
+  claim if reference is :single(name) { fails == (@input_of(place, name) is none) }
 
-  base = @find_default(place.setting, reference) else return @locate(place.section, reference)
-  Place { section: place.section, setting: base }
+  if reference is :single(name) and @find_default(place.setting, name) is some(base) {
+    return [Place { section: place.section, setting: base }]
+  }
+
+  @locate_all(place.section, reference)
 }
 
 fn Plant.find_default(self, id: SettingId, reference: Str) -> SettingId? {
@@ -415,7 +465,10 @@ fn Plant.is_around(self, outer: SectionId, inner: SectionId) -> Bool {
 pub fn Plant.defaults_of(self, id: SettingId) -> List<SettingId> {
   claim every base in result { @builds_on(id, base) }
 
-  @setting(id).formula.references.filter_map(reference => @find_default(id, reference))
+  @setting(id).formula.references.filter_map(reference => match reference {
+    :single(name) => @find_default(id, name)
+    :starred(_, _) => none
+  })
 }
 
 // Whether a setting only names the default that it replaces, as `p = wells.p` does.

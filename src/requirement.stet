@@ -1,9 +1,9 @@
 // What follows `require` in the settings, such as `alarm + 0.2 bar <= trip < design`.
 import scan { Scanner }
-import ./formula { Formula }
+import ./formula { Formula, Values }
 import ./quantity { Quantity }
 import ./ratio { Ratio }
-import ./syntax
+import ./syntax { Reference }
 import ./unit { AirPressure }
 import ./unit_names
 
@@ -35,14 +35,14 @@ spec fn Relation.is_true_of(self, left: Ratio, right: Ratio) -> Bool {
   }
 }
 
-pub spec fn Comparison.names(self) -> [Text] { @left.references + @right.references }
+pub spec fn Comparison.names(self) -> [Reference] { @left.references + @right.references }
 
 pub spec fn Comparison.has_gauge_number(self) -> Bool {
   @left.has_gauge_number() or @right.has_gauge_number()
 }
 
 // Whether both formulas make sense, are of one kind, and stand in the relation.
-pub spec fn Comparison.is_true_of(self, inputs: [Quantity], air: AirPressure?) -> Bool {
+pub spec fn Comparison.is_true_of(self, inputs: [Values], air: AirPressure?) -> Bool {
   opaque
 
   inputs.size == @names().size
@@ -76,7 +76,7 @@ fn read_relation(edit input: Scanner) -> Relation {
   fail syntax.expected(input, "`<`, `<=`, `>`, `>=` or `==`")
 }
 
-pub fn Comparison.references(self) -> List<Text> {
+pub fn Comparison.references(self) -> List<Reference> {
   claim result == @names()
 
   @left.references + @right.references
@@ -90,8 +90,8 @@ pub fn Comparison.needs_air(self) -> Bool {
 
 pub data Sides { left: Quantity, right: Quantity, is_true: Bool }
 
-// `inputs` has the value of each of the comparison's references, in order.
-pub fn Comparison.evaluate(self, inputs: [Quantity], air: AirPressure?) -> Sides {
+// `inputs` has the values of each of the comparison's references, in order.
+pub fn Comparison.evaluate(self, inputs: [Values], air: AirPressure?) -> Sides {
   claim if succeeds { result.is_true == @is_true_of(inputs, air) }
 
   left = @left.evaluate(inputs[..@left.references.size], air)

@@ -20,7 +20,8 @@ test "each neighboring pair is one comparison" {
   comparisons = comparisons_in(" a +\t0.2 bar  <= min(w.b, a)<c == 3 m ")
   expect comparisons.map(each => each.written)
     == ["a + 0.2 bar <= min(w.b, a)", "min(w.b, a)<c", "c == 3 m"]
-  expect comparisons.map(each => each.references().join(" ")) == ["a w.b a", "w.b a c", "c"]
+  (a, b, c) = (Reference.single("a"), Reference.single("w.b"), Reference.single("c"))
+  expect comparisons.map(each => each.references()) == [[a, b, a], [b, a, c], [c]]
 }
 
 test "each relation is exact, just below a tie, on it and just above it" {

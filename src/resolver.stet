@@ -1,6 +1,7 @@
 // Works out the value of a setting in a section, after all that it refers to.
 part resolver_rules
 
+import ./formula { Values }
 import ./plant { Place, Plant, SectionId, SettingId }
 import ./quantity { Quantity }
 import ./unit { AirPressure }
@@ -27,7 +28,14 @@ pub type Resolver { pub readonly plant: read Plant, states: Map<Place, State> = 
 pub fn Resolver.new(plant: Plant) -> Resolver { Resolver { plant } }
 
 // A formula that's waiting for the values of its inputs.
-type Pending { place: Place, air: Place?, inputs: List<Place>, values: List<Quantity> = [] }
+type Pending {
+  place: Place,
+  air: Place?,
+  inputs: List<List<Place>>,  // The settings that each reference stands for.
+  values: List<Values> = [],
+  gathered: Values = [],  // The values so far for the next reference.
+  air_value: Quantity? = none,
+}
 
 // This keeps its own stack, because a chain of references can be as long as the file.
 pub fn Resolver.value(edit self, place: Place) -> Quantity {
@@ -76,12 +84,14 @@ fn find_inputs(plant: Plant, place: Place) -> Pending {
   }
 
   setting = plant.setting(place.setting)
-  var inputs = List<Place>()
+  var inputs = List<List<Place>>()
   for reference in setting.formula.references {
-    inputs.push(plant.locate_input(place, reference) else fail Fault {
-      place,
-      message: "there's no setting named `{reference}`",
-      is_incomplete: not reference.has('.'),
+    inputs.push(plant.locate_inputs(place, reference) catch mistake {
+      fail Fault {
+        place,
+        message: mistake.message,
+        is_incomplete: reference.plain_name() is not none,
+      }
     })
   }
 
@@ -97,7 +107,18 @@ pub fn air_of(plant: Plant, place: Place) -> Place? {
 
 // The air pressure, if there is one, is needed after the formula's own inputs.
 fn Pending.next_need(self) -> Place? {
-  if @values.size == @inputs.size { @air } else { @inputs.get(@values.size) }
+  if @inputs.get(@values.size) is some(places) { return places[@gathered.size] }
+  if @air_value is none { @air } else { none }
+}
+
+// Takes the value of its next need.
+fn Pending.receive(edit self, take value: Quantity) {
+  if @inputs.get(@values.size)?.size is some(count) {
+    @gathered.push(value)
+    if @gathered.size == count { @values.push(replace(edit @gathered, [])) }
+  } else {
+    @air_value = value
+  }
 }
 
 // Takes one step for the last formula in the chain, and removes it once it's settled.
@@ -110,7 +131,7 @@ fn Resolver.advance(edit self, edit chain: List<Pending>) {
   state: State = if chain[last].next_need() is some(need) {
     match @states.get(need) {
       none => return @begin(need, edit chain)
-      some(:solved(value)) => return chain[last].values.push(value)
+      some(:solved(value)) => return chain[last].receive(value)
       some(:failed(fault)) => :failed(fault)
       some(:waiting(start)) => :failed(circle_fault(@plant, place, chain[start..]))
     }
@@ -130,15 +151,13 @@ fn circle_fault(plant: Plant, place: Place, circle: [Pending]) -> Fault {
 }
 
 fn evaluate(plant: Plant, pending: Pending) -> Quantity {
-  proved require pending.values.size
-    == pending.inputs.size + if pending.air is none { 0 } else { 1 }
+  proved require pending.is_complete()
   claim if succeeds { pending.comes_to(plant, result) }
 
   place = pending.place
   setting = plant.setting(place.setting)
-  count = pending.inputs.size
-  air = pending.values.get(count).map(known => AirPressure { pascals: known.value })
-  value = setting.formula.evaluate(pending.values[..count], air) catch refusal {
+  air = pending.air_value.map(known => AirPressure { pascals: known.value })
+  value = setting.formula.evaluate(pending.values, air) catch refusal {
     fail Fault { place, message: refusal.message(), is_incomplete: refusal.is_for_lack_of_air() }
   }
 
@@ -159,7 +178,8 @@ pub fn Resolver.needed_settings(self) -> Set<SettingId> {
 
 // Lists what a setting's formula reads, including the air pressure. The setting must have a value.
 pub fn inputs_of(plant: Plant, place: Place) -> List<Place> {
-  var pending = find_inputs(plant, place) catch _ { panic("a setting with a value has its inputs") }
-  if pending.air is some(air) { pending.inputs.push(air) }
-  take pending.inputs
+  pending = find_inputs(plant, place) catch _ { panic("a setting with a value has its inputs") }
+  var inputs = pending.inputs.join([])
+  if pending.air is some(air) { inputs.push(air) }
+  inputs
 }

@@ -5,6 +5,8 @@ spec fn solved_at(states: Map<Place, State>, place: Place?) -> Quantity? {
   if states.get(try place) is some(:solved(value)) { value } else { none }
 }
 
+pub spec fn Resolver.solved(self, place: Place) -> Quantity? { solved_at(@states, place) }
+
 pub spec fn Resolver.has_solved(self, place: Place) -> Bool {
   solved_at(@states, place) is not none
 }
@@ -44,15 +46,25 @@ spec fn Pending.lists_needs(self, plant: Plant) -> Bool {
   needs_air = setting.formula.has_gauge_number() and setting.name != air_name
   @air == (if needs_air { plant.place_of(@place.section, air_name) } else { none })
     and @inputs.size == references.size
-    and every at in 0..references.size { plant.input_of(@place, references[at]) == @inputs[at] }
+    and every at in 0..references.size { plant.are_inputs(@inputs[at], @place, references[at]) }
 }
 
-spec fn Pending.need(self, at: Int) -> Place? {
-  if at == @inputs.size { @air } else { @inputs.get(at) }
+// Whether these are the values of the first of the places, in order.
+spec fn are_values_of(values: [Quantity], places: [Place], states: Map<Place, State>) -> Bool {
+  every at, value in values { solved_at(states, places.get(at)) == value }
 }
 
 spec fn Pending.has_values_from(self, states: Map<Place, State>) -> Bool {
-  every at, value in @values { solved_at(states, @need(at)) == value }
+  @values.size <= @inputs.size
+    and (every at, values in @values {
+      values.size == @inputs[at].size and are_values_of(values, @inputs[at], states)
+    })
+    and (@values.size == @inputs.size or are_values_of(@gathered, @inputs[@values.size], states))
+    and (@air_value is none or @air_value == solved_at(states, @air))
+}
+
+spec fn Pending.is_complete(self) -> Bool {
+  @values.size == @inputs.size and (@air_value is none) == (@air is none)
 }
 
 // Whether it has all that it needs, and its formula then means this value.
@@ -60,10 +72,9 @@ spec fn Pending.comes_to(self, plant: Plant, value: Quantity) -> Bool {
   opaque
 
   setting = plant.setting_at(@place.setting) else return false
-  count = @inputs.size
-  if @values.size != count + (if @air is none { 0 } else { 1 }) { return false }
-  air = if @air is none { none } else { AirPressure { pascals: @values[count].value } }
-  setting.formula.meaning(@values[..count], air) is some(meant)
+  air = if @air_value is some(known) { AirPressure { pascals: known.value } } else { none }
+  @is_complete()
+    and setting.formula.meaning(@values, air) is some(meant)
     and meant.describes(value)
     and (value.kind is not :reading(:temperature | :absolute) or value.value.top() >= 0)
     and (setting.name != air_name or (value.kind is :reading(:absolute) and value.value.top() > 0))

@@ -123,6 +123,11 @@ pub type Reference =
   | single(Text)                     // flow or wells.w1.flow
   | starred(path: Text, name: Text)  // wells.*.flow
 
+// Returns none for a name with dots, which starts from the top.
+pub fn Reference.plain_name(self) -> Str? {
+  if self is :single(name) and not name.has('.') { name } else { none }
+}
+
 pub fn read_reference(edit input: Scanner, wanted: Str) -> Reference {
   var path = read_name(edit input, wanted)
   while input.eat(".") {
