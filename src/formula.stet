@@ -13,7 +13,13 @@ import ./unit_names
 
 type Operator = add | subtract | multiply | divide | minimum | maximum
 
-type Step = literal(Fraction, Unit) | reference(Size) | negate | power(Exponent) | combine(Operator)
+type Step =
+  | literal(Fraction, Unit)
+  | reference(Size)
+  | total(Size, Operator)  // The sum, the least or the greatest of a starred reference's values.
+  | negate
+  | power(Exponent)
+  | combine(Operator)
 
 // The steps are in postfix order, so that a sum of any length is worked out without recursion.
 pub type Formula { steps: List<Step> = [], pub readonly references: List<Reference> = [] }
@@ -122,15 +128,30 @@ fn Formula.read_named(edit self, edit input: Scanner) {
     else => fail Mistake { message: "there's no function named `{name}`, only sum, min and max" }
   }
 
-  @read_sum(edit input)
-  syntax.expect_token(edit input, ",")
-  loop {
+  if not @eat_starred(edit input, operator) {
     @read_sum(edit input)
+    if input.skip_to_token() != ',' { fail syntax.expected(input, "`,`") }
+  }
+
+  while input.eat_token(",") {
+    if not @eat_starred(edit input, operator) { @read_sum(edit input) }
     @steps.push(:combine(operator))
-    if not input.eat_token(",") { break }
   }
 
   syntax.expect_token(edit input, ")")
+}
+
+// Reads a function's next value only if the whole of it is a starred name.
+fn Formula.eat_starred(edit self, edit input: Scanner, operator: Operator) -> Bool {
+  if not syntax.is_at_name(edit input) { return false }
+  var ahead = input
+  reference = syntax.read_reference(edit ahead, "a setting")
+  if reference is :single(_) or ahead.skip_to_token() is not some(',' | ')') | none { return false }
+
+  input = ahead
+  @steps.push(:total(@references.size, operator))
+  @references.push(reference)
+  true
 }
 
 // Returns none unless the whole formula is one name.
@@ -167,6 +188,16 @@ fn Operator.apply(self, left: Quantity, right: Quantity) -> Quantity {
   }
 }
 
+fn Operator.apply_to_all(self, values: [Quantity]) -> Quantity {
+  spec meant = @meaning_of_all(values.map(exact => meaning.of(exact)))
+  claim if succeeds { meant is some(measure) and measure.describes(result) }
+  claim if fails refusal and refusal.is_for_sense() { meant is none }
+
+  var total = values[0]
+  for at in 1..values.size { total = @apply(total, values[at]) }
+  total
+}
+
 fn pop(edit stack: List<Quantity>) -> Quantity {
   stack.pop() else panic("the parser puts each step after its operands")
 }
@@ -186,6 +217,7 @@ fn Step.evaluate(
   match self {
     :literal(number, written) => written.in_air(air).quantity(number)
     :reference(index) => inputs[index][0]
+    :total(index, operator) => operator.apply_to_all(inputs[index])
     :negate => pop(edit stack).negated()
     :power(exponent) => pop(edit stack).power(exponent)
     :combine(operator) => {

@@ -72,6 +72,31 @@ test "broken formulas are refused" {
   expect outcome("(".repeat(500)) == "the formula is nested too deeply"
 }
 
+test "a starred name is refused unless it's a whole value of sum, min or max" {
+  for text in [
+    "S", "1 + S", "(S)", "sum(2 * S)", "sum(S * 2)", "min(1, S + 1)", "max(-S)", "sum(+S)",
+    "sum((S))", "sum(S^2)", "sum(S S)", "sum(S) - S",
+  ] {
+    expect outcome(text.replace("S", "w.*.x"))
+      == "`w.*.x` can only be a whole value of sum, min or max in a formula"
+  }
+}
+
+test "a starred name is a section, one star and a setting's name" {
+  expect outcome("sum(*.x)") == "expected a number, a setting or `(`, but found `*.x)`"
+  expect outcome("sum(w.*)") == "expected a name after the dot, but found `*)`"
+  expect outcome("sum(w.*.*.x)") == "expected a setting's name after `*.`, but found `*.x)`"
+  expect outcome("sum(w.*.x") == "expected `)`, but found the end of the line"
+  for text in ["sum(w.*.v.*.x)", "sum(w.*.v.x)"] {
+    expect outcome(text) == "a starred name has one `*`, just before the setting's name"
+  }
+}
+
+test "only a starred name can be a function's one value" {
+  expect outcome("{each("sum", "min", "max")}({each("x", "w.a.x", "sum(w.*.x)")})")
+    == "expected `,`, but found `)`"
+}
+
 test "a long sum isn't deep" {
   expect outcome("0" + " + 1".repeat(50_000)) == "50000, a plain number"
 }

@@ -12,9 +12,16 @@ spec fn Operator.meaning(self, left: Measure, right: Measure) -> Measure? {
   }
 }
 
+// Each value counts once, as if the operator were written between each two.
+spec fn Operator.meaning_of_all(self, values: [Measure]) -> Measure? {
+  last = try values.last()
+  if values.size == 1 { return last }
+  @meaning(try @meaning_of_all(values[..values.size - 1]), last)
+}
+
 spec fn Step.operand_count(self) -> Int {
   match self {
-    :literal(_, _) | :reference(_) => 0
+    :literal(_, _) | :reference(_) | :total(_, _) => 0
     :negate | :power(_) => 1
     :combine(_) => 2
   }
@@ -28,6 +35,8 @@ spec fn Step.meaning(self, stack: [Measure], inputs: [Values], air: AirPressure?
   match self {
     :literal(number, written) => meaning.of_written(number, written, air)
     :reference(index) => meaning.of(try inputs.get(index)?.first())
+    :total(index, operator) =>
+      operator.meaning_of_all((try inputs.get(index)).map(exact => meaning.of(exact)))
     :negate => stack.last()?.negated()
     :power(exponent) => stack.last()?.power(exponent)
     :combine(operator) => operator.meaning(try stack.get(stack.size - 2), try stack.last())

@@ -701,6 +701,198 @@ test "a shared number can let a comparison pass, and a spare well is still skipp
   })
 }
 
+test "a total takes in each direct subsection, with its own flow or the default" with scenarios {
+  settings = """
+    [sep]
+    inflow = sum(wells.*.flow)
+    [wells]
+    flow = 30 kg/s
+    [wells.w1]
+    flow = 125 t/h
+    [wells.w1.valve]
+    [wells.w2]
+    flow = 28 kg/s
+    [wells.w3]
+    """
+  fields = """
+    [separator for sep]
+    INFLOW = inflow in kg/s, decimals 1, round nearest
+    """
+  stdout = """
+    Review copy from plantset
+
+    == separator.conf, for [sep]
+
+    Field   Setting  Original             Converted  Exported  Unit  Rounding  Min  Max  From
+    INFLOW  inflow   sum(wells.*.flow)  92.72222...      92.7  kg/s  nearest   -    -    line 2
+
+    Using
+      flow in [wells.w1]  125 t/h  line 6
+      flow in [wells.w2]  28 kg/s  line 9
+      flow in [wells.w3]  30 kg/s  line 4, inherited from [wells]
+
+    """
+  with_inputs(settings, fields, () => {
+    expect run_command("check settings template") == CommandResult { stdout }
+  })
+}
+
+test "min and max take a starred name, beside other values or alone" with scenarios {
+  settings = """
+    [field.wells.w2]
+    design = 230 psig
+    temp = 470 degF
+    [field.wells.w1]
+    design = 17 barg
+    temp = 240 degC
+    [header]
+    limit = min(field.wells.*.design, 16 barg)
+    hottest = max(field.wells.*.temp)
+    """
+  fields = """
+    [header for header]
+    LIMIT = limit in kPag, round floor
+    HOTTEST = hottest in degC, round ceiling
+    """
+  stdout = """
+    Review copy from plantset
+
+    == header.conf, for [header]
+
+    Field    Setting  Original                               Converted  Exported  Unit  Rounding  Min  Max  From
+    LIMIT    limit    min(field.wells.*.design, 16 barg)  1585.7941...      1585  kPag  floor     -    -    line 8
+    HOTTEST  hottest  max(field.wells.*.temp)              243.3333...       244  degC  ceiling   -    -    line 9
+
+    Using
+      design in [field.wells.w2]  230 psig  line 2
+      design in [field.wells.w1]  17 barg   line 5
+      temp in [field.wells.w2]    470 degF  line 3
+      temp in [field.wells.w1]    240 degC  line 6
+
+    """
+  with_inputs(settings, fields, () => {
+    expect run_command("check settings template") == CommandResult { stdout }
+  })
+}
+
+test "a total is of the wells' exact values, and is rounded once" with scenarios {
+  settings = """
+    [wells]
+    steam = flow * 20 %
+    [wells.w1]
+    flow = 32 kg/s
+    [wells.w2]
+    flow = 27 kg/s
+    [sep]
+    sum = 3.6 t/h
+    total = sum(wells.*.steam, sum)
+    """
+  fields = """
+    [well for wells.*]
+    STEAM = steam in kg/s, round nearest
+    [separator for sep]
+    TOTAL = total in kg/s, round nearest
+    """
+  stdout = """
+    Review copy from plantset
+
+    == well-w1.conf, for [wells.w1]
+
+    Field  Setting  Original     Converted  Exported  Unit  Rounding  Min  Max  From
+    STEAM  steam    flow * 20 %        6.4         6  kg/s  nearest   -    -    line 2, inherited from [wells]
+
+    Using
+      flow  32 kg/s  line 4
+
+    == well-w2.conf, for [wells.w2]
+
+    Field  Setting  Original     Converted  Exported  Unit  Rounding  Min  Max  From
+    STEAM  steam    flow * 20 %        5.4         5  kg/s  nearest   -    -    line 2, inherited from [wells]
+
+    Using
+      flow  27 kg/s  line 6
+
+    == separator.conf, for [sep]
+
+    Field  Setting  Original                 Converted  Exported  Unit  Rounding  Min  Max  From
+    TOTAL  total    sum(wells.*.steam, sum)       12.8        13  kg/s  nearest   -    -    line 9
+
+    Using
+      steam in [wells.w1]  flow * 20 %  line 2, inherited from [wells]
+      steam in [wells.w2]  flow * 20 %  line 2, inherited from [wells]
+      sum                  3.6 t/h      line 8
+
+    """
+  with_inputs(settings, fields, () => {
+    expect run_command("check settings template") == CommandResult { stdout }
+  })
+}
+
+test "a well whose flow is misspelled isn't left out of a total" with scenarios {
+  settings = """
+    [wells.w1]
+    flow = 125 t/h
+    [wells.w2]
+    flwo = 28 kg/s
+    [sep]
+    inflow = sum(wells.*.flow)
+    """
+  fields = """
+    [separator for sep]
+    INFLOW = inflow in kg/s, decimals 1, round nearest
+    """
+  message = "settings:6: error: inflow: [wells.w2] has no setting named `flow`"
+  expect_blocked(settings, fields, message)
+}
+
+test "a total needs a subsection, even beside another value" with scenarios {
+  settings = """
+    [wells]
+    flow = 30 kg/s
+    [sep]
+    inflow = sum(wells.*.flow, 5 kg/s)
+    """
+  fields = """
+    [separator for sep]
+    INFLOW = inflow in kg/s, decimals 1, round nearest
+    """
+  message = "settings:4: error: inflow: [wells] has no subsections"
+  expect_blocked(settings, fields, message)
+}
+
+test "a starred name can't be part of a value" with scenarios {
+  settings = """
+    [wells.w1]
+    flow = 30 kg/s
+    [sep]
+    inflow = sum(2 * wells.*.flow)
+    """
+  fields = """
+    [separator for sep]
+    INFLOW = inflow in kg/s, decimals 1, round nearest
+    """
+  message = "settings:4: error: "
+    + "`wells.*.flow` can only be a whole value of sum, min or max in a formula"
+  expect_blocked(settings, fields, message)
+}
+
+test "a total that takes in itself is a circle" with scenarios {
+  settings = """
+    [wells]
+    flow = sum(wells.*.flow)
+    [wells.w1]
+    flow = 30 kg/s
+    [wells.w2]
+    """
+  fields = """
+    [separator for wells]
+    INFLOW = flow in kg/s
+    """
+  message = "settings:2: error: flow in [wells.w2]: the formulas refer to themselves: "
+    + "wells.flow -> wells.flow"
+  expect_blocked(settings, fields, message)
+}
+
 // Changes one character, or cuts the text there.
 fn damaged(text: Str, position: u16, new_character: Char?) -> Text {
   index = Int(position) % text.size

@@ -110,8 +110,12 @@ pub fn read_exponent(edit input: Scanner) -> Exponent {
 
 const name_letters = ascii_set_where(c => c is 'a'..='z' | 'A'..='Z' | '0'..='9' | '_')
 
+pub fn is_at_name(edit input: Scanner) -> Bool {
+  input.skip_to_token() is some('a'..='z' | 'A'..='Z' | '_')
+}
+
 pub fn read_name(edit input: Scanner, wanted: Str) -> Text {
-  if input.skip_to_token() is not some('a'..='z' | 'A'..='Z' | '_') { fail expected(input, wanted) }
+  if not is_at_name(edit input) { fail expected(input, wanted) }
   input.eat_while(name_letters)
 }
 
