@@ -143,3 +143,79 @@ test "naming a default changes nothing where only one section can work it out" {
   sections[each(1..=3)] = Lines { p: none, x: 2, air: 1 }
   expect_naming_changes_nothing(sections)
 }
+
+// Headers in, around and beside [f.w], with the well that each one makes, if any.
+table Header   | path: Str | well: Str {
+  field        | "f"       | ""
+  wells        | "f.w"     | ""
+  first        | "f.w.a"   | "f.w.a"
+  first_valve  | "f.w.a.v" | "f.w.a"
+  second       | "f.w.b"   | "f.w.b"
+  second_valve | "f.w.b.v" | "f.w.b"
+  third        | "f.w.A"   | "f.w.A"
+  beside       | "f.ww.a"  | ""
+  outside      | "w.a"     | ""
+}
+
+type Function = sum | min | max
+
+// Each header that's drawn is written in that order, with its own flow if it has one.
+test "a total has each well once, or else blocks the export" (
+  headers: Map<Header, i8?>,
+  default_flow: i8?,
+  function: Function,
+  others: (i8?, i8?),
+) {
+  var listed = "f.w.*.flow", flows = List<Int>()
+  if others.0 is some(before) {
+    listed = "{before}, {listed}"
+    flows.push(before)
+  }
+
+  if others.1 is some(after) {
+    listed = "{listed}, {after}"
+    flows.push(after)
+  }
+
+  var text = "total = {function.name}({listed})\n", own = Map<Text, Int>(), all_wells = Set<Text>()
+  if default_flow is some(flow) {
+    text.add("flow = {flow}\n")
+    own[""] = flow
+  }
+
+  for header, written in headers {
+    text.add("[{header.path}]\n")
+    if not header.well.is_empty() { all_wells.add(header.well) }
+    flow = written else continue
+    text.add("flow = {flow}\n")
+    own[header.path] = flow
+  }
+
+  found = outcome(text, "[plc]\nT = total")
+  if all_wells.is_empty() {
+    why = if headers.has(:wells) { "[f.w] has no subsections" } else { "there's no section [f.w]" }
+    expect found == ["settings:1: total: {why}"]
+    return
+  }
+
+  var used = Set<Text>()
+  for well in all_wells {
+    outward: List<Text> = [well, "f.w", "f", ""]
+    owner = outward.first_where(path => own.has(path)) else {
+      expect found == ["settings:1: total: [{well}] has no setting named `flow`"]
+      return
+    }
+
+    used.add(owner)
+    flows.push(own[owner])
+  }
+
+  total = match function {
+    :sum => flows.sum()
+    :min => flows.sorted()[0]
+    :max => flows.sorted()[flows.size - 1]
+  }
+
+  expect found[0] == "plc.conf: T={total}\n"
+  expect found[1..].size == own.size - used.size  // The rest are warnings.
+}

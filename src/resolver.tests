@@ -35,6 +35,33 @@ test "only an override's own name, in a section around its line, builds on a def
 
 test "a setting can be named sum" { expect outcome("sum = 2\nx = sum(sum, 1) * sum", "x") == "6" }
 
+test "a starred name never builds on a default, even with one subsection" {
+  text = "[w.a]\nx = 1\ny = x * 10\n[w.a.v]\nx = 2\ny = "
+  expect outcome("{text}w.a.y", "w.a.v.y") == "20"
+  expect outcome("{text}{each("sum", "min", "max")}(w.*.y)", "w.a.v.y") == "10"
+  expect outcome("{text}sum(w.a.y, w.*.y)", "w.a.v.y") == "30"
+}
+
+test "a total is a circle just if it takes in itself" {
+  text = "[w]\nx = sum(w.*.x)\n[w.a]\nx = 1\nshare = x / w.x\n[w.b]\nx = "
+  expect outcome("{text}3", "w.a.share") == "0.25"
+  expect outcome("{text}max(w.*.x)", "w.x") == "7: the formulas refer to themselves: w.b.x -> w.b.x"
+  expect outcome("{text}w.a.share", "w.x")
+    == "5: the formulas refer to themselves: w.x -> w.b.x -> w.a.share -> w.x"
+  expect outcome("{text}w.x / 2", "w.b.x")
+    == "2: the formulas refer to themselves: w.b.x -> w.x -> w.b.x"
+}
+
+test "a starred name's values keep their kinds, and their own air" {
+  text = "low = min(w.*.p)\nall = sum(w.*.p)\n[w.a]\nair_pressure = 1 bara\np = 5 barg\n"
+  expect outcome(text, "all") == "600000"
+  expect outcome("{text}[w.b]\np = 5 barg", "low").ends_with("has no air_pressure")
+
+  on_hill = "{text}[w.b]\nair_pressure = 0.8 bara\np = 5.1 barg"
+  expect outcome(on_hill, "low") == "590000"
+  expect outcome(on_hill, "all") == "2: can't add an absolute pressure to an absolute pressure"
+}
+
 test "an air pressure can build on its default" {
   text = "[w]\nair_pressure = 1 bara\np = 2 barg\n[w.a]\nair_pressure = w.air_pressure - 0.1 bar"
   expect outcome(text, "w.a.p") == "290000"

@@ -283,3 +283,33 @@ test "no input puts a control character in the review" {
     expect not text(plan.make(settings, blocks)).contains(control)
   }
 }
+
+fn using_cells(settings_text: Str, template_text: Str) -> Text {
+  review = review_of(settings_text, template_text)
+  (_, some(using)) = review.cut_text("\nUsing\n") else panic("the controller has inputs")
+  using.split_text("  ").map(cell => cell.trim()).filter(cell => not cell.is_empty()).join("|")
+}
+
+test "a starred name is listed under Using as its dotted names would be" {
+  settings = """
+    air_pressure = 1 bara
+    [w]
+    p = rated - 1 bar
+    low = min(VALUES)
+    [w.b.valve]
+    [w.a]
+    air_pressure = 0.9 bara
+    p = 5 barg
+    [w.b]
+    rated = 7 barg
+    """
+  fields = each(
+    "[plc for w]\nL = low in kPaa",
+    "[plc for w.b]\nL = low in kPaa",
+    "[plc for w.a]\nP = p in kPaa, min low",
+    "[plc]\nL = w.low in kPag",
+  )
+  starred = using_cells(settings.replace("VALUES", "w.*.p"), fields)
+  dotted = using_cells(settings.replace("VALUES", "w.b.p, w.a.p"), fields)
+  expect starred == dotted.replace("w.b.p, w.a.p", "w.*.p")
+}
