@@ -183,6 +183,47 @@ test "a setting that's named twice has one value at a time" {
   expect outcome("[w]\nx = 1.5\nrequire x + x == 2 * w.x", fields) == ["holds in [w]"]
 }
 
+test "a total has to hold for the numbers that the wells get, even one that they share" {
+  text = "[w]\nx = 1.4\n[w.a]\n[w.b]\n[w.c]\nx = 1.2\n[p]\nrequire sum(w.*.x) <= 5"
+  broken = "9: is broken in [p]: `sum(w.*.x) <= 5` fails after rounding for"
+  expect outcome(text, "[plc for w.*]\nX = x, round floor") == ["holds in [p]"]
+  expect outcome(text, "[plc for w.*]\nX = x, round ceiling")
+    == ["{broken} X in plc-a.conf, X in plc-b.conf, X in plc-c.conf: its sides are 6 and 5"]
+  expect outcome(text, "[plc for w]\nX = x, round ceiling")
+    == ["{broken} X in plc.conf: its sides are 5.2 and 5"]
+}
+
+test "each side of a comparison can have starred names" {
+  text = "[w.a]\nx = 1\ny = 7\n[w.b]\nx = 3\ny = 4\n[p]\nrequire max(w.*.x) < min(w.*.y)"
+  expect outcome("{text} < sum(n, w.*.x, w.*.y) == 16") == ["holds in [p]"]
+  expect outcome("{text} < sum(w.*.x)")
+    == ["9: is broken in [p]: `min(w.*.y) < sum(w.*.x)` is false: its sides are 4 and 4"]
+}
+
+test "a well that lacks a starred setting is an error, and not a reason to skip" {
+  expect outcome("[w]\nrequire sum(w.*.x) < 5\n[w.a]\nx = 1\n[w.b]")
+    == ["3: can't be checked in [w], [w.a], [w.b]: [w.b] has no setting named `x`"]
+  expect outcome("[w]\nx = y\nrequire sum(w.*.x) < 5\n[w.a]\ny = 1\n[w.b]")
+    == ["4: can't be checked in [w], [w.a]: x in [w.b], on line 3: there's no setting named `y`"]
+}
+
+test "a setting that's named with and without a star has one value at a time" {
+  fields = "[plc for w.a]\nLOW = x, round floor\nHIGH = x, round ceiling"
+  expect outcome("[w]\nrequire x <= max(w.*.x)\n[w.a]\nx = 1.5\n[w.b]\nx = 1", fields)
+    == ["skipped in [w]", "holds in [w.a]", "holds in [w.b]"]
+}
+
+test "the wells' numbers count toward a total's 1,000 combinations" {
+  fields = "[plc for w.*]\nLOW = x, round floor\nHIGH = x, round ceiling"
+  var text = "[p]\nrequire sum(w.*.x) < 99\n[w]\nx = 1.5\n"
+  for n in 1..=9 { text.add("[w.s{n}]\n") }
+  expect outcome(text, fields) == ["holds in [p]"]
+  expect outcome("{text}[w.s10]", fields) == [
+    "3: can't be checked in [p]: `sum(w.*.x) < 99` has more than 1,000 combinations "
+      + "of exported values",
+  ]
+}
+
 // Exports a setting of 1 as 1, 2, 3 and so on, and each of those twice.
 fn stepped_fields(name: Str, count: Int) -> Text {
   var fields = "[{name}]\n"

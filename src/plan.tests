@@ -64,6 +64,17 @@ test "a setting counts as used if a requirement needs it, but only where that ho
   ]
 }
 
+test "the settings that a requirement totals count as used" {
+  settings = "n = 1\nrequire sum(w.*.x) < 9\n[w]\nx = 1\n[w.a]\n[w.b]\nx = 2\n[w.b.v]\nx = 3"
+  expect outcome(settings, "[plc]\nN = n")
+    == ["plc.conf: N=1\n", "warning:9: no controller uses w.b.v.x"]
+}
+
+test "a total has to work even if no controller uses it" {
+  expect outcome("n = 1\n[w]\nall = sum(w.*.x)\n[w.a]\nx = 1\n[w.b]", "[plc]\nN = n")
+    == ["settings:3: all: [w.b] has no setting named `x`"]
+}
+
 test "a dotted name in the template never builds on a default" {
   settings = "[w]\nx = 5\np = x\n[w.a]\nx = 2\np = w.p + 1"
   expect outcome(settings, "[plc for w.a]\np = w.p\nQ = p, max w.p") == ["plc.conf: p=5\nQ=3\n"]
