@@ -158,7 +158,7 @@ fn compare_rounded(exported: Exports, comparison: Comparison, inputs: Inputs) ->
   claim result is not :skipped(_)
   claim if result is :holds { inputs.survives_rounding(exported, comparison) }
 
-  all_named = inputs.named.join([])
+  all_named = inputs.all_named()
   offered = exported.choices_for(all_named)
   places = offered.places()
   count = offered.count_combinations(places) else return :unworkable(
@@ -175,9 +175,23 @@ fn compare_rounded(exported: Exports, comparison: Comparison, inputs: Inputs) ->
 
     chosen = offered.combination(places, number)
     prove every wanted: Combination {
+      if inputs.can_become(exported, wanted) {
+        every input in all_named { exported.allows(wanted, input) }
+      }
+    }
+
+    prove every wanted: Combination {
+      if offered.number_of(places, wanted) == number and inputs.can_become(exported, wanted) {
+        every input in all_named { wanted.get(input.place) == chosen.get(input.place) }
+      }
+    }
+
+    prove every wanted: Combination {
       if offered.number_of(places, wanted) == number and inputs.can_become(exported, wanted) {
         inputs.with_values(wanted) == inputs.with_values(chosen)
       }
+    } by {
+      same_values(inputs, wanted, chosen)
     }
 
     if find_failure(comparison, inputs.replaced(chosen), inputs.air) is some(why) {
@@ -187,6 +201,18 @@ fn compare_rounded(exported: Exports, comparison: Comparison, inputs: Inputs) ->
   }
 
   :holds
+}
+
+fn Inputs.all_named(self) -> List<Input> {
+  claim every group in @named {
+    every input in group { result.has(input) }
+  }
+
+  claim every input in result {
+    any group in @named { group.has(input) }
+  }
+
+  @named.flat_map(group => group)
 }
 
 fn Inputs.replaced(self, chosen: Combination) -> List<Values> {

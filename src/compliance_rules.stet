@@ -26,9 +26,24 @@ spec fn Inputs.can_become(self, exported: Exports, chosen: Combination) -> Bool 
 }
 
 spec fn Inputs.with_values(self, chosen: Combination) -> [Values] {
-  @named.map(group => group.map(input => {
-    if chosen.get(input.place) is some(rounded) { rounded } else { input.exact }
-  }))
+  @named.map(group => group_with_values(group, chosen))
+}
+
+spec fn group_with_values(group: [Input], chosen: Combination) -> Values {
+  group.map(input => if chosen.get(input.place) is some(rounded) { rounded } else { input.exact })
+}
+
+// A combination matters only by its values for the inputs.
+proof fn same_values(inputs: Inputs, first: Combination, second: Combination) {
+  require every group in inputs.named {
+    every input in group { first.get(input.place) == second.get(input.place) }
+  }
+
+  claim inputs.with_values(first) == inputs.with_values(second)
+
+  prove every group in inputs.named {
+    group_with_values(group, first) == group_with_values(group, second)
+  }
 }
 
 // Whether it's true however each setting is replaced by an exported value that counts for it.

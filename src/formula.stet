@@ -189,12 +189,23 @@ fn Operator.apply(self, left: Quantity, right: Quantity) -> Quantity {
 }
 
 fn Operator.apply_to_all(self, values: [Quantity]) -> Quantity {
-  spec meant = @meaning_of_all(values.map(exact => meaning.of(exact)))
+  spec measures = measures_of(values)
+  spec meant = @meaning_of_all(measures)
   claim if succeeds { meant is some(measure) and measure.describes(result) }
   claim if fails refusal and refusal.is_for_sense() { meant is none }
 
   var total = values[0]
-  for at in 1..values.size { total = @apply(total, values[at]) }
+  for at in 1..values.size {
+    invariant @meaning_of_all(measures[..at]) is some(so_far) and so_far.describes(total)
+
+    spec so_far = @meaning_of_all(measures[..at]) else measures[0]
+    prove measures[..at + 1][..at] == measures[..at]
+    prove @meaning_of_all(measures[..at + 1]) == @meaning(so_far, measures[at])
+    proof operators_agree(self, meaning.of(total), measures[at], so_far, measures[at])
+    proof nonsense_lasts_in_total(self, measures, at + 1)
+    total = @apply(total, values[at])
+  }
+
   total
 }
 

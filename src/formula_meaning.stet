@@ -12,8 +12,14 @@ spec fn Operator.meaning(self, left: Measure, right: Measure) -> Measure? {
   }
 }
 
+spec fn measures_of(values: [Quantity]) -> [Measure] { values.map(exact => meaning.of(exact)) }
+
 // Each value counts once, as if the operator were written between each two.
 spec fn Operator.meaning_of_all(self, values: [Measure]) -> Measure? {
+  claim if result is some(total) and (every each in values { each.value.bottom > 0 }) {
+    total.value.bottom > 0
+  }
+
   last = try values.last()
   if values.size == 1 { return last }
   @meaning(try @meaning_of_all(values[..values.size - 1]), last)
@@ -35,8 +41,7 @@ spec fn Step.meaning(self, stack: [Measure], inputs: [Values], air: AirPressure?
   match self {
     :literal(number, written) => meaning.of_written(number, written, air)
     :reference(index) => meaning.of(try inputs.get(index)?.first())
-    :total(index, operator) =>
-      operator.meaning_of_all((try inputs.get(index)).map(exact => meaning.of(exact)))
+    :total(index, operator) => operator.meaning_of_all(measures_of(try inputs.get(index)))
     :negate => stack.last()?.negated()
     :power(exponent) => stack.last()?.power(exponent)
     :combine(operator) => operator.meaning(try stack.get(stack.size - 2), try stack.last())
@@ -63,6 +68,17 @@ proof fn nonsense_lasts(steps: [Step], count: Int, inputs: [Values], air: AirPre
   }
 
   if count < steps.size { nonsense_lasts(steps[..steps.size - 1], count, inputs, air) }
+}
+
+proof fn nonsense_lasts_in_total(operator: Operator, values: [Measure], count: Int) {
+  require 1 <= count <= values.size
+  claim if operator.meaning_of_all(values[..count]) is none {
+    operator.meaning_of_all(values) is none
+  }
+
+  if count < values.size {
+    nonsense_lasts_in_total(operator, values[..values.size - 1], count)
+  }
 }
 
 // Whether these differ only in how far their fractions are reduced.
@@ -135,14 +151,49 @@ spec fn shifted_stack_after(
 ) -> List<Measure>? {
   step = steps.last() else return []
   stack = try shifted_stack_after(steps[..steps.size - 1], inputs, air, scale, shift)
-  value = try step.meaning(stack, inputs, air)
-  stack[..stack.size - step.operand_count()]
-    + [if step.operand_count() == 0 { value.shifted(scale, shift) } else { value }]
+  value = try step.shifted_meaning(stack, inputs, air, scale, shift)
+  stack[..stack.size - step.operand_count()] + [value]
+}
+
+spec fn Step.shifted_meaning(
+  self,
+  stack: [Measure],
+  inputs: [Values],
+  air: AirPressure?,
+  scale: Scale,
+  shift: Int,
+) -> Measure? {
+  opaque
+
+  claim if result is not none { @operand_count() <= stack.size }
+
+  match self {
+    :literal(_, _) | :reference(_) => @meaning(stack, inputs, air)?.shifted(scale, shift)
+    :total(index, operator) => {
+      values = measures_of(try inputs.get(index))
+      operator.meaning_of_all(values.map(each => each.shifted(scale, shift)))
+    }
+    :negate | :power(_) | :combine(_) => @meaning(stack, inputs, air)
+  }
 }
 
 proof fn operator_shifts(operator: Operator, a: Measure, b: Measure, scale: Scale, shift: Int) {
   claim operator.meaning(a.shifted(scale, shift), b.shifted(scale, shift))
     == operator.meaning(a, b)?.shifted(scale, shift)
+}
+
+proof fn total_shifts(operator: Operator, values: [Measure], scale: Scale, shift: Int) {
+  spec shifted = values.map(each => each.shifted(scale, shift))
+  claim operator.meaning_of_all(shifted) == operator.meaning_of_all(values)?.shifted(scale, shift)
+
+  if values.size > 1 {
+    earlier = values[..values.size - 1]
+    total_shifts(operator, earlier, scale, shift)
+    prove shifted[..earlier.size] == earlier.map(each => each.shifted(scale, shift))
+    if operator.meaning_of_all(earlier) is some(so_far) {
+      operator_shifts(operator, so_far, values[earlier.size], scale, shift)
+    }
+  }
 }
 
 proof fn step_shifts(
@@ -154,9 +205,12 @@ proof fn step_shifts(
   shift: Int,
 ) {
   spec shifted = stack.map(each => each.shifted(scale, shift))
-  spec meant = step.meaning(stack, inputs, air)
-  claim step.meaning(shifted, inputs, air)
-    == if step.operand_count() == 0 { meant } else { meant?.shifted(scale, shift) }
+  claim step.shifted_meaning(shifted, inputs, air, scale, shift)
+    == step.meaning(stack, inputs, air)?.shifted(scale, shift)
+
+  if step is :total(index, operator) and inputs.get(index) is some(values) {
+    total_shifts(operator, measures_of(values), scale, shift)
+  }
 
   if step is :combine(operator) and stack.size >= 2 {
     operator_shifts(operator, stack[stack.size - 2], stack[stack.size - 1], scale, shift)

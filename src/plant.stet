@@ -409,6 +409,14 @@ pub fn Plant.locate_all(self, from: SectionId, reference: Reference) -> List<Pla
 fn Plant.locate_starred(self, path: Str, name: Str) -> List<Place> {
   claim if succeeds { @are_starred(result, path, name) }
 
+  // It's refused only if the section is missing, has no subsections, or has one without the
+  // setting.
+  claim if fails and @section_at(path.parts('.')) is some(named) {
+    (every section: SectionId { @parent(section) != named }) or any section: SectionId {
+      @parent(section) == named and @in_force(section, name) is none
+    }
+  }
+
   outer = @find_section(path) else fail Mistake { message: "there's no section [{path}]" }
   sections = @children(outer)
   if sections.is_empty() { fail Mistake { message: "[{path}] has no subsections" } }
