@@ -57,6 +57,22 @@ test "$(cat out/plc.conf)" = HALF=2000
 size=$(wc -c < out/review.txt)
 test "$size" -lt 200000 || { echo "the review has $size bytes"; exit 1; }
 
+# A starred total of 50,000 wells, with a requirement that only their rounded numbers break.
+awk 'BEGIN {
+  print "[sep]\ninflow = sum(wells.*.flow)\nrequire sum(wells.*.flow) < 100000 kg/s"
+  print "[wells]\nflow = 1.5 kg/s"
+  for (n = 0; n < 50000; n++) print "[wells.w" n "]\n[wells.w" n ".valve]"
+}' > starred.settings
+printf '[plc for sep]\nINFLOW = inflow in kg/s\n' > starred.template
+"$PROGRAM" export starred.settings starred.template --out out
+test "$(cat out/plc.conf)" = INFLOW=75000
+test "$(grep -c '^  flow in ' out/review.txt)" -eq 50000
+printf '[well for wells.*]\nFLOW = flow in kg/s, round ceiling\n' >> starred.template
+code=0
+"$PROGRAM" check starred.settings starred.template 2> err || code=$?
+test "$code" -eq 1
+grep -q 'its sides are 100000 kg/s and 100000 kg/s$' err
+
 # A chain of 200,000 references, each to a later line.
 awk 'BEGIN { for (n = 0; n < 200000; n++) print "x" n " = x" n + 1 " + 1 mm" }' > chain.settings
 printf '[plc]\nX = x0 in m\n' > chain.template
