@@ -38,7 +38,7 @@ written.
 
 A section inherits from the sections around it, and an inherited formula uses the values of the
 section that inherits it. A dotted name, such as `wells.w1.design_pressure`, starts from the top.
-Formulas have `+ - * /`, whole powers with `^`, parentheses, `min(…)` and `max(…)`.
+Formulas have `+ - * /`, whole powers with `^`, parentheses, `sum(…)`, `min(…)` and `max(…)`.
 
 In a formula, a comma directly between two digits is an error. Write `92.5` and `1500`, and put a
 space after a comma between values: `min(1,2)` is refused, while `min(1, 2)` and `min(a,b)` are fine.
@@ -82,6 +82,26 @@ lists the default and its inputs under "Using", as it would an inherited setting
 Any other dotted name, and every one in the template, has the value that it has in the section that
 it names. In w2, `spare = wells.alarm` would be 230 degC, and a gauge pressure that's named that way
 keeps its absolute pressure.
+
+### A total over all the wells
+
+    [separators.s1]
+    inflow = sum(wells.*.flow)
+    limit = min(wells.*.design_pressure, 16 barg)
+
+A starred name, `SECTION.*.NAME`, stands for that setting in each direct subsection, whether it's the
+subsection's own or inherited. So a well that you add is in the total, and its `[wells.w3.valve]`
+isn't counted again. SECTION starts from the top, and may have dots. Each value is the one that its
+subsection has, with that subsection's air pressure, so a starred name never builds on a default.
+
+It can only be a whole value of `sum`, `min` or `max`, beside others or alone. Without one, those
+need two values. In place of `sum(2 * wells.*.flow)`, write `2 * sum(wells.*.flow)`, or give
+`[wells]` a formula and total that. To export a total, make it a setting and name that in the field.
+
+It's an error if SECTION is missing or has no subsections, if one of them lacks the setting, or if
+the total takes in itself. A total uses the wells' exact values, and the field that exports it rounds
+it once. The review lists the wells' settings under "Using", as it does dotted names, in the order of
+the template's `*`, and they count as used.
 
 ## Template
 
@@ -140,6 +160,10 @@ setting with dots or without. So a trip that's exported once from `[wells]` is c
 alarm of each well that shares it. A number never counts in a section around or beside its own, and
 a shared one doesn't keep a spare well from being skipped.
 
+A starred name counts as naming each subsection's setting with dots. So
+`require sum(wells.*.flow) <= 80 kg/s` also has to be true of the flows that the wells' controllers
+get.
+
 There are three limits:
 
 - **A setting keeps its exact value if no exported number counts for it,** even if it's worked out
@@ -163,10 +187,13 @@ Proved:
 - **Inheritance.** A section's own setting wins, and then the nearest default. An inherited formula
   takes its plain names and its air pressure from the section that inherits it. So does a default
   that an override builds on, and any other dotted name is worked out in the section that it names.
-- **Formulas.** A whole formula, with its `min`, `max`, negations and powers, gives the exact value
-  and the right kind. Apart from the caps on size, its arithmetic is refused only if it makes no
-  sense. Moving the zero of temperatures or pressures, by any whole number of kelvins or pascals,
+- **Formulas.** A whole formula, with its `sum`, `min`, `max`, negations and powers, gives the exact
+  value and the right kind. Apart from the caps on size, its arithmetic is refused only if it makes
+  no sense. Moving the zero of temperatures or pressures, by any whole number of kelvins or pascals,
   changes no answer's meaning, so neither is ever taken for a difference.
+- **Totals.** In a setting or a requirement, a starred name stands for that setting in every direct
+  subsection, once each, with the value that it has there, and for nothing else. Looking it up fails
+  just if the section is missing, has no subsections, or has one that lacks the setting.
 - **Air pressure.** A gauge unit, in a formula, a field or a limit, measures an absolute pressure
   only where its section sets or inherits `air_pressure`, and then its zero is exactly that value.
 - **Numbers.** Each exported number is the value of the setting that its field names, converted
@@ -194,7 +221,8 @@ Proved:
 Only tested:
 
 - Reading both files, including the numbers, the operators' precedence, the units' kinds, sizes and
-  zeros, the refusal of a comma in a number, and the original text that's kept for the review.
+  zeros, the refusal of a comma in a number, where a starred name may stand, and the original text
+  that's kept for the review.
 - That a valid plant is accepted, that circular formulas and clashing file names are refused, and the
   caps on size.
 - That adding a line such as `p = wells.p`, which only names its default, changes no export.
@@ -202,13 +230,13 @@ Only tested:
   controller's file.
 - The limit of 1,000 combinations, and the review's list of requirements.
 - The spaces in the review's tables, what its other columns say, which settings it lists under
-  "Using", the warnings and the messages.
+  "Using" and in what order, the warnings and the messages.
 - Saving. Kills, power cuts, failing disks and two exports at once are simulated, to test that the
   folder holds one whole export. Other people's files in it are kept, and so are controllers' files
   that were edited by hand, provided that nothing else writes there during the export.
 
-Generated plants, fields and requirements are compared with independent models, and generated
-formulas are written out and read back.
+Generated plants, fields, totals and requirements are compared with independent models, and
+generated formulas are written out and read back.
 
 Checked at run time: that reducing a fraction leaves no remainder, and that each step of a formula
 has its operands.

@@ -24,9 +24,9 @@ Using
 
 == separator.conf, for [separators.s1]
 
-Field   Setting         Original                         Converted  Exported  Unit  Rounding  Min  Max  From
-INFLOW  inflow          wells.w1.flow + wells.w2.flow  62.72222...      62.7  kg/s  nearest   -    80   line 20
-STEAM   steam_fraction  18 %                                    18        18  %     -         0    100  line 21
+Field   Setting         Original             Converted  Exported  Unit  Rounding  Min  Max  From
+INFLOW  inflow          sum(wells.*.flow)  62.72222...      62.7  kg/s  nearest   -    80   line 20
+STEAM   steam_fraction  18 %                        18        18  %     -         0    100  line 21
 
 Using
   flow in [wells.w1]  125 t/h  line 11

@@ -17,7 +17,7 @@ max_temperature = 450 degF
 flow = 28 kg/s
 
 [separators.s1]
-inflow = wells.w1.flow + wells.w2.flow
+inflow = sum(wells.*.flow)
 steam_fraction = 18 %
 brine_flow = inflow * (1 - steam_fraction)
 

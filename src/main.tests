@@ -924,6 +924,14 @@ test "export writes each controller's file and the review copy" with scenarios {
   })
 }
 
+test "a well that's added to the example is in the separator's inflow" with scenarios {
+  third_well = "[wells.w3]\ndesign_pressure = 15 barg\nflow = 5 kg/s"
+  with_inputs(example_settings + third_well, example_template, () => {
+    expect run_command(export_example).exit_code == 0
+    expect read_file("out/separator.conf") == "INFLOW=67.7\nSTEAM=18\n"
+  })
+}
+
 test "a blocked export writes nothing, and leaves the last one alone" with scenarios {
   with_example(() => {
     write_file("hot", example_settings.replace("450 degF", "550 degF").replace("14 barg", "9 barg"))
