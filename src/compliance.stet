@@ -175,12 +175,6 @@ fn compare_rounded(exported: Exports, comparison: Comparison, inputs: Inputs) ->
 
     chosen = offered.combination(places, number)
     prove every wanted: Combination {
-      if inputs.can_become(exported, wanted) {
-        every input in all_named { exported.allows(wanted, input) }
-      }
-    }
-
-    prove every wanted: Combination {
       if offered.number_of(places, wanted) == number and inputs.can_become(exported, wanted) {
         every input in all_named { wanted.get(input.place) == chosen.get(input.place) }
       }

@@ -40,10 +40,6 @@ proof fn same_values(inputs: Inputs, first: Combination, second: Combination) {
   }
 
   claim inputs.with_values(first) == inputs.with_values(second)
-
-  prove every group in inputs.named {
-    group_with_values(group, first) == group_with_values(group, second)
-  }
 }
 
 // Whether it's true however each setting is replaced by an exported value that counts for it.

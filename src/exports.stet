@@ -169,6 +169,7 @@ pub fn Exports.choices_for(self, inputs: [Input]) -> Choices {
 
   var found = Choices()
   for done, input in inputs {
+    // Adding one input's values loses none of the earlier ones'.
     invariant every at in 0..done {
       every value: Quantity {
         if @counts(inputs[at], value) { found.offers(inputs[at].place, value) }

@@ -199,8 +199,6 @@ fn Operator.apply_to_all(self, values: [Quantity]) -> Quantity {
     invariant @meaning_of_all(measures[..at]) is some(so_far) and so_far.describes(total)
 
     spec so_far = @meaning_of_all(measures[..at]) else measures[0]
-    prove measures[..at + 1][..at] == measures[..at]
-    prove @meaning_of_all(measures[..at + 1]) == @meaning(so_far, measures[at])
     proof operators_agree(self, meaning.of(total), measures[at], so_far, measures[at])
     proof nonsense_lasts_in_total(self, measures, at + 1)
     total = @apply(total, values[at])

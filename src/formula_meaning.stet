@@ -189,7 +189,6 @@ proof fn total_shifts(operator: Operator, values: [Measure], scale: Scale, shift
   if values.size > 1 {
     earlier = values[..values.size - 1]
     total_shifts(operator, earlier, scale, shift)
-    prove shifted[..earlier.size] == earlier.map(each => each.shifted(scale, shift))
     if operator.meaning_of_all(earlier) is some(so_far) {
       operator_shifts(operator, so_far, values[earlier.size], scale, shift)
     }
