@@ -26,7 +26,8 @@ None.
    get, including a number that several sections share.
 10. A requirement can block an export, but never changes a controller's file.
 11. A well that I add is never silently left out of a total over its section, or counted twice.
-12. Settings that exported before there were totals export the same files, even if one is named `sum`.
+12. Settings that exported before there were totals export the same files, even if one is named
+    `sum`.
 
 ## Other rules
 
