@@ -180,7 +180,8 @@ There are three limits:
 ## What's proved and what's tested
 
 The proofs start from the settings and the template as they were read, and end at the text that's
-handed over to be saved. They're about runs that finish, and don't rule out a crash.
+handed over to be saved. They take each unit's definition as given, so a fact such as how many
+pascals make a psi is only tested. They're about runs that finish, and don't rule out a crash.
 
 Proved:
 
@@ -189,13 +190,13 @@ Proved:
   that an override builds on, and any other dotted name is worked out in the section that it names.
 - **Formulas.** A whole formula, with its `sum`, `min`, `max`, negations and powers, gives the exact
   value and the right kind. Apart from the caps on size, its arithmetic is refused only if it makes
-  no sense. Moving the zero of temperatures or pressures, by any whole number of kelvins or pascals,
-  changes no answer's meaning, so neither is ever taken for a difference.
+  no sense. It never takes a temperature or a pressure for a difference, or the other way around.
 - **Totals.** In a setting or a requirement, a starred name stands for that setting in every direct
-  subsection, once each, with the value that it has there, and for nothing else. Looking it up fails
-  just if the section is missing, has no subsections, or has one that lacks the setting.
-- **Air pressure.** A gauge unit, in a formula, a field or a limit, measures an absolute pressure
-  only where its section sets or inherits `air_pressure`, and then its zero is exactly that value.
+  subsection, once each, with the value that it has there. It takes in nothing deeper, so
+  `wells.*.flow` has the flow of `[wells.north]`, and not that of `[wells.north.w3]`. It never gives
+  a value if the section is missing, has no subsections, or has one that lacks the setting.
+- **Air pressure.** A gauge pressure, in a formula, a field or a limit, converts to or from an
+  absolute one only where its section sets or inherits `air_pressure`, and by exactly that value.
 - **Numbers.** Each exported number is the value of the setting that its field names, converted
   exactly to the field's unit, which has to be of the same kind. It's rounded as declared, and lies
   within the declared minimum and maximum. The step that rounds and tests refuses a number only if
@@ -206,17 +207,20 @@ Proved:
   the default that it replaces. `check` writes no file.
 - **Requirements.** Nothing is saved unless each requirement holds or is skipped in its section and
   in every one inside it, and holds in at least one. Where it holds, each comparison is between
-  values of one kind, and is true of that section's exact values and of every combination of the
-  values that the exported numbers stand for. That takes in each number that's exported from around
-  a setting's section, for the same name and exact value. No section is skipped if a setting that
-  the requirement names without dots is exported from it. That a skipped section really lacks
-  something is only tested, and so is that equal values are recognized however they were worked out.
+  values of one kind, and is true of that section's exact values. No section is skipped if a setting
+  that the requirement names without dots is exported from it. That a skipped section really lacks
+  something is only tested.
+- **Requirements after rounding.** Where a requirement holds, each comparison is also true of the
+  exported numbers for the settings that it names, in every combination. That includes a shared
+  number, exported from an outer section for the same name and exact value. It doesn't include the
+  settings that a named one is worked out from, such as the wells' flows behind `inflow`. That equal
+  values are recognized, however they were worked out, is only tested.
 - **Text.** A controller's file has one `FIELD=number` line for each field, in order, and each number
-  has the right sign, digits and point. The review has a table for each controller, whose cells have
-  that same text beside the setting's original and its converted value. Writing out that unrounded
-  value's digits is only tested.
-- **Layout.** Apart from spaces, each of the review's tables and "Using" lists is exactly its rows,
-  one to a line, with every cell, in order, however long. A field's row has a cell for each heading.
+  has the right sign, digits and point. The review has a table for each controller, which shows each
+  of those numbers beside the setting's original and its converted value. The digits that it shows
+  for the converted value are only tested.
+- **Layout.** Lining up the review's tables and "Using" lists changes only spaces. Each row is one
+  line, with every cell, in order, however long. A field's row has a cell for each heading.
 
 Only tested:
 
