@@ -893,6 +893,118 @@ test "a total that takes in itself is a circle" with scenarios {
   expect_blocked(settings, fields, message)
 }
 
+test "a well in a group isn't left out of a total" with scenarios {
+  inherits = "only inherits `flow`, but [wells.north.w3] sets it; give [wells.north] its own"
+  (group, why) = each(
+    ("", "has no header of its own; check its spelling, or give it one"),
+    ("[wells.north]", inherits),
+    ("[wells.north]\nflow = wells.flow", inherits),
+  )
+  settings = """
+    [sep]
+    inflow = sum(wells.*.flow)
+    [wells]
+    flow = 0 kg/s
+    [wells.w1]
+    flow = 20 kg/s
+    [wells.north.w3]
+    flow = 30 kg/s
+    {group}
+    """
+  fields = "[separator for sep]\nINFLOW = inflow in kg/s, max 40"
+  expect_blocked(settings, fields, "settings:2: error: inflow: [wells.north] {why}")
+}
+
+test "a misspelled header doesn't add a well to a total" with scenarios {
+  settings = """
+    [wells]
+    flow = 10 kg/s
+    [wells.w1]
+    [wells.W1.valve]
+    [sep]
+    inflow = sum(wells.*.flow)
+    """
+  message = "settings:6: error: inflow: "
+    + "[wells.W1] has no header of its own; check its spelling, or give it one"
+  expect_blocked(settings, "[separator for sep]\nINFLOW = inflow in kg/s", message)
+}
+
+test "a group's default doesn't hide its well's lower design pressure" with scenarios {
+  settings = """
+    [wells]
+    design = 16 barg
+    [wells.w1]
+    design = 15 barg
+    [wells.north]
+    [wells.north.w3]
+    design = 10 barg
+    [header]
+    limit = min(wells.*.design)
+    """
+  message = "settings:9: error: limit: [wells.north] only inherits `design`, "
+    + "but [wells.north.w3] sets it; give [wells.north] its own"
+  expect_blocked(settings, "[header for header]\nLIMIT = limit in barg", message)
+}
+
+test "a group can have its own total, and a ratio can divide or be a limit" with scenarios {
+  settings = """
+    [wells]
+    flow = 0 kg/s
+    [wells.w1]
+    flow = 20 kg/s
+    [wells.w1.bypass]
+    flow = 2 kg/s
+    [wells.north]
+    flow = sum(wells.north.*.flow)
+    [wells.north.w3]
+    flow = 30 kg/s
+    [wells.north.w4]
+    flow = 10 kg/s
+    [sep]
+    inflow = sum(wells.*.flow)
+    rated = inflow / 80 %
+    load = 1 / (125 %)
+    cap = inflow / rated
+    """
+  fields = """
+    [separator for sep]
+    INFLOW = inflow in kg/s
+    RATED = rated in kg/s
+    LOAD = load in %, max cap
+    [bypass for wells.w1.bypass]
+    FLOW = flow in kg/s
+    """
+  stdout = """
+    Review copy from plantset
+
+    == separator.conf, for [sep]
+
+    Field   Setting  Original           Converted  Exported  Unit  Rounding  Min  Max       From
+    INFLOW  inflow   sum(wells.*.flow)         60        60  kg/s  -         -    -         line 14
+    RATED   rated    inflow / 80 %             75        75  kg/s  -         -    -         line 15
+    LOAD    load     1 / (125 %)               80        80  %     -         -    80 (cap)  line 16
+
+    Using
+      cap                    inflow / rated           line 17
+      flow in [wells.w1]     20 kg/s                  line 4
+      flow in [wells.north]  sum(wells.north.*.flow)  line 8
+
+    == bypass.conf, for [wells.w1.bypass]
+
+    Field  Setting  Original  Converted  Exported  Unit  Rounding  Min  Max  From
+    FLOW   flow     2 kg/s            2         2  kg/s  -         -    -    line 6
+
+    Warnings
+
+    line 2: no controller uses wells.flow
+
+    """
+  stderr = "settings:2: warning: no controller uses wells.flow\n"
+  with_inputs(settings, fields, () => {
+    expect run_command("check settings template") == CommandResult { stdout, stderr }
+  })
+}
+
 // Changes one character, or cuts the text there.
 fn damaged(text: Str, position: u16, new_character: Char?) -> Text {
   index = Int(position) % text.size
