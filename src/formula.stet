@@ -154,8 +154,14 @@ fn Formula.eat_starred(edit self, edit input: Scanner, operator: Operator) -> Bo
   true
 }
 
+pub spec fn Formula.only_name(self) -> Str? {
+  [:reference(index)] = @steps else return none
+  if @references.get(index) is some(:single(name)) { name } else { none }
+}
+
 // Returns none unless the whole formula is one name.
 pub fn Formula.lone_reference(self) -> Str? {
+  claim result == @only_name()
   claim if result is not none { @steps.size == 1 }
 
   if @steps is [:reference(index)] and @references[index] is :single(name) { name } else { none }

@@ -156,23 +156,27 @@ test "naming a default changes nothing where only one section can work it out" {
 }
 
 // Headers in, around and beside [f.w], with the well that each one makes, if any.
-table Header   | path: Str | well: Str {
-  field        | "f"       | ""
-  wells        | "f.w"     | ""
-  first        | "f.w.a"   | "f.w.a"
-  first_valve  | "f.w.a.v" | "f.w.a"
-  second       | "f.w.b"   | "f.w.b"
-  second_valve | "f.w.b.v" | "f.w.b"
-  third        | "f.w.A"   | "f.w.A"
-  beside       | "f.ww.a"  | ""
-  outside      | "w.a"     | ""
+table Header   | path: Str   | well: Str {
+  field        | "f"         | ""
+  wells        | "f.w"       | ""
+  first        | "f.w.a"     | "f.w.a"
+  first_valve  | "f.w.a.v"   | "f.w.a"
+  first_motor  | "f.w.a.v.m" | "f.w.a"
+  second       | "f.w.b"     | "f.w.b"
+  second_valve | "f.w.b.v"   | "f.w.b"
+  third        | "f.w.A"     | "f.w.A"
+  beside       | "f.ww.a"    | ""
+  outside      | "w.a"       | ""
 }
 
 type Function = sum | min | max
 
-// Each header that's drawn is written in that order, with its own flow if it has one.
-test "a total has each well once, or else blocks the export" (
-  headers: Map<Header, i8?>,
+// The lines that go under a header: none, a flow, or in a well, one that only names the default.
+type Flow = inherited | given(i8) | restated
+
+// Each header is written in that order.
+fn expect_total_as_modeled(
+  headers: Map<Header, Flow>,
   default_flow: i8?,
   function: Function,
   others: (i8?, i8?),
@@ -194,10 +198,18 @@ test "a total has each well once, or else blocks the export" (
     own[""] = flow
   }
 
+  has_default = default_flow is not none
+    or headers.any((header, flow) => header is :field | :wells and flow is :given(_))
+  var restated_count = 0
   for header, written in headers {
     text.add("[{header.path}]\n")
     if not header.well.is_empty() { all_wells.add(header.well) }
-    flow = written else continue
+    if written is :restated and has_default and not header.well.is_empty() {
+      text.add("flow = f.w.flow\n")
+      if header.path != header.well { restated_count += 1 }
+    }
+
+    :given(flow) = written else continue
     text.add("flow = {flow}\n")
     own[header.path] = flow
   }
@@ -221,6 +233,16 @@ test "a total has each well once, or else blocks the export" (
     flows.push(own[owner])
   }
 
+  for well in all_wells {
+    is_declared = headers.any((header, _) => header.path == well)
+    hides_a_flow = not own.has(well) and own.any((path, _) => path.starts_with("{well}."))
+    if not is_declared or hides_a_flow {
+      why = if is_declared { "only inherits `flow`" } else { "has no header" }
+      expect found.size == 1 and found[0].starts_with("settings:1: total: [{well}] {why}")
+      return
+    }
+  }
+
   total = match function {
     :sum => flows.sum()
     :min => flows.sorted()[0]
@@ -228,5 +250,24 @@ test "a total has each well once, or else blocks the export" (
   }
 
   expect found[0] == "plc.conf: T={total}\n"
-  expect found[1..].size == own.size - used.size  // The rest are warnings.
+  expect found[1..].size == own.size - used.size + restated_count  // The rest are warnings.
+}
+
+test "a total has each well once, or else blocks the export" (
+  headers: Map<Header, Flow>,
+  default_flow: i8?,
+  function: Function,
+  others: (i8?, i8?),
+) {
+  expect_total_as_modeled(headers, default_flow, function, others)
+}
+
+test "a total meets each way to write a well and the two sections inside it" {
+  choices: List<Flow?> = [none, Flow.inherited, Flow.restated, Flow.given(7)]
+  var headers = Map.of_pairs([(Header.second, Flow.given(3))])
+  for header in [Header.first, Header.first_valve, Header.first_motor] {
+    if choices[each(0..4)] is some(flow) { headers[header] = flow }
+  }
+
+  expect_total_as_modeled(headers, 1, :sum, (none, none))
 }

@@ -145,6 +145,24 @@ pub spec fn Plant.input_of(self, place: Place, reference: Str) -> Place? {
   Place { section: place.section, setting: base }
 }
 
+// Whether a section has a line for that name, other than one that only names a default.
+spec fn Plant.has_own(self, id: SectionId, name: Str) -> Bool {
+  opaque
+
+  own = @sections.get(Int(id))?.own_settings.get(name) else return false
+  written = @setting_at(own)?.formula else return false
+  not (written.only_name() is some(reference) and @default_named(own, reference) is not none)
+}
+
+// Whether a section was declared, and no default stands in for a value that's set inside it.
+spec fn Plant.can_be_starred(self, id: SectionId, name: Str) -> Bool {
+  opaque
+
+  @sections.get(Int(id))?.header_line is not none and every inner: SectionId {
+    if @is_within(inner, id) and @has_own(inner, name) { @has_own(id, name) }
+  }
+}
+
 // Whether these are the setting of that name as each direct subsection has it, with none left out,
 // none twice and nothing else. There has to be a subsection.
 spec fn Plant.are_starred(self, places: [Place], path: Str, name: Str) -> Bool {
@@ -153,7 +171,9 @@ spec fn Plant.are_starred(self, places: [Place], path: Str, name: Str) -> Bool {
   outer = @section_at(path.parts('.')) else return false
   places.size > 0
     and (every place in places {
-      @parent(place.section) == outer and @in_force(place.section, name) == place.setting
+      @parent(place.section) == outer
+        and @in_force(place.section, name) == place.setting
+        and @can_be_starred(place.section, name)
     })
     and every section: SectionId {
       if @parent(section) == outer { places.count(place => place.section == section) == 1 }
@@ -409,11 +429,12 @@ pub fn Plant.locate_all(self, from: SectionId, reference: Reference) -> List<Pla
 fn Plant.locate_starred(self, path: Str, name: Str) -> List<Place> {
   claim if succeeds { @are_starred(result, path, name) }
 
-  // It's refused only if the section is missing, has no subsections, or has one without the
-  // setting.
+  // It's refused only if the section is missing, has no subsections, or has one that lacks the
+  // setting or can't be starred.
   claim if fails and @section_at(path.parts('.')) is some(named) {
     (every section: SectionId { @parent(section) != named }) or any section: SectionId {
-      @parent(section) == named and @in_force(section, name) is none
+      @parent(section) == named
+        and (@in_force(section, name) is none or not @can_be_starred(section, name))
     }
   }
 
