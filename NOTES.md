@@ -25,7 +25,8 @@ None.
 9. No export breaks a requirement, either in my exact values or in the numbers that the controllers
    get, including a number that several sections share.
 10. A requirement can block an export, but never changes a controller's file.
-11. A well that I add is never silently left out of a total over its section, or counted twice.
+11. A total has each direct subsection once. It never takes in one that has no header, or one that
+    only inherits the setting while a section inside it sets it.
 12. Settings that exported before there were totals export the same files, even if one is named
     `sum`.
 
@@ -43,9 +44,9 @@ None.
   wherever it's used. By rule 5, an override that only names the default that it replaces need only
   work where it's used.
 - A default counts as used when an override that builds on it is used.
-- A starred name takes in the same subsections as the template's `*`, so also a spare well, and one
-  that's only named on the way to another, as in `[wells.w3.valve]`. If several lack the setting, the
-  message names the first.
+- A starred name takes in a spare well too. If several subsections are wrong, the message names the
+  first that lacks the setting, or else the first that's refused. A line that only names a default
+  counts as inheriting even if there's a nearer default, both in the subsection and inside it.
 - `sum` adds as `+` does, so two temperatures or two pressures are an error, while the sum of one
   value is that value. It adds all that I list, so `sum(wells.*.flow, wells.w1.flow)` has w1's flow
   once for the star and once for its name.

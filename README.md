@@ -103,6 +103,27 @@ the total takes in itself. A total uses the wells' exact values, and the field t
 it once. The review lists the wells' settings under "Using", as it does dotted names, in the order of
 the template's `*`, and they count as used.
 
+A starred name is also refused if a subsection that it takes in has no header of its own, as with a
+misspelled `[wells.W1.valve]`, or only inherits the setting while a section anywhere inside it sets
+it. A line that only names a default, such as `flow = wells.flow`, counts as inheriting. So give a
+group of wells its own total:
+
+    [wells.north]
+    flow = sum(wells.north.*.flow)
+
+    [wells.north.w3]
+    flow = 30 kg/s
+
+This can't catch:
+
+- **A group that has a value of its own.** That value is taken, whatever its wells have.
+- **A group in which no section sets the setting.** It counts as one well, even if its wells set what
+  an inherited formula is worked out from.
+- **A misspelled header that makes a whole subsection,** such as `[wells.W1]`, which adds a well, or
+  `[well.w4]`, which is left out. A well with a misspelled `flwo` is totaled at its default.
+
+The template's `*` makes none of these checks.
+
 ## Template
 
     [wellhead for wells.*]

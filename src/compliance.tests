@@ -207,6 +207,12 @@ test "a well that lacks a starred setting is an error, and not a reason to skip"
     == ["4: can't be checked in [w], [w.a]: x in [w.b], on line 3: there's no setting named `y`"]
 }
 
+test "a requirement's starred name can't take in a group that has no total" {
+  expect outcome("[p]\nrequire sum(w.*.x) < 5\n[w]\nx = 0\n[w.n]\n[w.n.a]\nx = 9") == [
+    "3: can't be checked in [p]: [w.n] only inherits `x`, but [w.n.a] sets it; give [w.n] its own",
+  ]
+}
+
 test "a setting that's named with and without a star has one value at a time" {
   fields = "[plc for w.a]\nLOW = x, round floor\nHIGH = x, round ceiling"
   expect outcome("[w]\nrequire x <= max(w.*.x)\n[w.a]\nx = 1.5\n[w.b]\nx = 1", fields)

@@ -22,6 +22,11 @@ test "a block with a star makes a controller for each direct subsection" {
   ) == ["plc-a.conf: F=10\nG=36\n", "plc-b.conf: F=20\nG=72\n", "all.conf: B=20\n"]
 }
 
+test "a block's star takes in a subsection with no header, and one that only inherits" {
+  expect outcome("[w]\nx = 1\n[w.a.v]\n[w.b]\n[w.b.v]\nx = 2", "[plc for w.*]\nX = x")
+    == ["plc-a.conf: X=1\n", "plc-b.conf: X=1\n", "warning:6: no controller uses w.b.v.x"]
+}
+
 test "one number outside its limits blocks every controller" {
   expect outcome(wells, "[plc for w.*]\nF = flow in kg/s, max 19")
     == ["template:2: F for [w.b]: 20 is above the maximum of 19"]

@@ -449,7 +449,38 @@ fn Plant.locate_starred(self, path: Str, name: Str) -> List<Place> {
     places.push(Place { section, setting })
   }
 
+  for section in sections { @check_starred(section, name) }
   places
+}
+
+// A group of wells, or a misspelled header, would otherwise count as one well at the default.
+fn Plant.check_starred(self, id: SectionId, name: Str) {
+  claim succeeds == @can_be_starred(id, name)
+
+  if @section(id).header_line is none {
+    fail Mistake {
+      message: "{@label(id)} has no header of its own; check its spelling, or give it one",
+    }
+  }
+
+  if @sets(id, name) { return }
+  for inner in @sections_within(id) {
+    if @sets(inner, name) {
+      fail Mistake {
+        message: "{@label(id)} only inherits `{name}`, but {@label(inner)} sets it; "
+          + "give {@label(id)} its own",
+      }
+    }
+  }
+}
+
+// A line such as `flow = wells.flow` counts as inheriting.
+fn Plant.sets(self, id: SectionId, name: Str) -> Bool {
+  claim result == @has_own(id, name)
+
+  own = @section(id).own_settings.get(name) else return false
+  reference = @setting(own).formula.lone_reference() else return true
+  @find_default(own, reference) is none
 }
 
 // Finds what a reference means in a formula. A default that the formula builds on is worked out in

@@ -72,7 +72,8 @@ fn starred_in(text: Str, path: Str, name: Str) -> Text {
 
 test "a starred name is that setting in each direct subsection, as headers first name them" {
   text = "x = 1\n[f.w.c.v]\nx = 2\n[f.w.b]\nx = 3\n[f.ww.d]\n[f.w.a.v]\n[f.w.c]\nx = 4\n[w.e]"
-  expect starred_in(text, "f.w", "x") == "f.w.c 4, f.w.b 3, f.w.a 1"
+  expect starred_in("{text}\n[f.w.a]", "f.w", "x") == "f.w.c 4, f.w.b 3, f.w.a 1"
+  expect starred_in(text, "f.w", "x").starts_with("[f.w.a] has no header")
   expect starred_in(text, "w", "x") == "w.e 1"
 }
 
@@ -81,6 +82,13 @@ test "a starred name needs its section, a subsection, and the setting in each on
   expect starred_in(text, "b", "x") == "there's no section [b]"
   expect starred_in(text, "w.a", "x") == "[w.a] has no subsections"
   expect starred_in(text, "w", "x") == "[w.b] has no setting named `x`"
+}
+
+test "a line that only names a default counts as inheriting, even past a nearer one" {
+  text = "[w]\nx = 0\n[w.n]\nx = 5\n[w.n.a]\nx = w.x\n[w.n.a.v]\n"
+  expect starred_in("{text}x = {each("w.x", "(w.n.x)", "w.n.a.x")}", "w.n", "x") == "w.n.a w.x"
+  expect starred_in("{text}x = {each("0", "w.x + 1", "w.y", "p.x")}", "w.n", "x")
+    == "[w.n.a] only inherits `x`, but [w.n.a.v] sets it; give [w.n.a] its own"
 }
 
 test "a starred name can't be set, or be a header" {
