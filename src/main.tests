@@ -462,6 +462,26 @@ test "a misspelled name can't have an exported section skipped" with scenarios {
   expect_blocked(settings, fields, message)
 }
 
+test "a well can't be skipped if its setpoint is worked out from its trip" with scenarios {
+  setpoint = each("setpoint = trip - 0.5 bar", "setpoint = close - 0.3 bar")
+  settings = """
+    [wells]
+    require trip <= 15 bara
+    close = trip - 0.2 bar
+    {setpoint}
+    [wells.w1]
+    air_pressure = 1 bara
+    trip = 12 barg
+    [wells.w2]
+    trip = 30 barg
+    """
+  fields = "[well for wells.*]\nSETPOINT = setpoint in barg, decimals 1"
+  message = "settings:2: error: the requirement can't be skipped in [wells.w2]: "
+    + "`setpoint` is exported from there and is worked out from `trip`, "
+    + "but there's no `air_pressure`"
+  expect_blocked(settings, fields, message)
+}
+
 test "a requirement has to be checked somewhere" with scenarios {
   settings = """
     [well]
