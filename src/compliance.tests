@@ -522,3 +522,97 @@ test "no well gets an alarm at or above the one trip that the station shares" (
     }
   }
 }
+
+// Two wells whose settings are worked out from one another, and from each other's.
+type Well = a | b
+type Link = trip | first | second | third
+
+type Term =
+  | own(Link)
+  | dotted(Well, Link)
+  | starred(Link)
+  | of_all_wells(Link)  // The value that [w] has, or the default if it's the setting's own name.
+
+// A formula leaves out the terms that don't come before it, so that there's no circle.
+data Links { defaults: Map<Link, Term>, overrides: Map<(Well, Link), List<Term>> }
+
+fn Term.link(self) -> Link {
+  :own(link) | :dotted(_, link) | :starred(link) | :of_all_wells(link) = self
+  link
+}
+
+fn Term.text(self) -> Text {
+  match self {
+    :own(link) => link.name
+    :dotted(well, link) => "w.{well.name}.{link.name}"
+    :starred(link) => "sum(w.*.{link.name})"
+    :of_all_wells(link) => "w.{link.name}"
+  }
+}
+
+fn line_text(link: Link, terms: [Term], is_override: Bool) -> Text {
+  kept = terms.filter(
+    term => Int(term.link()) < Int(link) or (is_override and term == :of_all_wells(link))
+  )
+  "{link.name} = 0{kept.map(term => " + {term.text()}").join("")}\n"
+}
+
+// Only [w.a] has the design that the requirement needs.
+fn Links.text(self, trip_of_b: Int) -> Text {
+  var text = "[w]\nrequire trip < design\n"
+  for link in Link.all {
+    terms: List<Term> = if @defaults.get(link) is some(term) { [term] } else { [] }
+    text.add(line_text(link, terms, false))
+  }
+
+  for well in Well.all {
+    text.add(if well is :a { "[w.a]\ndesign = 9\n" } else { "[w.b]\ntrip = {trip_of_b}\n" })
+    for (owner, link), terms in @overrides {
+      if owner == well and link != :trip { text.add(line_text(link, terms, true)) }
+    }
+  }
+
+  text
+}
+
+// The formulas only add, so a setting is worked out from the trip just if it changes with it.
+fn expect_skipped_unless_the_trip_shows(links: Links, sent: Link) {
+  fields = "[plc for w.b]\nX = {sent.name}\n[other for w.a]\nX = third"
+  (blocks, _) = template.parse(fields)
+  var files = List<Text>()
+  for trip in [0, 1] {
+    (settings, _) = plant.parse(links.text(trip).replace("require", "#"))
+    files.push(plan.make(settings, blocks).controllers[0].text())
+  }
+
+  found = outcome(links.text(0), fields)
+  if files[0] == files[1] {
+    expect found == ["skipped in [w]", "holds in [w.a]", "skipped in [w.b]"]
+  } else {
+    expect found.size == 1 and found[0].starts_with("3: can't be skipped in [w.b]: `{sent.name}`")
+  }
+}
+
+test "a well is skipped just if its trip has no bearing on what it exports" (links: Links) {
+  for sent in Link.all { expect_skipped_unless_the_trip_shows(links, sent) }
+}
+
+test "a trip is followed through each kind of name, in each section" {
+  terms: List<Term> = [
+    :own(:first),
+    :dotted(:a, :first),
+    :dotted(:b, :first),
+    :starred(:first),
+    :of_all_wells(:first),
+    :of_all_wells(:second),
+  ]
+  start = each(Term.own(:trip), Term.dotted(:b, :trip), Term.starred(:trip))
+  for term in terms {
+    links = Links {
+      defaults: Map.of_pairs([(Link.first, start), (Link.second, Term.own(:first))]),
+      overrides: Map.of_pairs([((Well.b, Link.second), List.filled(1, term))]),
+    }
+
+    expect_skipped_unless_the_trip_shows(links, :second)
+  }
+}

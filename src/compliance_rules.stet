@@ -69,6 +69,8 @@ spec fn is_met(
   }
 }
 
+// Whether the section exports no setting that the comparison names without dots, and none that's
+// worked out from one.
 spec fn exports_no_plain_name(
   settings: Plant,
   exported: Exports,
@@ -79,7 +81,13 @@ spec fn exports_no_plain_name(
     if reference is :single(name)
         and not name.bytes.has('.')
         and settings.place_of(section, name) is some(place) {
-      not exported.has(place)
+      every sent: Place {
+        every steps: Int {
+          if sent.section == section and exported.has(sent) {
+            not settings.comes_from(sent, place, steps)
+          }
+        }
+      }
     }
   }
 }

@@ -196,6 +196,29 @@ pub spec fn Plant.are_inputs(self, places: [Place], place: Place, reference: Ref
   }
 }
 
+// Whether the formula at a place has a name that stands for the input.
+pub spec fn Plant.reads(self, place: Place, input: Place) -> Bool {
+  opaque
+
+  @setting_at(place.setting) is some(setting) and any reference in setting.formula.references {
+    match reference {
+      :single(name) => @input_of(place, name) == input
+      :starred(path, name) => @section_at(path.parts('.')) is some(outer)
+        and @parent(input.section) == outer
+        and @in_force(input.section, name) == input.setting
+    }
+  }
+}
+
+// Whether a place is the source, or is worked out from it through at most that many formulas.
+pub spec fn Plant.comes_from(self, place: Place, source: Place, steps: Int) -> Bool {
+  decreases max(steps, 0)
+
+  place == source or (steps > 0 and any user: Place {
+    @reads(user, source) and @comes_from(place, user, steps - 1)
+  })
+}
+
 // The settings that come before any header are in this section, which has no name.
 pub const top = SectionId(0)
 
