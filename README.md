@@ -163,9 +163,18 @@ pair has to be true. Comparisons are exact, and accept the kinds that `min` acce
 
 A requirement is checked in its own section and in every one inside it, exported or not, each with
 its own values and air pressure. A section that lacks a plain name or an air pressure that's needed
-is skipped, as `[wells]` is here. That's an error if a setting that the requirement names without
-dots is exported from that section, or if every section is skipped. The review lists where each
-requirement holds and where it's skipped.
+is skipped, as `[wells]` is here. The review lists where each requirement holds and where it's
+skipped.
+
+A section can't be skipped if it exports one of its settings that the requirement names without
+dots, or a setting that's worked out from one in any number of steps, as `setpoint = trip - 0.5 bar`
+is. That's an error, and so is a requirement that's skipped everywhere. Only names in formulas count,
+and not a field's limits or the air pressure behind a gauge number. So a spare well that exports
+nothing is skipped, and so are these, with no warning but the review's list:
+
+- A well that exports only what a named setting is worked out from. With `margin = trip - alarm`,
+  `require margin >= 0.2 bar` skips a well that exports its trip and has no alarm.
+- A well whose trip reaches only another section's export, as through `min(wells.*.trip)`.
 
 Each comparison has to be true of the exact values, and again with each exported setting that it
 names replaced by what its number stands for. A field exports a setting from its controller's

@@ -102,7 +102,8 @@ fn judge(
   first_failure
 }
 
-// A section can't be skipped if it exports a setting that the requirement names without dots.
+// A section can't be skipped if it exports a setting that the requirement names without dots, or
+// one that's worked out from such a setting.
 fn skip(
   settings: Plant,
   exported: Exports,
@@ -119,8 +120,12 @@ fn skip(
     for reference in comparison.references() {
       if reference.plain_name() is some(name)
           and settings.locate(section, name) is some(place)
-          and exported.has(place) {
-        return :unchecked("`{name}` is exported from there, but there's no `{lacking}`")
+          and exported.lineage.find_export(place) is some(sent) {
+        how = if sent == place { "" } else { " and is worked out from `{name}`" }
+        return :unchecked(
+          "`{settings.setting(sent.setting).name}` is exported from there{how}, "
+            + "but there's no `{lacking}`"
+        )
       }
     }
   }

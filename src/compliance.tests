@@ -108,6 +108,17 @@ test "a section can't be skipped if it exports a setting that's named without do
   expect outcome(text.replace("require ", "require w.b."), "[plc for w.*]\nT = trip") == listed
 }
 
+test "a section is still skipped if only a limit, its air or another section leads to the name" {
+  text = "[w]\nrequire trip < design\ntrip = 1 bara\n[w.a]\ndesign = 2 bara\n[w.b]\n"
+  (lines, fields) = each(
+    ("cap = trip\np = 1 bara", "[plc for w.b]\nP = p in bara, max cap"),
+    ("air_pressure = trip\np = 1 barg", "[plc for w.b]\nP = p in bara"),
+    ("p = w.trip", "[plc for w.b]\nP = p in bara"),
+    ("p = trip\n[x]\np = w.b.p", "[plc for x]\nP = p in bara"),
+  )
+  expect outcome(text + lines, fields) == ["skipped in [w]", "holds in [w.a]", "skipped in [w.b]"]
+}
+
 test "a number stands for that many steps of its unit, from its controller's air" {
   text = "air_pressure = 1 bara\n[w]\nair_pressure = 0.93 bara\np = 5 barg\nrequire p >= 5 barg"
   expect outcome(text, "[plc]\nP = w.p in 0.5 barg, decimals 1, round floor\nQ = w.p in kPaa") == [

@@ -81,13 +81,7 @@ spec fn exports_no_plain_name(
     if reference is :single(name)
         and not name.bytes.has('.')
         and settings.place_of(section, name) is some(place) {
-      every sent: Place {
-        every steps: Int {
-          if sent.section == section and exported.has(sent) {
-            not settings.comes_from(sent, place, steps)
-          }
-        }
-      }
+      not exported.lineage.exposes(place)
     }
   }
 }

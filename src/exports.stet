@@ -1,5 +1,6 @@
 // The values that the controllers get for each setting, after rounding, and where each one counts.
 import ./choices { Choices, Combination }
+import ./lineage { Lineage }
 import ./plan { Controller, Row }
 import ./plant { Place, Plant, SectionId }
 import ./quantity { Quantity }
@@ -12,7 +13,7 @@ data Source { section: SectionId, name: Text, exact: Quantity }
 
 pub type Exports {
   settings: read Plant,
-  places: Set<Place> = Set(),
+  pub readonly lineage: Lineage,
   // For each source, its different values, each with the fields that export it.
   by_source: Map<Source, Map<Quantity, List<Text>>> = Map(),
 }
@@ -39,6 +40,7 @@ pub spec fn Exports.is_from(self, settings: Plant, controllers: [Controller]) ->
   opaque
 
   identical(@settings, settings)
+    and identical(@lineage.settings, settings)
     and (every controller in controllers {
       every row in controller.rows { @includes(row) }
     })
@@ -50,7 +52,7 @@ pub spec fn Exports.is_from(self, settings: Plant, controllers: [Controller]) ->
 }
 
 spec fn Exports.includes(self, row: Row) -> Bool {
-  @has(row.converted.place) and any source: Source {
+  @lineage.has(row.converted.place) and any source: Source {
     any value: Quantity {
       @sends(source, value) and source.is_of(@settings, row) and row.converted.stands_for(value)
     }
@@ -86,7 +88,8 @@ pub fn Exports.new(settings: Plant, controllers: [Controller]) -> Exports {
   from settings
   claim result.is_from(settings, controllers)
 
-  var found = Exports { settings }
+  places = controllers.flat_map(controller => controller.rows.map(row => row.converted.place))
+  var found = Exports { settings, lineage: Lineage(settings, places) }
   for done, controller in controllers {
     invariant identical(found.settings, settings)
     invariant every at in 0..done {
@@ -107,9 +110,7 @@ pub fn Exports.new(settings: Plant, controllers: [Controller]) -> Exports {
 
       invariant every at in 0..added { found.includes(controller.rows[at]) }
 
-      place = row.converted.place
-      source = found.source_at(place, row.converted.value)
-      found.places.add(place)
+      source = found.source_at(row.converted.place, row.converted.value)
       found.add(source, row.converted.rounded_value(), "{row.field.name} in {controller.file_name}")
     }
   }
@@ -131,9 +132,6 @@ fn Exports.add(edit self, source: Source, value: Quantity, take field: Text) {
 
   @by_source.get_or_insert(source, Map()).get_or_insert(value, []).push(field)
 }
-
-// Whether the setting is exported from that very section.
-pub fn Exports.has(self, place: Place) -> Bool { @places.has(place) }
 
 // Lists the sources whose numbers count for an input, nearest first.
 fn Exports.sources_for(self, input: Input) -> List<Source> {

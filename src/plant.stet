@@ -200,13 +200,18 @@ pub spec fn Plant.are_inputs(self, places: [Place], place: Place, reference: Ref
 pub spec fn Plant.reads(self, place: Place, input: Place) -> Bool {
   opaque
 
-  @setting_at(place.setting) is some(setting) and any reference in setting.formula.references {
-    match reference {
-      :single(name) => @input_of(place, name) == input
-      :starred(path, name) => @section_at(path.parts('.')) is some(outer)
-        and @parent(input.section) == outer
-        and @in_force(input.section, name) == input.setting
-    }
+  @setting_at(place.setting) is some(setting)
+    and any reference in setting.formula.references { @stands_for(place, reference, input) }
+}
+
+spec fn Plant.stands_for(self, place: Place, reference: Reference, input: Place) -> Bool {
+  opaque
+
+  match reference {
+    :single(name) => @input_of(place, name) == input
+    :starred(path, name) => @section_at(path.parts('.')) is some(outer)
+      and @parent(input.section) == outer
+      and @in_force(input.section, name) == input.setting
   }
 }
 
@@ -214,9 +219,9 @@ pub spec fn Plant.reads(self, place: Place, input: Place) -> Bool {
 pub spec fn Plant.comes_from(self, place: Place, source: Place, steps: Int) -> Bool {
   decreases max(steps, 0)
 
-  place == source or (steps > 0 and any user: Place {
-    @reads(user, source) and @comes_from(place, user, steps - 1)
-  })
+  place == source
+    or (steps > 0
+      and any user: Place { @reads(user, source) and @comes_from(place, user, steps - 1) })
 }
 
 // The settings that come before any header are in this section, which has no name.
@@ -517,6 +522,35 @@ pub fn Plant.locate_inputs(self, place: Place, reference: Reference) -> List<Pla
   }
 
   @locate_all(place.section, reference)
+}
+
+// Lists the settings that a formula's names stand for. The setting must have a value.
+pub fn Plant.named_inputs(self, place: Place) -> List<Place> {
+  claim every input: Place {
+    if @reads(place, input) { result.has(input) }
+  }
+
+  var inputs = List<Place>()
+  references = @setting(place.setting).formula.references
+  for done, reference in references {
+    invariant every at in 0..done {
+      every input: Place {
+        if @stands_for(place, references[at], input) { inputs.has(input) }
+      }
+    }
+
+    found = @locate_inputs(place, reference) catch _ {
+      panic("a setting with a value has its inputs")
+    }
+
+    prove every input: Place {
+      if @stands_for(place, reference, input) { found.has(input) }
+    }
+
+    inputs += found
+  }
+
+  inputs
 }
 
 fn Plant.find_default(self, id: SettingId, reference: Str) -> SettingId? {

@@ -73,6 +73,22 @@ code=0
 test "$code" -eq 1
 grep -q 'its sides are 100000 kg/s and 100000 kg/s$' err
 
+# 50,000 wells export their share of a total, and are skipped. Then each share comes from the trip.
+awk 'BEGIN {
+  print "[sep]\ninflow = sum(wells.*.flow)\nlowest = min(wells.*.trip)"
+  print "[wells]\nrequire trip < design\ntrip = 1\nflow = 2\nshare = flow / sep.inflow"
+  for (n = 0; n < 50000; n++) print "[wells.w" n "]"
+  print "design = 2"
+}' > skipped.settings
+printf '[plc for sep]\nLOWEST = lowest\n[well for wells.*]\nSHARE = share in ppm\n' > skipped.template
+"$PROGRAM" check skipped.settings skipped.template > review
+test "$(grep -c '^  skipped in' review)" -eq 50000
+sed 's/^flow = 2/flow = 2 * trip/' skipped.settings > exposed.settings
+code=0
+"$PROGRAM" check exposed.settings skipped.template 2> err || code=$?
+test "$code" -eq 1
+test "$(grep -c 'worked out from .trip.' err)" -eq 49999
+
 # A chain of 200,000 references, each to a later line.
 awk 'BEGIN { for (n = 0; n < 200000; n++) print "x" n " = x" n + 1 " + 1 mm" }' > chain.settings
 printf '[plc]\nX = x0 in m\n' > chain.template
