@@ -256,6 +256,13 @@ test "a comma between values, or in a comment, is allowed" with scenarios {
   })
 }
 
+test "half a percent isn't exported as 5000 %" with scenarios {
+  settings = "trip = 14 barg\nalarm = trip - 1/2 % * (trip - 0 barg)"
+  message = "settings:2: error: this fraction is unclear; write a decimal, as in `0.5 %`, "
+    + "or use parentheses, as in `(1/2) * 1 %` or `1 / (2 %)`"
+  expect_blocked(settings, "[well]\nALARM = alarm in barg, decimals 2, max trip", message)
+}
+
 test "a long row keeps its unit, its rounding, its limits and its line" with scenarios {
   settings = """
     level = 55 %
