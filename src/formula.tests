@@ -221,3 +221,80 @@ test "a comma is refused just if it has a digit directly on each side" {
     expect input.is_at_end()
   }
 }
+
+// What can stand on each side of a `/`.
+table Operand | text: Str   | is_bare: Bool | is_ratio: Bool {
+  whole       | "1"         | true          | false
+  decimal     | "2.5"       | true          | false
+  scientific  | "1e-3"      | true          | false
+  negative    | "-3"        | true          | false
+  percent     | "2 %"       | false         | true
+  signed      | "-2 %"      | false         | true
+  positive    | "+2 %"      | false         | true
+  ppm         | "4 ppm"     | false         | true
+  by_mass     | "2 mg/kg"   | false         | true
+  canceled    | "2 m^2/m2"  | false         | true
+  rate        | "2 %/s"     | false         | false
+  area        | "3 m^2"     | false         | false
+  name        | "w.x2"      | false         | false
+  power       | "x^2"       | false         | false
+  bare_power  | "3^2"       | false         | false
+  enclosed    | "(1)"       | false         | false
+  kept_apart  | "(2 %)"     | false         | false
+  call        | "min(x, 2)" | false         | false
+}
+
+table Joint | text: Str {
+  plus      | "+"
+  times     | "*"
+  over      | "/"
+}
+
+table Spacing | around: Str | before_unit: Str {
+  tight       | ""          | ""
+  usual       | " "         | " "
+  loose       | " \t "      | "  "
+}
+
+fn expect_refused_just_if_unclear(first: Operand, rest: [(Joint, Operand)], spacing: Spacing) {
+  var text = first.text.replace(" ", spacing.before_unit), last = first, is_unclear = false
+  for (joint, operand) in rest {
+    // Without a space, what follows a unit could be read as more of it.
+    gap = if last.text.contains(" ") { " " } else { spacing.around }
+    text.add("{gap}{joint.text}{spacing.around}{operand.text.replace(" ", spacing.before_unit)}")
+    if last.is_bare and joint is :over and operand.is_ratio { is_unclear = true }
+    last = operand
+  }
+
+  for whole in [text, "2 * ({text})", "max(x, {text})"] {
+    var input = scan.new(whole)
+    refusal = {
+      _ = read_formula(edit input)
+      ""
+    } catch mistake {
+      mistake.message
+    }
+
+    expect (whole, refusal.cut(';').0)
+      == (whole, if is_unclear { "this fraction is unclear" } else { "" })
+    expect is_unclear or input.is_at_end()
+  }
+}
+
+test "a fraction before a unit with no dimension is refused anywhere, and nothing else is" (
+  first: Operand,
+  rest: List<(Joint, Operand)>,
+  spacing: Spacing,
+) {
+  expect_refused_just_if_unclear(first, rest, spacing)
+}
+
+test "each operand meets each other across a `/`, whatever comes before them" {
+  (left, spacing) = (each(Operand.all), each(Spacing.all))
+  for right in Operand.all {
+    expect_refused_just_if_unclear(left, [(:over, right)], spacing)
+    for joint in Joint.all {
+      expect_refused_just_if_unclear(:name, [(joint, left), (:over, right)], spacing)
+    }
+  }
+}
