@@ -43,6 +43,11 @@ Formulas have `+ - * /`, whole powers with `^`, parentheses, `sum(â€¦)`, `min(â€
 In a formula, a comma directly between two digits is an error. Write `92.5` and `1500`, and put a
 space after a comma between values: `min(1,2)` is refused, while `min(1, 2)` and `min(a,b)` are fine.
 
+A `/` is an error too if it has a bare number just before it and, just after it, a number whose unit
+has no dimension, such as `%`, `ppm` or `mg/kg`. Spaces and signs make no difference. In place of
+`1/2 %`, write `0.5 %`, or `1 / (2 %)` if you mean that. `flow / 80 %` and `x^2 / 80 %` are fine. So
+this can't catch `n/2 %` or `(1)/2 %`, which divide by 2 %.
+
 A unit follows its number and has no spaces, as in `4.2 kJ/(kg*K)`. So put a space before an
 operator that follows one: `8 m/h` is a speed, and `8 m / h` divides by a setting named `h`.
 

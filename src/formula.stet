@@ -66,18 +66,32 @@ fn Formula.read_sum(edit self, edit input: Scanner) {
   }
 }
 
+// A ratio is a number whose unit has no dimension, such as 2 % or 5 mg/kg.
+type Factor = bare_number | ratio | other
+
 fn Formula.read_product(edit self, edit input: Scanner) {
-  @read_factor(edit input)
+  var left = @read_factor(edit input)
   while input.skip_to_token() is some('*' | '/') {
     operator: Operator = if input.next() == '*' { :multiply } else { :divide }
-    @read_factor(edit input)
+    right = @read_factor(edit input)
+
+    // Both ways to read 1/2 % give a plain number, so no later check would catch a mix-up.
+    if left is :bare_number and operator is :divide and right is :ratio {
+      fail Mistake {
+        message: "this fraction is unclear; write a decimal, as in `0.5 %`, "
+          + "or use parentheses, as in `(1/2) * 1 %` or `1 / (2 %)`",
+      }
+    }
+
     @steps.push(:combine(operator))
+    left = right
   }
 }
 
-fn Formula.read_factor(edit self, edit input: Scanner) {
+fn Formula.read_factor(edit self, edit input: Scanner) -> Factor {
   max_depth 200
 
+  var factor = Factor.other
   is_negative = input.eat_token("-")
   if not is_negative { _ = input.eat_token("+") }
   if syntax.is_at_number(edit input) {
@@ -89,6 +103,7 @@ fn Formula.read_factor(edit self, edit input: Scanner) {
     }
 
     @steps.push(:literal(number, unit.no_unit()))
+    factor = :bare_number
   } else if input.eat_token("(") {
     @read_sum(edit input)
     syntax.expect_token(edit input, ")")
@@ -99,18 +114,24 @@ fn Formula.read_factor(edit self, edit input: Scanner) {
   if input.eat_token("^") {
     _ = input.skip_to_token()
     @steps.push(:power(syntax.read_exponent(edit input)))
+    factor = :other
   }
 
   if is_negative { @steps.push(:negate) }
+  factor
 }
 
-fn Formula.read_unit_of(edit self, edit input: Scanner, take number: Fraction) {
-  @steps.push(:literal(number, unit_names.read_unit(edit input)))
+fn Formula.read_unit_of(edit self, edit input: Scanner, take number: Fraction) -> Factor {
+  written = unit_names.read_unit(edit input)
+  factor: Factor = if written.kind == kind.plain { :ratio } else { :other }
+  @steps.push(:literal(number, written))
 
   // 3 m^2 and (3 m)^2 have the same dimension, so no later check would catch a mix-up.
   if input.eat_token("^") {
     fail Mistake { message: "this power is unclear; write it as in `3 m^2` or `(3 m)^2`" }
   }
+
+  factor
 }
 
 fn Formula.read_named(edit self, edit input: Scanner) {
