@@ -263,6 +263,14 @@ test "half a percent isn't exported as 5000 %" with scenarios {
   expect_blocked(settings, "[well]\nALARM = alarm in barg, decimals 2, max trip", message)
 }
 
+test "150 % doesn't pass a cap of 100" with scenarios {
+  settings = "full = 100\n[valve]\nceiling = full - 5\nopening = 150 %"
+  cap = each("full", "ceiling")
+  message = "template:2: error: OPENING for [valve]: "
+    + "the limit {cap} comes from bare numbers alone, but the field is in %; give {cap} a unit"
+  expect_blocked(settings, "[valve for valve]\nOPENING = opening in %, max {cap}", message)
+}
+
 test "a long row keeps its unit, its rounding, its limits and its line" with scenarios {
   settings = """
     level = 55 %
