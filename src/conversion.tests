@@ -284,3 +284,63 @@ test "overrides match the model in sections with their own inputs" (
     expect_as_modeled(world, Int.max_value())
   }
 }
+
+// The ways to work out a setting of 1 from the one before it, which is written as X.
+table Stage  | text: Str            | has_unit: Bool | keeps_earlier: Bool {
+  bare       | "1"                  | false          | false
+  percent    | "100 %"              | true           | false
+  canceled   | "1 kg/kg"            | true           | false
+  flow_ratio | "flow / flow"        | true           | false
+  named      | "X"                  | false          | true
+  arithmetic | "-(2 - 3 * X^2) / 1" | false          | true
+  listed     | "max(0, sum(X, 0))"  | false          | true
+  with_ppm   | "X + 0 ppm"          | true           | true
+  dotted     | "w.a.X"              | false          | true
+  starred    | "min(w.*.X)"         | false          | true
+}
+
+table LimitedField | options: Str | has_unit: Bool | count: Int {
+  in_percent       | " in %"      | true           | 100
+  in_steps         | " in 0.5 %"  | true           | 200
+  by_mass          | " in kg/kg"  | true           | 1
+  plain            | ""           | false          | 1
+  plain_steps      | " in 0.1"    | false          | 10
+}
+
+fn expect_limit_needs_a_unit(stages: [Stage], field: LimitedField, option: Str) {
+  var settings = "v = 1\nflow = 2 kg/s\nx0 = 1\n", has_unit = false
+  for at, stage in stages {
+    settings.add("x{at + 1} = {stage.text.replace("X", "x{at}")}\n")
+    has_unit = stage.has_unit or (has_unit and stage.keeps_earlier)
+  }
+
+  limit = "x{stages.size}"
+  found = outcome("{settings}[w.a]\n[w.b]", "v{field.options}, {option} {limit}")
+  if field.has_unit and not has_unit {
+    expect found.starts_with("the limit {limit} comes from bare numbers alone")
+  } else {
+    expect found == "{field.count}"
+  }
+}
+
+test "a setting can limit a field that has a unit just if some number behind it has one" (
+  stages: List<Stage>,
+  field: LimitedField,
+  is_minimum: Bool,
+) {
+  expect_limit_needs_a_unit(stages, field, if is_minimum { "min" } else { "max" })
+}
+
+test "each two ways to work out a limit meet each kind of field" {
+  (first, option) = (each(Stage.all), each("min", "max"))
+  for second in Stage.all {
+    for field in LimitedField.all { expect_limit_needs_a_unit([first, second], field, option) }
+  }
+}
+
+test "a limit is judged by the values of its own section" {
+  settings = "v = 50 %\nfull = 100 %\ncap = full\n[w.a]\nfull = 100\n[w.b]\ncap = w.cap * 2\n"
+  expect outcome(settings, "v in %, min 0, max {each("cap", "w.b.cap")}") == "50"
+  expect outcome("{settings}full = 100", "v in %, max {each("w.a.cap", "w.b.cap")}")
+    .ends_with(".cap a unit")
+}
