@@ -150,6 +150,15 @@ subsection, and `[name]` reads from the top level. After a field's setting, ever
 | `, round MODE` | `nearest` (a tie goes away from zero), `nearest_even`, `floor`, `ceiling`, `toward_zero` or `away_from_zero`. Without it, a value that doesn't fit exactly is an error |
 | `, min X` `, max X` | Inclusive limits on the number after rounding. X is a number with a unit, a setting, or a bare number as it would appear in the controller's file |
 
+If a field has a unit, its `min` or `max` can't name a setting that comes from bare numbers alone,
+however it's worked out, since `cap = 100` would mean 10000 % in a field that's `in %`. Write
+`cap = 100 %`. A ratio of two flows is fine, and so is any plain number if the field has no unit, or
+only a step, as in `in 0.1`.
+
+One unit anywhere behind the setting is enough, so this can't catch `cap = 100 - 5 %`, which is
+9995 %. Nor does it look at the field's own setting, or at requirements: `opening = 50` is exported
+`in %` as 5000, and a field that leaves out `in %` takes 18 % as 0.18.
+
 ## Requirements
 
 A line in the settings can say how they have to relate, whichever controllers get them:

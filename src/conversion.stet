@@ -151,11 +151,30 @@ fn limit_number(
   value = match declared.bound {
     :bare(number) => return number
     :measured(number, written) => localize(edit values, section, written).quantity(number)
-    :setting(reference) => values.value(locate(values, section, reference))
+    :setting(reference) => limit_setting(edit values, section, field, reference)
   }
 
   local_unit = localize(edit values, section, field.unit)
   number_in(local_unit, field, "the limit {declared.written}", value)
+}
+
+// In a field that's in %, `max 100` means 100 %, while a setting of 100 would mean 10000 %.
+fn limit_setting(
+  edit values: Resolver,
+  section: SectionId,
+  field: Field,
+  reference: Str,
+) -> Quantity {
+  place = locate(values, section, reference)
+  value = values.value(place)
+  if field.has_unit and values.is_bare(place) {
+    fail Mistake {
+      message: "the limit {reference} comes from bare numbers alone, "
+        + "but the field is in {field.unit_text}; give {reference} a unit",
+    }
+  }
+
+  value
 }
 
 fn encode(rules: Encoding, number: Fraction, field: Field) -> Exported {

@@ -22,7 +22,11 @@ type Step =
   | combine(Operator)
 
 // The steps are in postfix order, so that a sum of any length is worked out without recursion.
-pub type Formula { steps: List<Step> = [], pub readonly references: List<Reference> = [] }
+pub type Formula {
+  steps: List<Step> = [],
+  pub readonly references: List<Reference> = [],
+  pub readonly has_unit: Bool = false,  // Whether any of its numbers is written with one.
+}
 
 // The values of the settings that one reference stands for.
 pub type Values = List<Quantity>
@@ -125,6 +129,7 @@ fn Formula.read_unit_of(edit self, edit input: Scanner, take number: Fraction) -
   written = unit_names.read_unit(edit input)
   factor: Factor = if written.kind == kind.plain { :ratio } else { :other }
   @steps.push(:literal(number, written))
+  @has_unit = true
 
   // 3 m^2 and (3 m)^2 have the same dimension, so no later check would catch a mix-up.
   if input.eat_token("^") {

@@ -18,7 +18,11 @@ pub data Fault {
 // A place that's waiting knows its position in the chain of places that wait for one another.
 type State = waiting(Size) | solved(Quantity) | failed(Fault)
 
-pub type Resolver { pub readonly plant: read Plant, states: Map<Place, State> = Map() }
+pub type Resolver {
+  pub readonly plant: read Plant,
+  states: Map<Place, State> = Map(),
+  bare: Set<Place> = Set(),  // The solved places whose values come from bare numbers alone.
+}
   // Each value is what its formula means, given the values and the air pressure of its own section.
   claim every place, state in @states {
     if state is :solved(value) { is_worked_out(@plant, @states, place, value) }
@@ -57,6 +61,9 @@ pub fn Resolver.value(edit self, place: Place) -> Quantity {
     :waiting(_) => panic("every place in the chain has been settled")
   }
 }
+
+// Whether the setting's value comes from bare numbers alone. It must have been worked out.
+pub fn Resolver.is_bare(self, place: Place) -> Bool { @bare.has(place) }
 
 // Returns none if the section neither sets nor inherits an air pressure.
 pub fn Resolver.air(edit self, section: SectionId) -> AirPressure? {
@@ -139,8 +146,14 @@ fn Resolver.advance(edit self, edit chain: List<Pending>) {
     State.solved(evaluate(@plant, chain[last])) catch fault { :failed(fault) }
   }
 
+  if state is :solved(_) and not @has_unit_behind(chain[last]) { @bare.add(place) }
   @states[place] = state
   chain.truncate(last)
+}
+
+fn Resolver.has_unit_behind(self, pending: Pending) -> Bool {
+  @plant.setting(pending.place.setting).formula.has_unit
+    or pending.inputs.any(places => places.any(input => not @is_bare(input)))
 }
 
 fn circle_fault(plant: Plant, place: Place, circle: [Pending]) -> Fault {

@@ -16,7 +16,8 @@ pub data Field {
   line: Int,
   reference: Text,
   unit: Unit,
-  unit_text: Text,  // This is empty for a plain number.
+  unit_text: Text,         // This is empty for a plain number.
+  has_unit: Bool = false,  // A step alone, as in `in 0.1`, isn't one.
   decimals: Decimals? = none,
   rounding: Rounding? = none,
   minimum: Limit? = none,
@@ -93,7 +94,7 @@ fn read_field(edit input: Scanner, line: Int) -> Field {
   var field = Field { name, line, reference, unit: unit.no_unit(), unit_text: "" }
   if syntax.eat_keyword(edit input, "in") {
     start = input.offset()
-    field.unit = read_stepped_unit(edit input)
+    field.read_stepped_unit(edit input)
     field.unit_text = syntax.written_since(input, start)
   }
 
@@ -110,13 +111,13 @@ fn read_field(edit input: Scanner, line: Int) -> Field {
 }
 
 // Reads a unit, which may have a step before it, as in `0.1 degC` for a count of tenths.
-fn read_stepped_unit(edit input: Scanner) -> Unit {
-  if not syntax.is_at_number(edit input) { return unit_names.read_unit(edit input) }
-  step = syntax.read_number(edit input)
+fn Field.read_stepped_unit(edit self, edit input: Scanner) {
+  has_step = syntax.is_at_number(edit input)
+  step = if has_step { syntax.read_number(edit input) } else { fraction.of(1) }
   if not step.is_positive() { fail Mistake { message: "a unit's step can't be 0" } }
-  has_unit = unit_names.is_at_unit(edit input)
-  base = if has_unit { unit_names.read_unit(edit input) } else { unit.no_unit() }
-  Unit { ..base, size: base.size.times(step) }
+  @has_unit = not has_step or unit_names.is_at_unit(edit input)
+  base = if @has_unit { unit_names.read_unit(edit input) } else { unit.no_unit() }
+  @unit = Unit { ..base, size: base.size.times(step) }
 }
 
 fn Field.read_option(edit self, edit input: Scanner, option: Str) {
