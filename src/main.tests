@@ -1153,6 +1153,78 @@ test "a hand-written file is kept, even beside a review that names it" with scen
   })
 }
 
+test "a note or a byte-order mark in the review is replaced" with scenarios {
+  noted: List<u8> = each(
+    concat(["Checked by AB\n", example_review]),
+    concat(["\u{feff}", example_review]),
+    concat(["Checked by AB\n\u{feff}", example_review]),
+    concat(["Checked by Bj", [0xf8], "rn, whose editor isn't UTF-8\n", example_review]),
+    concat([example_review.replace("reinjection]\n", "reinjection]\nLoaded on Monday\n")]),
+    concat([example_review.replace("\nWARM_UP", "\nAgreed with the data sheet\nWARM_UP")]),
+  )
+  with_example(() => {
+    expect run_command(export_example).exit_code == 0
+    write_file("out/review.txt", noted)
+    expect run_command(export_example).exit_code == 0
+    expect read_file("out/review.txt") == example_review
+  })
+}
+
+const pump_differs = "plantset: won't replace out, since its pump.conf differs from the review; "
+  + "remove that file to go on\n"
+
+test "among notes, only a file that was edited by hand stops an export" with scenarios {
+  noted = """
+    \u{feff}Checked by AB
+    Review copy from plantset
+
+    == pump.conf, for the top level
+    Loaded on Monday
+
+    Field  Setting  Original  Converted  Exported  Unit  Rounding  Min  Max  From
+    FLOW   flow     20 kg/s          72        72  t/h   -         -    -    line 1
+    Agreed with the data sheet
+    LEVEL  level    55 %             55        55  %     -         -    -    line 2
+
+    """
+  fields = "[pump]\nFLOW = flow in t/h\nLEVEL = level in %"
+  with_inputs("flow = 25 kg/s\nlevel = 55 %", fields, () => {
+    write_file("out/review.txt", noted)
+    write_file("out/pump.conf", "FLOW=70\nLEVEL=55\n")
+    expect run_command(export_example) == CommandResult { exit_code: 3, stderr: pump_differs }
+    expect read_file("out/pump.conf") == "FLOW=70\nLEVEL=55\n"
+
+    if each(false, true) {
+      write_file("out/pump.conf", "FLOW=72\nLEVEL=55\n")
+    } else {
+      scenarios.main_host().edit_disk((edit disk) => {
+        disk.files.retain((path, _) => not path.ends_with("/pump.conf"))
+      })
+    }
+
+    expect run_command(export_example)
+      == CommandResult { stdout: "exported 1 controller file and review.txt to out\n" }
+    expect read_file("out/pump.conf") == "FLOW=90\nLEVEL=55\n"
+  })
+}
+
+test "a note can't make an edited file pass for an export's" with scenarios {
+  (noted, edited) = each(
+    (example_review.replace("\nWARM_UP", "\nNo longer used:\nWARM_UP"), "FLOW=890\n"),
+    (
+      example_review.replace("line 26\n", "line 26\nMODE  added  by  hand  5\n"),
+      "FLOW=890\nWARM_UP=216\nMODE=5\n",
+    ),
+  )
+  with_example(() => {
+    expect run_command(export_example).exit_code == 0
+    write_file("out/review.txt", noted)
+    write_file("out/pump.conf", edited)
+    expect run_command(export_example) == CommandResult { exit_code: 3, stderr: pump_differs }
+    expect read_file("out/pump.conf") == edited
+  })
+}
+
 // What someone may do to one of an export's files.
 type Edit = rewrite(Text) | append(Char) | change_a_digit | cut_short | copy_from(ExportedFile)
 
