@@ -1247,23 +1247,142 @@ fn Edit.apply(self, text: Str) -> Text {
   }
 }
 
+// None of these imitates a row or a table's heading.
+const plain_notes: List<Text> = [
+  "",
+  "Checked by AB",
+  "\n  Agreed.\n",
+  "== Checked ==",
+  "== pump.conf, by hand",
+  "Using",
+  "Warnings",
+  "FLOW=750",
+  "line 4: ask CD",
+  "Review copy from plantset, as signed",
+  "Read.  Checked.  Agreed.  Signed.  Filed.  The pipeline is next.  AB",
+]
+
+type Note = usual(u8) | written(Text)
+
+fn Note.text(self) -> Text {
+  match self {
+    :usual(number) => plain_notes[Int(number) % plain_notes.size]
+    :written(words) => "AB: {words.words().list().join(" ")}"
+  }
+}
+
+// Puts the note on a new line before that one, which may be just past the last.
+fn with_note(text: Str, position: Int, note: Str) -> Text {
+  var lines = text.lines()
+  lines.insert(position % (lines.size + 1), note)
+  lines.join("\n") + "\n"
+}
+
+fn expect_replaced_unless_edited(noted: Str, edits: Map<ExportedFile, Edit>) {
+  expect run_command(export_example).exit_code == 0
+  exported = ExportedFile.all.map(file => file.text())
+  write_file("out/review.txt", noted)
+  for file, change in edits { write_file(file.path, change.apply(file.text())) }
+
+  edited = ExportedFile.all.map(file => file.text())
+  write_file("other", other_template)
+  outcome = run_command("export settings other --out out")
+  if edited == exported {
+    expect outcome.exit_code == 0
+    expect read_file("out/review.txt") == run_command("check settings other").stdout
+    expect read_file("out/pump.conf") == "R=120\n" and read_file("out/separator.conf") is none
+  } else {
+    expect outcome.exit_code == 3 and outcome.stderr.contains("differs from the review")
+    expect ExportedFile.all.map(file => file.text()) == edited
+    expect read_file("out/review.txt") == noted
+  }
+}
+
 test "a folder is replaced just if each controller's file is as it was exported" (
   edits: Map<ExportedFile, Edit>,
+  notes: List<(u8, Note)>,
+  has_mark: Bool,
+  is_crlf: Bool,
 ) with scenarios {
-  with_example(() => {
-    write_file("other", other_template)
-    expect run_command(export_example).exit_code == 0
-    exported = ExportedFile.all.map(file => file.text())
-    for file, change in edits { write_file(file.path, change.apply(file.text())) }
+  var noted: Text = example_review
+  for (position, note) in notes { noted = with_note(noted, position, note.text()) }
+  if has_mark { noted = "\u{feff}{noted}" }
+  if is_crlf { noted = noted.replace("\n", "\r\n") }
+  with_example(() => expect_replaced_unless_edited(noted, edits))
+}
 
-    edited = ExportedFile.all.map(file => file.text())
-    exit_code = run_command("export settings other --out out").exit_code
-    if edited == exported {
-      expect exit_code == 0
-    } else {
-      expect exit_code == 3
-      expect ExportedFile.all.map(file => file.text()) == edited
+test "a note can be between any two lines of the review, or at the end of any" with scenarios {
+  (note, gap) = (each(plain_notes), each("\n", " ", "  "))
+  noted = "{note}\n{example_review}".replace("\n", "{gap}{note}\n")
+  with_example(() => expect_replaced_unless_edited(noted, Map()))
+}
+
+const two_fields = "[pump]\nFLOW = flow\nLEVEL = level"
+const headings = "Field  Setting  Original  Converted  Exported  Unit  Rounding  Min  Max  From"
+const flow_row = "FLOW   flow     70               70        70  -     -         -    -    line 1"
+
+// None of these leaves just the tables that another export would have written.
+const imitations: List<Text> = [
+  "MODE  added  by  hand  5",
+  "MODE  mode  5  5  5  -  -  -  -  line 3",
+  flow_row,
+  flow_row.replace("70", "72"),
+  headings,
+  "== mine.conf, for the top level",
+  "== mine.conf, for the top level\n\nIt's empty for now.\n",
+  "== pump.conf, for the top level\n\n{headings}\n{flow_row}",
+  "Review copy from plantset\n\n== mine.conf, for the top level\n\n{headings}\n{flow_row}",
+]
+
+// What someone might leave in place of "FLOW=72\nLEVEL=55\n", or beside it.
+const handwritten: List<Text> = [
+  "",
+  "FLOW=72\n",
+  "LEVEL=55\n",
+  "FLOW=70\n",
+  "FLOW=70\nLEVEL=55\n",
+  "# FLOW=72\nLEVEL=55\n",
+  "FLOW=72\nLEVEL=55\nMODE=5\n",
+  "FLOW=72\nFLOW=72\nLEVEL=55\n",
+  "FLOW=72\nLEVEL=55\nFLOW=70\n",
+]
+
+fn expect_handwritten_files_kept(noted: Str) {
+  write_file("out/review.txt", noted)
+  for path in ["out/pump.conf", "out/mine.conf"] {
+    for text in handwritten {
+      write_file(path, text)
+      expect run_command(export_example).exit_code == 3
+      expect read_file(path) == text
     }
+
+    write_file("out/pump.conf", "FLOW=72\nLEVEL=55\n")
+  }
+}
+
+test "no file that was written by hand is lost to an imitation, wherever it is" with scenarios {
+  (note, position) = (each(imitations), each(0..=7))
+  with_inputs("flow = 72\nlevel = 55", two_fields, () => {
+    fresh = run_command("check settings template").stdout
+    expect_handwritten_files_kept(with_note(fresh, position, note))
+  })
+}
+
+test "no file that was written by hand is lost to a note inside a line" with scenarios {
+  flow = each("72", "72" + " + 0".repeat(30))
+  hidden = each("Review", "== ", "Field", "FLOW", "flow", "LEVEL", "line 1", "line 2")
+  with_inputs("flow = {flow}\nlevel = 55", two_fields, () => {
+    fresh = run_command("check settings template").stdout
+    expect_handwritten_files_kept(fresh.replace(hidden, each("# ", "OK  ", "  ") + hidden))
+  })
+}
+
+test "my own review.txt is kept, even if it quotes the title" with scenarios {
+  mine = each("My notes\nReview copy from plantset\n", "Review copy from plantset is signed.\n")
+  with_example(() => {
+    write_file("out/review.txt", mine)
+    expect run_command(export_example).exit_code == 3
+    expect read_file("out/review.txt") == mine
   })
 }
 
