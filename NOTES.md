@@ -95,7 +95,10 @@ None.
 - `--out` names a new folder in an existing one, an empty folder, or an earlier export, and not `.`
   or a link. An earlier export is replaced whole. It's refused if it holds an input, a file that its
   review copy doesn't name, or a controller's file that differs from the review, as one that was
-  edited by hand does. Remove that file to go on. Notes that were added to review.txt are replaced.
+  edited by hand does. Remove that file to go on.
+- A review.txt is an export's only if it has a line that begins with the title, and a table. A line
+  is taken for a row if it has columns two spaces apart, with `line N` in the sixth or a later one.
+  It's taken for a heading if it has `== NAME.conf, for `, the columns' names, or the title alone.
 - The program has write access to `--out` alone, and not to the folder around it.
 - A blocked export leaves the earlier one in place. Of two exports to one folder at once, one may
   fail as busy.

@@ -16,9 +16,16 @@ Build it with `stet release -o out/plantset`. Then:
 controller uses, and no requirement needs where it holds, gets a warning, since it may be a
 misspelled override.
 
-An export replaces the one before it. A controller's file that was edited by hand stops it, but notes
-added to review.txt are replaced, so keep signed copies elsewhere. Nothing but plantset may write in
-the folder during an export, since a file that arrives then can be lost.
+An export replaces the one before it. A controller's file that differs from the review, as one that
+was edited by hand does, stops the export until you remove it. Notes added to review.txt are replaced,
+so keep signed copies elsewhere. They can be on lines of their own anywhere, or at the end of a line,
+and the file may begin with a byte-order mark. A note that imitates a row or a heading, or shifts a
+row's number, may stop the export, and the message then gives its line.
+
+The review is the only record of what an export wrote. So this can't catch an edited file if you also
+change the review's tables to match it, with lines that are laid out just as an export's would be.
+Nothing but plantset may write in the folder during an export, since a file that arrives then can be
+lost.
 
 The exit code is 0 for success, 1 for errors in the settings or the template, 2 for a wrong command
 line or an unreadable file, and 3 if the folder, or the review that `check` prints, couldn't be

@@ -89,6 +89,10 @@ fn export(made: Plan, inputs: Inputs, folder: Path) {
     fail Failure.unwritten(match failure {
       output.InUse(:holds_input) => "won't replace {folder}, since it holds an input"
       output.InUse(:holds_other(name)) => "won't replace {folder}, since no export wrote its {name}"
+      output.InUse(:holds_edited(name)) => "won't replace {folder}, since its {name} differs "
+        + "from the review; remove that file to go on"
+      review.Imitation(found) => "won't replace {folder}, since line {found.line} of its "
+        + "{review.file_name} looks like a row or a heading that was added or changed"
       io.Error(e) => "can't export: {e.unquoted()}"
       error.Error(e) => "can't export: {e.operator_message()}"
     })

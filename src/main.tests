@@ -1144,11 +1144,7 @@ test "a hand-written file is kept, even beside a review that names it" with scen
   with_example(() => {
     write_file("out/pump.conf", "FLOW=750\nWARM_UP=200\n")
     write_file("out/review.txt", run_command("check settings template").stdout)
-    expect run_command(export_example) == CommandResult {
-      exit_code: 3,
-      stderr: "plantset: won't replace out, since no export wrote its pump.conf\n",
-    }
-
+    expect run_command(export_example) == CommandResult { exit_code: 3, stderr: pump_differs }
     expect read_file("out/pump.conf") == "FLOW=750\nWARM_UP=200\n"
   })
 }
@@ -1377,6 +1373,19 @@ test "no file that was written by hand is lost to a note inside a line" with sce
   })
 }
 
+test "a note that imitates a row or a heading is refused by its line" with scenarios {
+  note = each(flow_row, headings, "== mine.conf, for [w]\n\n{headings}")
+  with_inputs("flow = 72\nlevel = 55", two_fields, () => {
+    expect run_command(export_example).exit_code == 0
+    write_file("out/review.txt", run_command("check settings template").stdout + note)
+    expect run_command(export_example) == CommandResult {
+      exit_code: 3,
+      stderr: "plantset: won't replace out, since line 8 of its review.txt "
+        + "looks like a row or a heading that was added or changed\n",
+    }
+  })
+}
+
 test "my own review.txt is kept, even if it quotes the title" with scenarios {
   mine = each("My notes\nReview copy from plantset\n", "Review copy from plantset is signed.\n")
   with_example(() => {
@@ -1399,7 +1408,10 @@ fn count_files_named(name: Str) -> Int {
 test "a file that's put in the folder while the new ones are written is kept" with scenarios {
   with_example(() => {
     expect run_command(export_example).exit_code == 0
-    path = each("out/notes.txt", "out/pump.conf")
+    (path, stderr) = each(
+      ("out/notes.txt", "plantset: won't replace out, since no export wrote its notes.txt\n"),
+      ("out/pump.conf", pump_differs),
+    )
     operation = each(1..=70)
     (outcome, was_writing) = sim.pause_at_file_operation(
       operation,
@@ -1413,11 +1425,7 @@ test "a file that's put in the folder while the new ones are written is kept" wi
 
     if operation == 70 { expect was_writing == false }  // So no operation was left out.
     if was_writing == true {
-      expect outcome == CommandResult {
-        exit_code: 3,
-        stderr: "plantset: won't replace out, since no export wrote its {path[4..]}\n",
-      }
-
+      expect outcome == CommandResult { exit_code: 3, stderr }
       expect read_file(path) == "mine"
       expect count_files_named("pump.conf") == 1
     }

@@ -7,7 +7,7 @@ import ./plan { Plan }
 import ./review
 
 // Why replacing the folder would destroy something.
-pub type InUse = holds_input | holds_other(Text)
+pub type InUse = holds_input | holds_other(Text) | holds_edited(Text)
 
 pub fn save(made: Plan, folder: Path, inputs: [Path]) {
   // It writes each controller's file and the review, from this one plan, and nothing else.
@@ -46,7 +46,13 @@ pub fn save(made: Plan, folder: Path, inputs: [Path]) {
 
     // Other programs aren't kept out, so look again, as late as possible.
     for entry in entries_in(folder) {
-      if replaceable.get(entry.name) != entry.stat { fail InUse.holds_other(entry.name) }
+      if replaceable.get(entry.name) == entry.stat { continue }
+      is_controller = replaceable.has(entry.name) and entry.name != review.file_name
+      fail if is_controller {
+        InUse.holds_edited(entry.name)
+      } else {
+        InUse.holds_other(entry.name)
+      }
     }
   })
 }
@@ -68,14 +74,15 @@ fn earlier_export(folder: Path, inputs: [Path]) -> Map<Text, io.Stat> {
   exported = review.files_described(earlier)
   for entry in entries {
     path: Path = "{folder}/{entry.name}"
-    text = exported.get(entry.name) else fail InUse.holds_other(entry.name)
-    if entry.stat.kind is not :file { fail InUse.holds_other(entry.name) }
+    is_named = exported.has(entry.name) or (entry.name == review.file_name and exported.size > 0)
+    if not is_named or entry.stat.kind is not :file { fail InUse.holds_other(entry.name) }
     for input in inputs {
       if io.is_same_file(input, path) { fail InUse.holds_input }
     }
 
+    text = exported.get(entry.name) else continue  // The review itself may have notes.
     if entry.stat.size != text.size or io.read(path) != text.bytes {
-      fail InUse.holds_other(entry.name)
+      fail InUse.holds_edited(entry.name)
     }
   }
 

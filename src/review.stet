@@ -1,4 +1,6 @@
 // The review copy, which shows what was written beside what each controller gets.
+part review_reading
+
 import unicode
 import ./conversion
 import ./plan { Controller, Plan, Row }
@@ -62,33 +64,6 @@ fn warnings_text(made: Plan) -> Text {
   var listed = "\nWarnings\n\n"
   for warning in made.warnings { listed.add("line {warning.line}: {warning.message}\n") }
   listed
-}
-
-// Gives the name and the text of each file in the export that a review copy describes, including
-// the review itself. Other text describes no files.
-pub fn files_described(review: Str) -> Map<Text, Text> {
-  var files = Map<Text, Text>()
-  if not review.starts_with(title) { return files }
-  files[file_name] = review
-  for part in review.split_text("\n== ")[1..] {
-    lines = part.lines()
-    [heading, "", _, ..] = lines else continue
-    files[heading.cut(',').0] = file_described(lines[3..])
-  }
-
-  files
-}
-
-// Reads a table's rows, which end at a blank line. Only its columns are two spaces apart.
-fn file_described(lines: [Str]) -> Text {
-  var file = ""
-  for line in lines {
-    row = line.split_text("  ").map(cell => cell.trim()).filter(cell => not cell.is_empty())
-    [field, _, _, _, exported, ..] = row else break
-    file.add("{field}={exported}\n")
-  }
-
-  file
 }
 
 fn table_text(settings: Plant, controller: Controller) -> Text {

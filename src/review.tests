@@ -117,7 +117,7 @@ fn expect_as_modeled(models: [ModelField]) {
   }
 
   expect made.controllers.map(controller => controller.text()) == [file]
-  expect files_described(review) == Map.of_pairs([("plc-w.conf", file), ("review.txt", review)])
+  expect files_described(review) == Map.of_pairs([("plc-w.conf", file)])
 }
 
 test "any field is exported and reviewed as in the model" (model: ModelField) {
@@ -221,6 +221,13 @@ test "a long formula or name doesn't widen the other rows" (part: LongPart, coun
 
   expect review.contains(terms) or review.contains(letters)
   expect files_described(review).get("plc.conf") == "P=3\n{field_name}=3\nQ=1.0\n"
+}
+
+test "a review is read back whatever its cells hold, or however wide they all are" {
+  terms = " + 0 delta_°C".repeat(each(0, 1, 7, 30))
+  fields = "[plc]\nField = Setting in °C, decimals 1\nline = line in °C, max 9 °C"
+  review = review_of("Setting = -5 °C{terms}\nline = 2 °C{terms}", fields)
+  expect files_described(review) == Map.of_pairs([("plc.conf", "Field=-5.0\nline=2\n")])
 }
 
 // These lie on each side of the size at which a row stops being lined up.
