@@ -1373,6 +1373,18 @@ test "no file that was written by hand is lost to a note inside a line" with sce
   })
 }
 
+test "no file that was cut short is lost to a note that breaks a row in two" with scenarios {
+  level = each("55", "55" + " + 0".repeat(30))
+  with_inputs("flow = 72\nlevel = {level}", two_fields, () => {
+    fresh = run_command("check settings template").stdout
+    write_file("out/pump.conf", "FLOW=72\n")
+    for at in fresh.size - fresh.lines()[6].size..fresh.size {
+      write_file("out/review.txt", "{fresh[..at]}\nNo longer used\n{fresh[at..]}")
+      expect run_command(export_example).exit_code == 3
+    }
+  })
+}
+
 test "a note that imitates a row or a heading is refused by its line" with scenarios {
   note = each(flow_row, headings, "== mine.conf, for [w]\n\n{headings}")
   with_inputs("flow = 72\nlevel = 55", two_fields, () => {
