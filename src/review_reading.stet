@@ -39,9 +39,16 @@ fn read_tables(lines: [Str]) -> List<Table> {
       has_title = true
     } else if line.strip_prefix("== ")?.cut_text(".conf, for ") is some((name, some(_))) {
       tables.push(Table { file_name: "{name}.conf", line: index + 1 })
-    } else if is_headings(row) or resembles_row(row) {
+    } else if is_headings(row) {
       edit current = tables.last() else fail imitation
-      if not current.add(line, row) { fail imitation }
+      if current.numbers_end is not none { fail imitation }
+      current.numbers_end = unicode.display_width(leading_text(line, row))
+    } else if edit tables.last() is some(current) and current.begins_like_row(line, row) {
+      is_whole = row.size >= columns.size and ends_like_row(row)
+      if not is_whole or current.numbers.has(row[0]) { fail imitation }
+      current.numbers[row[0]] = row[leading_count - 1]
+    } else if ends_like_row(row) {
+      fail imitation
     }
   }
 
@@ -56,31 +63,23 @@ fn is_headings(row: [Str]) -> Bool {
     and row[..leading_count].join("  ") == columns[..leading_count].join("  ")
 }
 
-// This is loose, so that a row with a note in it is never passed over as just a note.
-fn resembles_row(row: [Str]) -> Bool {
+// Whether it has a field and a number, just where an export would have put them.
+fn Table.begins_like_row(self, line: Str, row: [Str]) -> Bool {
+  end = @numbers_end else return false
+  [field, _, _, _, number, ..] = row else return false
+  leading = leading_text(line, row)
+  is_laid_out = unicode.display_width(leading) == end
+    or (row.any(cell => cell.size > widest_cell) and leading == row[..leading_count].join("  "))
+  is_laid_out
+    and field.bytes.all(byte => byte.is_letter() or byte.is_digit() or byte == '_')
+    and number.bytes.all(byte => byte.is_digit() or byte is '-' | '.')
+}
+
+// A row with a note inside it still begins or ends like one, so it isn't passed over as a note.
+fn ends_like_row(row: [Str]) -> Bool {
   row.size > leading_count and row[leading_count..].any(cell => {
     cell.split_text("line ")[1..].any(rest => rest.get(0) is some('0'..='9'))
   })
-}
-
-// Returns false unless the line is what an export would have put next, up to its exported number.
-fn Table.add(edit self, line: Str, row: [Str]) -> Bool {
-  leading = leading_text(line, row)
-  end = unicode.display_width(leading)
-  if @numbers_end is none {
-    @numbers_end = end
-    return is_headings(row)
-  }
-
-  (field, number) = (row[0], row[leading_count - 1])
-  is_laid_out = end == @numbers_end
-    or (row.any(cell => cell.size > widest_cell) and leading == row[..leading_count].join("  "))
-  is_row = row.size >= columns.size
-    and field.bytes.all(byte => byte.is_letter() or byte.is_digit() or byte == '_')
-    and number.bytes.all(byte => byte.is_digit() or byte is '-' | '.')
-  if not is_laid_out or not is_row or @numbers.has(field) { return false }
-  @numbers[field] = number
-  true
 }
 
 // The line as far as the end of its leading cells.
