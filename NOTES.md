@@ -2,7 +2,12 @@
 
 ## Open questions about the spec
 
-None.
+- An export should never destroy a file that it didn't write, whatever notes I add. But if I edit a
+  controller's file, and add lines to review.txt that match it and are laid out just as an export's
+  are, the folder can't be told from another export, and is replaced. Catching that would take a
+  checksum, which would change the exported files. Should the review have one?
+- Is a step alone, as in `in 0.1`, a unit? For now it isn't, so such a field can have `max cap` with
+  `cap = 100`, which allows 1000 steps.
 
 ## Rules that must always hold
 
@@ -19,16 +24,24 @@ None.
    does, exports the same numbers as leaving that line out.
 6. The review copy shows the very numbers that are in the controller files, each beside what I wrote.
    It shows every cell of every row, in order, however long.
-7. An export is never half old and half new, and never destroys a file that it didn't write,
-   provided that nothing but plantset writes in the folder during the export.
+7. An export is never half old and half new, and never destroys a file that it didn't write, whatever
+   notes I add, short of the exact imitation above. Nothing but plantset may write in the folder
+   during the export.
 8. A number written with a comma is never exported as some other number.
-9. No export breaks a requirement, either in my exact values or in the numbers that the controllers
-   get, including a number that several sections share.
+9. No export breaks a requirement in a section that isn't skipped, either in my exact values or in
+   the exported numbers that count for the settings that it names. A number counts in the section
+   that it's exported from, and in those inside that share its exact value. So numbers from
+   `[wells.w1.panel]` and `[wells.w1.valve]` aren't compared, and I have to export both from
+   `[wells.w1]`.
 10. A requirement can block an export, but never changes a controller's file.
 11. A total has each direct subsection once. It never takes in one that has no header, or one that
     only inherits the setting while a section inside it sets it.
-12. Settings that exported before there were totals export the same files, even if one is named
-    `sum`.
+12. Settings that exported before, even with one named `sum`, export the same files, unless they're
+    refused by rule 11, 13, 14 or 15.
+13. A section isn't skipped if it exports one of its settings that the requirement names without
+    dots, or a setting that's worked out from one.
+14. A bare number is never divided directly by a number whose unit has no dimension, as in `1/2 %`.
+15. A setting that comes from bare numbers alone is never a limit of a field that has a unit.
 
 ## Other rules
 
@@ -93,14 +106,16 @@ None.
   with their inputs, whichever section it's from. A row with a cell of over 100 bytes isn't lined up
   with the rest.
 - `--out` names a new folder in an existing one, an empty folder, or an earlier export, and not `.`
-  or a link. An earlier export is replaced whole. It's refused if it holds an input, a file that its
-  review copy doesn't name, or a controller's file that differs from the review, as one that was
-  edited by hand does. Remove that file to go on.
+  or a link. An existing folder has to be my own. An earlier export is replaced whole. It's refused
+  if it holds an input, a file that its review copy doesn't name, or a controller's file that differs
+  from the review, as one that was edited by hand does. Remove that file to go on.
 - A review.txt is an export's only if it has a line that begins with the title, and a table. A line
-  is taken for a row if it has columns two spaces apart, with `line N` in the sixth or a later one.
-  It's taken for a heading if it has `== NAME.conf, for `, the columns' names, or the title alone.
+  resembles a row if it has columns two spaces apart, with either a field and a number where the
+  table has them, or `line N` in the sixth column or later. It resembles a heading if it begins with
+  `== NAME.conf, for ` or the columns' names, or is just the title.
 - The program has write access to `--out` alone, and not to the folder around it.
 - A blocked export leaves the earlier one in place. Of two exports to one folder at once, one may
   fail as busy.
-- An export's files are new ones, with the usual permissions and not those of the files before.
+- An export's folder and files are new ones, with the usual permissions and group, and not those of
+  the ones before.
 - `check` doesn't try the disk, so only `export` refuses a controller's name that's too long for it.

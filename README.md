@@ -14,18 +14,20 @@ Build it with `stet release -o out/plantset`. Then:
 [example/review.txt](example/review.txt). `export` writes a folder with that review and a file of
 `FIELD=number` lines for each controller. Any error blocks the whole export. A setting that no
 controller uses, and no requirement needs where it holds, gets a warning, since it may be a
-misspelled override.
+misspelled override. A warning blocks nothing. And an override under a misspelled header, such as
+`[well.w1]`, gets none if a requirement at the top level uses it there.
 
 An export replaces the one before it. A controller's file that differs from the review, as one that
-was edited by hand does, stops the export until you remove it. Notes added to review.txt are replaced,
-so keep signed copies elsewhere. They can be on lines of their own anywhere, or at the end of a line,
-and the file may begin with a byte-order mark. A note that imitates a row or a heading, or shifts a
-row's number, may stop the export, and the message then gives its line.
+was edited by hand does, stops the export until you remove it. Notes added to review.txt are
+replaced, so keep signed copies elsewhere. They can be on lines of their own anywhere, or at the end
+of a line, and the file may begin with a byte-order mark. A note that imitates a row or a heading,
+or is inside one, may stop the export.
 
 The review is the only record of what an export wrote. So this can't catch an edited file if you also
 change the review's tables to match it, with lines that are laid out just as an export's would be.
-Nothing but plantset may write in the folder during an export, since a file that arrives then can be
-lost.
+
+The folder has to be your own, and doesn't keep its permissions or its group. Nothing but plantset
+may write in it during an export, since a file that arrives then can be lost.
 
 The exit code is 0 for success, 1 for errors in the settings or the template, 2 for a wrong command
 line or an unreadable file, and 3 if the folder, or the review that `check` prints, couldn't be
@@ -168,7 +170,7 @@ One unit anywhere behind the setting is enough, so this can't catch `cap = 100 -
 
 ## Requirements
 
-A line in the settings can say how they have to relate, whichever controllers get them:
+A line in the settings can say how they have to relate, even if different controllers get them:
 
     [wells]
     require alarm + 0.2 bar <= trip < design
@@ -212,11 +214,15 @@ alarm of each well that shares it. A number never counts in a section around or 
 a shared one doesn't keep a spare well from being skipped.
 
 A starred name counts as naming each subsection's setting with dots. So
-`require sum(wells.*.flow) <= 80 kg/s` also has to be true of the flows that the wells' controllers
-get.
+`require sum(wells.*.flow) <= 80 kg/s` also has to be true of the flows that are exported from the
+wells' own sections.
 
-There are three limits:
+There are four limits:
 
+- **Numbers that are exported from sections beside each other aren't compared.** Under
+  `require alarm < trip`, a controller for `[wells.w1.panel]` can get `ALARM=12` while one for
+  `[wells.w1.valve]` gets `TRIP=12`. Export both from `[wells.w1]`. Likewise, a requirement on a
+  total doesn't see a flow that's exported from `[wells.w1.valve]`.
 - **A setting keeps its exact value if no exported number counts for it,** even if it's worked out
   from exported ones. With `margin = trip - alarm`, `require margin >= 0.2 bar` doesn't see the
   trip's rounding. Write `require trip - alarm >= 0.2 bar`.
@@ -245,7 +251,8 @@ Proved:
 - **Totals.** In a setting or a requirement, a starred name stands for that setting in every direct
   subsection, once each, with the value that it has there. It takes in nothing deeper, so
   `wells.*.flow` has the flow of `[wells.north]`, and not that of `[wells.north.w3]`. It never gives
-  a value if the section is missing, has no subsections, or has one that lacks the setting.
+  a value if the section is missing or has no subsections, or if one of those lacks the setting, has
+  no header, or only inherits the setting while a section inside it sets it.
 - **Air pressure.** A gauge pressure, in a formula, a field or a limit, converts to or from an
   absolute one only where its section sets or inherits `air_pressure`, and by exactly that value.
 - **Numbers.** Each exported number is the value of the setting that its field names, converted
@@ -258,9 +265,10 @@ Proved:
   the default that it replaces. `check` writes no file.
 - **Requirements.** Nothing is saved unless each requirement holds or is skipped in its section and
   in every one inside it, and holds in at least one. Where it holds, each comparison is between
-  values of one kind, and is true of that section's exact values. No section is skipped if a setting
-  that the requirement names without dots is exported from it. That a skipped section really lacks
-  something is only tested.
+  values of one kind, and is true of that section's exact values. No section is skipped if it
+  exports one of its settings that the requirement names without dots, or a setting that's worked out
+  from one, through any number of formulas. That a skipped section really lacks something is only
+  tested.
 - **Requirements after rounding.** Where a requirement holds, each comparison is also true of the
   exported numbers for the settings that it names, in every combination. That includes a shared
   number, exported from an outer section for the same name and exact value. It doesn't include the
@@ -276,8 +284,9 @@ Proved:
 Only tested:
 
 - Reading both files, including the numbers, the operators' precedence, the units' kinds, sizes and
-  zeros, the refusal of a comma in a number, where a starred name may stand, and the original text
-  that's kept for the review.
+  zeros, the refusal of a comma in a number and of `1/2 %`, where a starred name may stand, and the
+  original text that's kept for the review.
+- That a limit is refused if it comes from bare numbers alone and its field has a unit.
 - That a valid plant is accepted, that circular formulas and clashing file names are refused, and the
   caps on size.
 - That adding a line such as `p = wells.p`, which only names its default, changes no export.
@@ -288,7 +297,7 @@ Only tested:
   "Using" and in what order, the warnings and the messages.
 - Saving. Kills, power cuts, failing disks and two exports at once are simulated, to test that the
   folder holds one whole export. Other people's files in it are kept, and so are controllers' files
-  that were edited by hand, provided that nothing else writes there during the export.
+  that were edited by hand, within the limits given at the top. Notes in the review are replaced.
 
 Generated plants, fields, totals and requirements are compared with independent models, and
 generated formulas are written out and read back.
