@@ -1,14 +1,5 @@
 # Notes
 
-## Open questions about the spec
-
-- An export should never destroy a file that it didn't write, whatever notes I add. But if I edit a
-  controller's file, and add lines to review.txt that match it and are laid out just as an export's
-  are, the folder can't be told from another export, and is replaced. Catching that would take a
-  checksum, which would change the exported files. Should the review have one?
-- Is a step alone, as in `in 0.1`, a unit? For now it isn't, so such a field can have `max cap` with
-  `cap = 100`, which allows 1000 steps.
-
 ## Rules that must always hold
 
 1. A controller never gets a number of the wrong dimension, and a temperature is never taken for a
@@ -25,28 +16,25 @@
 6. The review copy shows the very numbers that are in the controller files, each beside what I wrote.
    It shows every cell of every row, in order, however long.
 7. An export is never half old and half new, and never destroys a file that it didn't write, whatever
-   notes I add, short of the exact imitation above. Nothing but plantset may write in the folder
-   during the export.
-8. A number written with a comma is never exported as some other number.
+   notes I add, within the limits that README.md gives for replacing an export.
+8. A number that can be read two ways is refused, and never exported as some other number. That's one
+   written with a comma, as in `92,5`, or a bare number divided directly by a number whose unit has
+   no dimension, as in `1/2 %`.
 9. No export breaks a requirement in a section that isn't skipped, either in my exact values or in
    the exported numbers that count for the settings that it names. A number counts in the section
-   that it's exported from, and in those inside that share its exact value. So numbers from
-   `[wells.w1.panel]` and `[wells.w1.valve]` aren't compared, and I have to export both from
-   `[wells.w1]`.
+   that it's exported from, and in those inside that share its exact value. A section isn't skipped
+   if it exports one of its settings that the requirement names without dots, or a setting that's
+   worked out from one.
 10. A requirement can block an export, but never changes a controller's file.
 11. A total has each direct subsection once. It never takes in one that has no header, or one that
     only inherits the setting while a section inside it sets it.
-12. Settings that exported before, even with one named `sum`, export the same files, unless they're
-    refused by rule 11, 13, 14 or 15.
-13. A section isn't skipped if it exports one of its settings that the requirement names without
-    dots, or a setting that's worked out from one.
-14. A bare number is never divided directly by a number whose unit has no dimension, as in `1/2 %`.
-15. A setting that comes from bare numbers alone is never a limit of a field that has a unit.
+12. A setting that comes from bare numbers alone is never a limit of a field that has a unit.
 
 ## Other rules
 
 - A name has ASCII letters, digits and underscores, doesn't start with a digit, and is
   case-sensitive. Two controller files can't differ only in case. Both inputs are UTF-8.
+- A setting can be named `sum`, `min`, `max` or `require`.
 - A line ends with LF or CR LF, and `#` begins a comment. Any other line break inside a line, such
   as a lone CR or a form feed, is an error, since it could hide an override.
 - The order of lines and sections doesn't matter, but a section, a setting or a field can't be given
@@ -63,14 +51,11 @@
 - `sum` adds as `+` does, so two temperatures or two pressures are an error, while the sum of one
   value is that value. It adds all that I list, so `sum(wells.*.flow, wells.w1.flow)` has w1's flow
   once for the star and once for its name.
-- In a requirement, a starred name counts as naming each subsection's setting with dots. So by rule 9
-  it's also tried with the wells' exported numbers, which count toward the 1,000 combinations, and a
-  well that lacks the setting is an error, and not a reason to skip.
+- If a requirement has a starred name, the wells' exported numbers count toward the 1,000
+  combinations, and a well that lacks the setting is an error, and not a reason to skip.
 - A gauge pressure is measured from the air of the section that has it, even when another uses it.
   A field's gauge unit counts from the air of its controller's section. So 5 barg from a section
   with 0.9 bara of air is exported as 4.9 barg by a controller whose section has 1 bara.
-- Limits apply after rounding. With a maximum of 100, a value of 100.4 that rounds to 100 is
-  exported, and a value of 99.5 with a maximum of 99.9 that rounds to 100 is not.
 - A requirement is skipped in a section as a whole, even if one of its comparisons is false there,
   or has another mistake, such as a value of the wrong kind. Only the section's own air pressure can
   be what it lacks. If a gauge pressure from another section can't be compared because that one has
@@ -88,9 +73,6 @@
 - A message names every field that gives a failing value, from the nearest section outward.
 - A controller with a field that fails exports nothing, so its other numbers are only tried against
   the requirements once that field is mended.
-- Plain `bar` is a pressure difference, so a pressure has to say `bara` or `barg`. `K` is a
-  temperature, so a difference has to say `delta_K`.
-- A temperature or a pressure isn't multiplied until its zero is named, as in `1.1 * (p - 0 barg)`.
 - `air_pressure` has to be an absolute pressure above 0.
 - A setting below absolute zero or below vacuum is an error. Without an air pressure, a gauge
   pressure's only floor is its field's minimum, so `-5 barg` is exported if the field has none.
@@ -105,10 +87,7 @@
   their other inputs or the defaults that they build on. An exported setting's defaults are listed
   with their inputs, whichever section it's from. A row with a cell of over 100 bytes isn't lined up
   with the rest.
-- `--out` names a new folder in an existing one, an empty folder, or an earlier export, and not `.`
-  or a link. An existing folder has to be my own. An earlier export is replaced whole. It's refused
-  if it holds an input, a file that its review copy doesn't name, or a controller's file that differs
-  from the review, as one that was edited by hand does. Remove that file to go on.
+- `--out` can't be `.` or a link, or a folder that holds one of the two inputs.
 - A review.txt is an export's only if it has a line that begins with the title, and a table. A line
   resembles a row if it has columns two spaces apart, with either a field and a number where the
   table has them, or `line N` in the sixth column or later. It resembles a heading if it begins with
@@ -116,6 +95,4 @@
 - The program has write access to `--out` alone, and not to the folder around it.
 - A blocked export leaves the earlier one in place. Of two exports to one folder at once, one may
   fail as busy.
-- An export's folder and files are new ones, with the usual permissions and group, and not those of
-  the ones before.
 - `check` doesn't try the disk, so only `export` refuses a controller's name that's too long for it.

@@ -23,11 +23,14 @@ replaced, so keep signed copies elsewhere. They can be on lines of their own any
 of a line, and the file may begin with a byte-order mark. A note that imitates a row or a heading,
 or is inside one, may stop the export.
 
-The review is the only record of what an export wrote. So this can't catch an edited file if you also
-change the review's tables to match it, with lines that are laid out just as an export's would be.
+The review is the only record of what an export wrote, and it has no checksum. So this can't catch an
+edited file if you also change the review's tables to match it, with lines that are laid out just as
+an export's would be.
 
-The folder has to be your own, and doesn't keep its permissions or its group. Nothing but plantset
-may write in it during an export, since a file that arrives then can be lost.
+`--out` names a new folder in an existing one, an empty folder, or an earlier export. It's refused if
+it holds a file that its review doesn't name. The folder has to be your own, and neither it nor its
+files keep their permissions or their group. Nothing but plantset may write in it during an export,
+since a file that arrives then can be lost.
 
 The exit code is 0 for success, 1 for errors in the settings or the template, 2 for a wrong command
 line or an unreadable file, and 3 if the folder, or the review that `check` prints, couldn't be
@@ -161,8 +164,8 @@ subsection, and `[name]` reads from the top level. After a field's setting, ever
 
 If a field has a unit, its `min` or `max` can't name a setting that comes from bare numbers alone,
 however it's worked out, since `cap = 100` would mean 10000 % in a field that's `in %`. Write
-`cap = 100 %`. A ratio of two flows is fine, and so is any plain number if the field has no unit, or
-only a step, as in `in 0.1`.
+`cap = 100 %`. A ratio of two flows is fine, and so is any plain number if the field has no unit. A
+step alone, as in `in 0.1`, isn't a unit.
 
 One unit anywhere behind the setting is enough, so this can't catch `cap = 100 - 5 %`, which is
 9995 %. Nor does it look at the field's own setting, or at requirements: `opening = 50` is exported
