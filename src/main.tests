@@ -1040,6 +1040,189 @@ test "a group can have its own total, and a ratio can divide or be a limit" with
   })
 }
 
+test "each rounding takes a negative tie its own way" with scenarios {
+  settings = "offset = -4.5 delta_degF"
+  fields = """
+    [trim]
+    A = offset in delta_degC, round nearest
+    B = offset in delta_degC, round nearest_even
+    C = offset in delta_degC, round floor
+    D = offset in delta_degC, round ceiling
+    E = offset in delta_degC, round toward_zero
+    F = offset in delta_degC, round away_from_zero
+    """
+  stdout = """
+    Review copy from plantset
+
+    == trim.conf, for the top level
+
+    Field  Setting  Original         Converted  Exported  Unit        Rounding        Min  Max  From
+    A      offset   -4.5 delta_degF       -2.5        -3  delta_degC  nearest         -    -    line 1
+    B      offset   -4.5 delta_degF       -2.5        -2  delta_degC  nearest_even    -    -    line 1
+    C      offset   -4.5 delta_degF       -2.5        -3  delta_degC  floor           -    -    line 1
+    D      offset   -4.5 delta_degF       -2.5        -2  delta_degC  ceiling         -    -    line 1
+    E      offset   -4.5 delta_degF       -2.5        -2  delta_degC  toward_zero     -    -    line 1
+    F      offset   -4.5 delta_degF       -2.5        -3  delta_degC  away_from_zero  -    -    line 1
+
+    """
+  with_inputs(settings, fields, () => {
+    expect run_command("check settings template") == CommandResult { stdout }
+  })
+}
+
+test "a value can round to within its limit, and a step alone isn't a unit" with scenarios {
+  settings = """
+    opening = 100.4 %
+    gain = 50
+    cap = 100
+    """
+  fields = """
+    [valve]
+    OPENING = opening in %, round nearest, max 100
+    GAIN = gain in 0.1, max cap
+    """
+  stdout = """
+    Review copy from plantset
+
+    == valve.conf, for the top level
+
+    Field    Setting  Original  Converted  Exported  Unit  Rounding  Min  Max         From
+    OPENING  opening  100.4 %       100.4       100  %     nearest   -    100         line 1
+    GAIN     gain     50              500       500  0.1   -         -    1000 (cap)  line 2
+
+    Using
+      cap  100  line 3
+
+    """
+  with_inputs(settings, fields, () => {
+    expect run_command("check settings template") == CommandResult { stdout }
+  })
+}
+
+test "a value within its limit is blocked if it rounds past it" with scenarios {
+  settings = "opening = 99.5 %"
+  fields = "[valve]\nOPENING = opening in %, round nearest, max 99.9"
+  message = "template:2: error: OPENING for the top level: "
+    + "99.5 rounds to 100, which is above the maximum of 99.9"
+  expect_blocked(settings, fields, message)
+}
+
+test "a value that doesn't fit is blocked if no rounding is declared" with scenarios {
+  settings = "alarm = 350 degF"
+  fields = "[well]\nALARM = alarm in degC, decimals 1"
+  message = "template:2: error: ALARM for the top level: "
+    + "176.66666... doesn't fit in 1 decimal, and no rounding is declared"
+  expect_blocked(settings, fields, message)
+}
+
+test "a well doesn't borrow its neighbor's air pressure" with scenarios {
+  settings = """
+    [wells]
+    trip = 12 barg
+    [wells.w1]
+    air_pressure = 1 bara
+    [wells.w2]
+    """
+  fields = "[well for wells.*]\nTRIP = trip in kPaa"
+  message = "template:2: error: TRIP for [wells.w2]: "
+    + "trip can't be converted, since its gauge pressure is from a section that has no air_pressure"
+  expect_blocked(settings, fields, message)
+}
+
+test "a well is still skipped if only its air pressure comes from a named setting" with scenarios {
+  settings = """
+    [wells]
+    require site <= rated
+    air_pressure = site
+    [wells.w1]
+    site = 1 bara
+    rated = 1.1 bara
+    [wells.w2]
+    site = 0.9 bara
+    p = 5 barg
+    """
+  fields = "[well for wells.w2]\nP = p in kPaa"
+  stdout = """
+    Review copy from plantset
+
+    == well.conf, for [wells.w2]
+
+    Field  Setting  Original  Converted  Exported  Unit  Rounding  Min  Max  From
+    P      p        5 barg          590       590  kPaa  -         -    -    line 9
+
+    Using
+      air_pressure  site      line 3, inherited from [wells]
+      site          0.9 bara  line 8
+
+    Requirements
+
+    line 2: site <= rated
+      skipped in [wells]
+      holds in [wells.w1]
+      skipped in [wells.w2]
+
+    """
+  with_inputs(settings, fields, () => {
+    expect run_command("check settings template") == CommandResult { stdout }
+  })
+}
+
+test "a requirement uses a well's settings and its air only where it holds" with scenarios {
+  settings = """
+    level = 55 %
+    [wells]
+    require trip < design
+    [wells.w1]
+    air_pressure = 1 bara
+    trip = 12 barg
+    design = 15 bara
+    [wells.spare]
+    air_pressure = 0.9 bara
+    trip = 12 barg
+    """
+  fields = "[tank]\nLEVEL = level in %"
+  stdout = """
+    Review copy from plantset
+
+    == tank.conf, for the top level
+
+    Field  Setting  Original  Converted  Exported  Unit  Rounding  Min  Max  From
+    LEVEL  level    55 %             55        55  %     -         -    -    line 1
+
+    Requirements
+
+    line 3: trip < design
+      skipped in [wells]
+      holds in [wells.w1]
+      skipped in [wells.spare]
+
+    Warnings
+
+    line 9: no controller uses wells.spare.air_pressure
+    line 10: no controller uses wells.spare.trip
+
+    """
+  stderr = "settings:9: warning: no controller uses wells.spare.air_pressure\n"
+    + "settings:10: warning: no controller uses wells.spare.trip\n"
+  with_inputs(settings, fields, () => {
+    expect run_command("check settings template") == CommandResult { stdout, stderr }
+  })
+}
+
+test "a folder that holds only my notes is left as it was" with scenarios {
+  with_inputs("level = 55 %", "[tank]\nLEVEL = level in %", () => {
+    write_file("out/notes.txt", "Load these on Monday.\n")
+    expect run_command(export_example) == CommandResult {
+      exit_code: 3,
+      stderr: "plantset: won't replace out, since no export wrote its notes.txt\n",
+    }
+
+    expect read_file("out/notes.txt") == "Load these on Monday.\n"
+    expect count_files(path => path.contains("out/")) == 1
+    expect count_files_named("tank.conf") == 0 and count_files_named("review.txt") == 0
+  })
+}
+
 // Changes one character, or cuts the text there.
 fn damaged(text: Str, position: u16, new_character: Char?) -> Text {
   index = Int(position) % text.size
@@ -1408,14 +1591,15 @@ test "my own review.txt is kept, even if it quotes the title" with scenarios {
 }
 
 // This includes those in an export that isn't finished.
-fn count_files_named(name: Str) -> Int {
+fn count_files(is_counted: fn(Str) -> Bool) -> Int {
   var count = 0
-  scenarios.main_host().edit_disk((edit disk) => {
-    count = disk.files.count((path, _) => path.ends_with("/{name}"))
-  })
+  scenarios.main_host()
+    .edit_disk((edit disk) => { count = disk.files.count((path, _) => is_counted(path)) })
 
   count
 }
+
+fn count_files_named(name: Str) -> Int { count_files(path => path.ends_with("/{name}")) }
 
 test "a file that's put in the folder while the new ones are written is kept" with scenarios {
   with_example(() => {
