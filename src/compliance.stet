@@ -4,6 +4,7 @@ part compliance_needs, compliance_rules
 
 import ./audit
 import ./choices { Combination, max_combinations }
+import ./dependencies { Reached }
 import ./exports { Exports, Input }
 import ./formula { Values }
 import ./plan { Controller }
@@ -11,7 +12,7 @@ import ./plant { Place, Plant, Requirement, SectionId, SettingId }
 import ./quantity { Quantity }
 import ./requirement { Comparison }
 import ./resolver { Fault, Resolver }
-import ./syntax { Problem, Reference }
+import ./syntax { Mistake, Problem, Reference }
 import ./unit { AirPressure }
 
 pub type Verdict =

@@ -36,9 +36,9 @@ pub type Conversion {
 // A unit is as it's written, except that a gauge unit counts from its section's air pressure, if
 // the section sets or inherits one. This is none if that air pressure hasn't been worked out.
 spec fn in_section(values: Resolver, section: SectionId, written: Unit) -> Unit? {
-  has_air = values.plant.place_of(section, resolver.air_name) is not none
+  has_air = values.plant.place_of(section, plant.air_name) is not none
   if written.kind != :reading(:gauge) or not has_air { return written }
-  air = try values.named(section, resolver.air_name)
+  air = try values.named(section, plant.air_name)
   Unit { kind: :reading(:absolute), size: written.size, zero: air.value }
 }
 
@@ -68,7 +68,7 @@ pub fn convert(edit values: Resolver, section: SectionId, field: Field) -> Conve
     field.unit.kind == :reading(:gauge)
       and result.unit.kind == :reading(:absolute)
       and result.unit.size == field.unit.size
-      and values.plant.place_of(section, resolver.air_name) is not none
+      and values.plant.place_of(section, plant.air_name) is not none
   }
 
   place = locate(values, section, field.reference)

@@ -1,16 +1,17 @@
 // Which settings are exported, and which others they're worked out from.
+import ./dependencies { Reached }
 import ./plant { Place, Plant }
 
 pub type Lineage {
   pub readonly settings: read Plant,
   exported: Set<Place>,
   // Each setting that's exported or is behind one, with those of them whose formulas name it.
-  users: Map<Place, List<Place>>,
+  users: Reached,
 }
   claim every place in @exported { @users.has(place) }
-  claim every place, _ in @users { lists_as_user(@settings, @users, place) }
+  claim every place, _ in @users { lists_all_reads(@settings, @users, place) }
 
-spec fn lists_as_user(settings: Plant, users: Map<Place, List<Place>>, place: Place) -> Bool {
+spec fn lists_all_reads(settings: Plant, users: Reached, place: Place) -> Bool {
   every input: Place {
     if settings.reads(place, input) { users.get(input) is some(listed) and listed.has(place) }
   }
@@ -22,26 +23,8 @@ pub fn Lineage.new(settings: Plant, exported: [Place]) -> Lineage {
   claim identical(result.settings, settings)
   claim every place: Place { result.has(place) == exported.has(place) }
 
-  var users = Map<Place, List<Place>>(), next = 0
-  for place in exported { users[place] = [] }
-  while next < users.size {
-    invariant every place in exported { users.has(place) }
-    invariant every at in 0..next { lists_as_user(settings, users, users.key_at(at)) }
-
-    place = users.key_at(next)
-    inputs = settings.named_inputs(place)
-    for done, input in inputs {
-      invariant next < users.size and users.key_at(next) == place
-      invariant every sent in exported { users.has(sent) }
-      invariant every at in 0..next { lists_as_user(settings, users, users.key_at(at)) }
-      invariant every at in 0..done { users.get(inputs[at]) is some(listed) and listed.has(place) }
-
-      users.get_or_insert(input, []).push(place)
-    }
-
-    next += 1
-  }
-
+  // Only names count, and not the air pressure behind a gauge number.
+  users = dependencies.walk(exported, place => dependencies.named(settings, place))
   Lineage { settings, exported: Set.of(exported), users }
 }
 

@@ -4,7 +4,7 @@ part plan_rules
 import ./audit
 import ./compliance { Checked }
 import ./conversion { Conversion }
-import ./plant { Plant, SectionId }
+import ./plant { Plant, SectionId, SettingId }
 import ./resolver { Fault, Resolver }
 import ./syntax { Mistake, Problem }
 import ./template { Block, Field }
@@ -26,6 +26,12 @@ pub data Blocked { problems: List<Problem> }
 
 // A controller that a block of the template asks for.
 type Request { file_name: Text, section: SectionId, block: read Block }
+
+type Filled {
+  controllers: List<Controller>,
+  used: Set<SettingId>,  // All that their numbers and limits are worked out from.
+  solved: Resolver,      // The later checks go on from this, so that nothing is worked out twice.
+}
 
 // What has gone wrong so far.
 type Findings { problems: List<Problem> = [], faults: List<Fault> = [] }
@@ -83,26 +89,10 @@ pub fn make(settings: Plant, blocks: [Block]) -> Plan {
     }
   }
 
-  var values = Resolver(settings), findings = Findings {}, controllers = List<Controller>()
+  var findings = Findings {}
   wanted = requests(settings, blocks, edit findings)
-  spec all_wanted = wanted
-  spec count_before = findings.count()
-  for done, request in take wanted {
-    invariant identical(values.plant, settings)
-    invariant findings.count() >= count_before
-    invariant every made in controllers { made.is_from(settings) }
-    invariant if findings.count() == 0 { conversion.convert never failed }
-    invariant if findings.count() == 0 {
-      controllers.size == done and every at, made in controllers { made.fills(all_wanted[at]) }
-    }
-
-    if fill(request, edit values, edit findings) is some(controller) {
-      controllers.push(controller)
-    }
-  }
-
-  // This has to come before the audit, which needs every setting.
-  used = values.needed_settings()
+  Filled { controllers, used, solved } = fill_all(settings, wanted, edit findings)
+  var values = solved
   faults = findings.faults + audit.find_faults(edit values)
   requirements = compliance.check(edit values, settings.requirements, controllers)
   unmet = requirements.flat_map(checked => checked.problems(settings))
@@ -110,7 +100,7 @@ pub fn make(settings: Plant, blocks: [Block]) -> Plan {
     + findings.problems.sorted_by(problem => problem.line)
   if not problems.is_empty() { fail Blocked { problems } }
 
-  warnings = audit.unused(settings, used.union(compliance.needed_settings(settings, requirements)))
+  warnings = audit.unused(settings, used.union(compliance.used_settings(settings, requirements)))
   Plan { plant: settings, controllers, requirements, warnings }
 }
 
@@ -182,6 +172,35 @@ fn name_sections(settings: Plant, block: Block) -> List<(Text, SectionId)> {
 
 fn find_section(settings: Plant, path: Str) -> SectionId {
   settings.find_section(path) else fail Mistake { message: "the settings have no section [{path}]" }
+}
+
+// This starts its own resolver, so the settings that it visits are just those the controllers use.
+fn fill_all(settings: Plant, take wanted: List<Request>, edit findings: Findings) -> Filled {
+  claim identical(result.solved.plant, settings)
+  claim findings.count() >= (old findings).count()
+  claim every made in result.controllers { made.is_from(settings) }
+  claim if findings.count() == 0 { conversion.convert never failed }
+  claim if findings.count() == 0 {
+    result.controllers.size == (old wanted).size
+      and every at, made in result.controllers { made.fills((old wanted)[at]) }
+  }
+
+  var values = Resolver(settings), controllers = List<Controller>()
+  for done, request in take wanted {
+    invariant identical(values.plant, settings)
+    invariant findings.count() >= (old findings).count()
+    invariant every made in controllers { made.is_from(settings) }
+    invariant if findings.count() == 0 { conversion.convert never failed }
+    invariant if findings.count() == 0 {
+      controllers.size == done and every at, made in controllers { made.fills((old wanted)[at]) }
+    }
+
+    if fill(request, edit values, edit findings) is some(controller) {
+      controllers.push(controller)
+    }
+  }
+
+  Filled { controllers, used: values.visited_settings(), solved: values }
 }
 
 // Returns none if any field is wrong.

@@ -204,7 +204,7 @@ pub spec fn Plant.reads(self, place: Place, input: Place) -> Bool {
     and any reference in setting.formula.references { @stands_for(place, reference, input) }
 }
 
-spec fn Plant.stands_for(self, place: Place, reference: Reference, input: Place) -> Bool {
+pub spec fn Plant.stands_for(self, place: Place, reference: Reference, input: Place) -> Bool {
   opaque
 
   match reference {
@@ -226,6 +226,9 @@ pub spec fn Plant.comes_from(self, place: Place, source: Place, steps: Int) -> B
 
 // The settings that come before any header are in this section, which has no name.
 pub const top = SectionId(0)
+
+// The setting that a section's gauge pressures count from.
+pub const air_name = "air_pressure"
 
 // The plant leaves out the lines that have problems.
 pub fn parse(text: Str) -> (Plant, List<Problem>) {
@@ -522,35 +525,6 @@ pub fn Plant.locate_inputs(self, place: Place, reference: Reference) -> List<Pla
   }
 
   @locate_all(place.section, reference)
-}
-
-// Lists the settings that a formula's names stand for. The setting must have a value.
-pub fn Plant.named_inputs(self, place: Place) -> List<Place> {
-  claim every input: Place {
-    if @reads(place, input) { result.has(input) }
-  }
-
-  var inputs = List<Place>()
-  references = @setting(place.setting).formula.references
-  for done, reference in references {
-    invariant every at in 0..done {
-      every input: Place {
-        if @stands_for(place, references[at], input) { inputs.has(input) }
-      }
-    }
-
-    found = @locate_inputs(place, reference) catch _ {
-      panic("a setting with a value has its inputs")
-    }
-
-    prove every input: Place {
-      if @stands_for(place, reference, input) { found.has(input) }
-    }
-
-    inputs += found
-  }
-
-  inputs
 }
 
 fn Plant.find_default(self, id: SettingId, reference: Str) -> SettingId? {

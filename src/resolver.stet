@@ -1,12 +1,11 @@
 // Works out the value of a setting in a section, after all that it refers to.
 part resolver_rules
 
+import ./dependencies
 import ./formula { Values }
-import ./plant { Place, Plant, SectionId, SettingId }
+import ./plant { Place, Plant, SectionId, SettingId, air_name }
 import ./quantity { Quantity }
 import ./unit { AirPressure }
-
-pub const air_name = "air_pressure"
 
 // Why a setting has no value. `place` is where the trouble began, which may be another setting.
 pub data Fault {
@@ -65,6 +64,11 @@ pub fn Resolver.value(edit self, place: Place) -> Quantity {
 // Whether the setting's value comes from bare numbers alone. It must have been worked out.
 pub fn Resolver.is_bare(self, place: Place) -> Bool { @bare.has(place) }
 
+// The settings that it has been asked for, in any section, and all that those led it to.
+pub fn Resolver.visited_settings(self) -> Set<SettingId> {
+  Set.of(@states.map((place, _) => place.setting))
+}
+
 // Returns none if the section neither sets nor inherits an air pressure.
 pub fn Resolver.air(edit self, section: SectionId) -> AirPressure? {
   claim if succeeds { @has_air(section, result) }
@@ -102,14 +106,7 @@ fn find_inputs(plant: Plant, place: Place) -> Pending {
     })
   }
 
-  Pending { place, air: air_of(plant, place), inputs }
-}
-
-// Finds the air pressure that a setting's gauge numbers count from, if it has any.
-pub fn air_of(plant: Plant, place: Place) -> Place? {
-  setting = plant.setting(place.setting)
-  needs_air = setting.formula.needs_air() and setting.name != air_name
-  if needs_air { plant.locate(place.section, air_name) } else { none }
+  Pending { place, air: dependencies.air(plant, place), inputs }
 }
 
 // The air pressure, if there is one, is needed after the formula's own inputs.
@@ -182,17 +179,4 @@ fn evaluate(plant: Plant, pending: Pending) -> Quantity {
   }
 
   value
-}
-
-// The settings that have been needed so far, in any section.
-pub fn Resolver.needed_settings(self) -> Set<SettingId> {
-  Set.of(@states.map((place, _) => place.setting))
-}
-
-// Lists what a setting's formula reads, including the air pressure. The setting must have a value.
-pub fn inputs_of(plant: Plant, place: Place) -> List<Place> {
-  pending = find_inputs(plant, place) catch _ { panic("a setting with a value has its inputs") }
-  var inputs = pending.inputs.join([])
-  if pending.air is some(air) { inputs.push(air) }
-  inputs
 }

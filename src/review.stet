@@ -3,9 +3,9 @@ part review_reading
 
 import unicode
 import ./conversion
+import ./dependencies
 import ./plan { Controller, Plan, Row }
 import ./plant { Place, Plant, SectionId }
-import ./resolver
 import ./template { Field }
 
 pub const file_name = "review.txt"
@@ -194,43 +194,27 @@ fn inputs_text(settings: Plant, controller: Controller) -> Text {
 
 fn inputs(settings: Plant, controller: Controller) -> List<Place> {
   exported = Set.of(controller.rows.map(row => row.converted.place))
-  var seen = copy exported, found = exported.keys()
+  var starts = exported.keys()
   for row in controller.rows {
     for name in names_in_template(row.field) {
-      if settings.locate(controller.section, name) is some(place) and not seen.has(place) {
-        seen.add(place)
-        found.push(place)
-      }
+      if settings.locate(controller.section, name) is some(place) { starts.push(place) }
     }
   }
 
   // An exported setting shares its section and its name with the defaults that it builds on.
   exported_names = Set.of(exported.map(place => section_and_name(settings, place)))
-  var next = 0
-  while next < found.size {
-    place = found[next]
-    next += 1
+  reached = dependencies.walk(starts, place => {
+    is_local = place.section == controller.section
+    if is_local or exported_names.has(section_and_name(settings, place)) {
+      return dependencies.named_and_air(settings, place)
+    }
 
     // An input from another section is followed only to its air pressure, or every controller that
     // uses a total would list the whole plant.
-    is_followed =
-      place.section == controller.section or exported_names.has(section_and_name(settings, place))
-    needs: List<Place> = if is_followed {
-      resolver.inputs_of(settings, place)
-    } else if resolver.air_of(settings, place) is some(air) {
-      [air]
-    } else {
-      []
-    }
+    if dependencies.air(settings, place) is some(air) { [air] } else { [] }
+  })
 
-    for input in needs {
-      if seen.has(input) { continue }
-      seen.add(input)
-      found.push(input)
-    }
-  }
-
-  found.split_off(exported.size)
+  reached.keys()[exported.size..]  // The exported settings come first, and have their own rows.
 }
 
 fn section_and_name(settings: Plant, place: Place) -> (SectionId, Text) {
@@ -240,11 +224,11 @@ fn section_and_name(settings: Plant, place: Place) -> (SectionId, Text) {
 // The settings that a field's unit and limits depend on.
 fn names_in_template(field: Field) -> List<Text> {
   var names = List<Text>()
-  if field.unit.needs_air() { names.push(resolver.air_name) }
+  if field.unit.needs_air() { names.push(plant.air_name) }
   for limit in [field.minimum, field.maximum] {
     match limit?.bound {
       some(:setting(name)) => names.push(name)
-      some(:measured(_, written)) => if written.needs_air() { names.push(resolver.air_name) }
+      some(:measured(_, written)) => if written.needs_air() { names.push(plant.air_name) }
       some(:bare(_)) | none => {}
     }
   }
