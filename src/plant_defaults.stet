@@ -1,0 +1,42 @@
+// Overrides that build on a default, as `alarm = wells.alarm - 5 delta_degC` does in a well.
+part of plant
+
+fn Plant.find_default(self, id: SettingId, reference: Str) -> SettingId? {
+  claim result == @default_named(id, reference)
+
+  setting = @setting(id)
+  (path, some(name)) = reference.cut_last('.') else return none
+  if name != setting.name { return none }
+  named = try @find_section(path)
+  if @is_around(named, setting.section) { @find_setting(named, name) } else { none }
+}
+
+// The defaults that a setting's formula builds on.
+pub fn Plant.defaults_of(self, id: SettingId) -> List<SettingId> {
+  claim every base in result { @builds_on(id, base) }
+
+  @setting(id).formula.references.filter_map(reference => match reference {
+    :single(name) => @find_default(id, name)
+    :starred(_, _) => none
+  })
+}
+
+// Whether a setting only names the default that it replaces, as `p = wells.p` does.
+pub fn Plant.restates_default(self, id: SettingId) -> Bool {
+  // In any section, that name then means just what would be inherited without the line.
+  claim if result {
+    @setting_at(id) is some(written)
+      and written.formula.lone_reference() is some(name)
+      and @parent(written.section) is some(around)
+      and @in_force(around, written.name) is some(replaced)
+      and every section: SectionId {
+        @input_of(Place { section, setting: id }, name) == Place { section, setting: replaced }
+      }
+  }
+
+  setting = @setting(id)
+  setting.formula.lone_reference() is some(reference)
+    and @find_default(id, reference) is some(base)
+    and @section(setting.section).parent is some(parent)
+    and @find_setting(parent, setting.name) == base
+}
