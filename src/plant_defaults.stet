@@ -1,6 +1,7 @@
 // Overrides that build on a default, as `alarm = wells.alarm - 5 delta_degC` does in a well.
 part of plant
 
+// Finds the default that a name in a setting's formula builds on, if it builds on one.
 fn Plant.find_default(self, id: SettingId, reference: Str) -> SettingId? {
   claim result == @default_named(id, reference)
 
@@ -21,7 +22,15 @@ pub fn Plant.defaults_of(self, id: SettingId) -> List<SettingId> {
   })
 }
 
-// Whether a setting only names the default that it replaces, as `p = wells.p` does.
+// The default that a setting names, if that's all of its formula, as in `p = wells.p`. It needn't
+// be the nearest one.
+fn Plant.lone_default(self, id: SettingId) -> SettingId? {
+  @find_default(id, try @setting(id).formula.lone_reference())
+}
+
+// Whether a setting only names the nearest default, so that leaving the line out would change
+// nothing. Naming a farther one does change the value, though `sets_own_value` treats the two
+// alike.
 pub fn Plant.restates_default(self, id: SettingId) -> Bool {
   // In any section, that name then means just what would be inherited without the line.
   claim if result {
@@ -35,8 +44,7 @@ pub fn Plant.restates_default(self, id: SettingId) -> Bool {
   }
 
   setting = @setting(id)
-  setting.formula.lone_reference() is some(reference)
-    and @find_default(id, reference) is some(base)
+  @lone_default(id) is some(base)
     and @section(setting.section).parent is some(parent)
     and @find_setting(parent, setting.name) == base
 }

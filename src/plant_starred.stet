@@ -39,9 +39,9 @@ fn Plant.check_starred(self, id: SectionId, name: Str) {
     }
   }
 
-  if @sets(id, name) { return }
+  if @sets_own_value(id, name) { return }
   for inner in @sections_within(id) {
-    if @sets(inner, name) {
+    if @sets_own_value(inner, name) {
       fail Mistake {
         message: "{@label(id)} only inherits `{name}`, but {@label(inner)} sets it; "
           + "give {@label(id)} its own",
@@ -50,11 +50,10 @@ fn Plant.check_starred(self, id: SectionId, name: Str) {
   }
 }
 
-// A line such as `flow = wells.flow` counts as inheriting.
-fn Plant.sets(self, id: SectionId, name: Str) -> Bool {
+// A line that only names a default counts as inheriting, even if it passes over a nearer one, since
+// it can still hide a well's value. `restates_default` is stricter.
+fn Plant.sets_own_value(self, id: SectionId, name: Str) -> Bool {
   claim result == @has_own(id, name)
 
-  own = @section(id).own_settings.get(name) else return false
-  reference = @setting(own).formula.lone_reference() else return true
-  @find_default(own, reference) is none
+  @section(id).own_settings.get(name) is some(own) and @lone_default(own) is none
 }
