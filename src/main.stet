@@ -108,7 +108,7 @@ fn report(exit_code: u8, message: Str) -> u8 {
   io.report(exit_code, "plantset: {system.unquoted_line(message)}")
 }
 
-fn main() -> u8 {
+pub fn main() -> u8 {
   options = cli.read<Options>("plantset") catch e { return cli.report(e) }
   :check(inputs) | :export(inputs, _) = options.command
   run(options.command, inputs) catch failure {

@@ -4,22 +4,13 @@ import tasks
 import server/scenarios {
   CommandResult, check_all_or_nothing, check_concurrent, read_file, run_command, write_file,
 }
-
-const example_settings: Str = embed "../example/station.settings"
-const example_template: Str = embed "../example/station.template"
-const example_review: Str = embed "../example/review.txt"
-
-fn with_inputs(settings: Str, fields: Str, scene: fn()) {
-  files: List<(Str, [u8])> = [("settings", settings), ("template", fields)]
-  scenarios.run(main, autostart: false, files: files, scene)
+import ./end_to_end/helpers {
+  example_review, example_settings, example_template, expect_blocked, expect_review, export_command,
+  other_template, pump_differs, with_example, with_inputs,
 }
 
-fn with_example(scene: fn()) { with_inputs(example_settings, example_template, scene) }
-
 test "check prints the review copy" with scenarios {
-  with_example(() => {
-    expect run_command("check settings template") == CommandResult { stdout: example_review }
-  })
+  expect_review(example_settings, example_template, example_review)
 }
 
 test "lines that can't be read are reported for both files" with scenarios {
@@ -111,9 +102,7 @@ test "an override that lowers an alarm lowers it" with scenarios {
       max_t  200 degC               line 6
 
     """
-  with_inputs(settings, fields, () => {
-    expect run_command("check settings template") == CommandResult { stdout }
-  })
+  expect_review(settings, fields, stdout)
 }
 
 test "a default takes the override's air, and another setting keeps its own" with scenarios {
@@ -151,9 +140,7 @@ test "a default takes the override's air, and another setting keeps its own" wit
       air_pressure in [wells]  1 bara    line 1, inherited from the top level
 
     """
-  with_inputs(settings, fields, () => {
-    expect run_command("check settings template") == CommandResult { stdout }
-  })
+  expect_review(settings, fields, stdout)
 }
 
 test "overrides stack, and each applies once" with scenarios {
@@ -192,9 +179,7 @@ test "overrides stack, and each applies once" with scenarios {
       design  16 barg               line 8
 
     """
-  with_inputs(settings, fields, () => {
-    expect run_command("check settings template") == CommandResult { stdout }
-  })
+  expect_review(settings, fields, stdout)
 }
 
 test "a circle through a default is an error" with scenarios {
@@ -206,14 +191,9 @@ test "a circle through a default is an error" with scenarios {
     trip = wells.trip
     design = trip + 3 bar
     """
-  with_inputs(settings, "[well for wells.*]\nTRIP = trip in barg", () => {
-    expect run_command("check settings template") == CommandResult {
-      exit_code: 1,
-      stderr: "settings:6: error: design: the formulas refer to themselves: "
-        + "wells.w1.trip -> wells.trip -> wells.w1.design -> wells.w1.trip\n"
-        + "plantset: the export is blocked by 1 error\n",
-    }
-  })
+  message = "settings:6: error: design: the formulas refer to themselves: "
+    + "wells.w1.trip -> wells.trip -> wells.w1.design -> wells.w1.trip"
+  expect_blocked(settings, "[well for wells.*]\nTRIP = trip in barg", message)
 }
 
 test "a number with a comma isn't taken for two values" with scenarios {
@@ -221,14 +201,9 @@ test "a number with a comma isn't taken for two values" with scenarios {
     ("opening = 80 %\nv = min(92,5 %, opening)", "[valve]\nV = v in %, decimals 1, min 0, max 100"),
     ("x = 1200 ppm\ndose = min(1,500 ppm, x)", "[dosing]\nDOSE = dose in ppm"),
   )
-  with_inputs(settings, fields, () => {
-    expect run_command("check settings template") == CommandResult {
-      exit_code: 1,
-      stderr: "settings:2: error: a comma between two digits is unclear; write a decimal point, "
-        + "leave out a thousands separator, or put a space after a comma between values\n"
-        + "plantset: the export is blocked by 1 error\n",
-    }
-  })
+  message = "settings:2: error: a comma between two digits is unclear; write a decimal point, "
+    + "leave out a thousands separator, or put a space after a comma between values"
+  expect_blocked(settings, fields, message)
 }
 
 test "a comma between values, or in a comment, is allowed" with scenarios {
@@ -251,9 +226,7 @@ test "a comma between values, or in a comment, is allowed" with scenarios {
       b  900 ppm   line 2
 
     """
-  with_inputs(settings, fields, () => {
-    expect run_command("check settings template") == CommandResult { stdout }
-  })
+  expect_review(settings, fields, stdout)
 }
 
 test "half a percent isn't exported as 5000 %" with scenarios {
@@ -289,19 +262,7 @@ test "a long row keeps its unit, its rounding, its limits and its line" with sce
     STEAM  steam    18 %             18        18  %     -         -    100  line 3
 
     """
-  with_inputs(settings, fields, () => {
-    expect run_command("check settings template") == CommandResult { stdout }
-  })
-}
-
-// Both commands report just this error, and nothing is written.
-fn expect_blocked(settings: Str, fields: Str, message: Str) {
-  stderr = "{message}\nplantset: the export is blocked by 1 error\n"
-  with_inputs(settings, fields, () => {
-    expect run_command("check settings template") == CommandResult { exit_code: 1, stderr }
-    expect run_command(export_example) == CommandResult { exit_code: 1, stderr }
-    expect read_file("out/review.txt") is none
-  })
+  expect_review(settings, fields, stdout)
 }
 
 test "the review lists where a requirement holds and where it's skipped" with scenarios {
@@ -354,9 +315,7 @@ test "the review lists where a requirement holds and where it's skipped" with sc
 
     """
   stderr = "settings:9: warning: no controller uses wells.spare.depth\n"
-  with_inputs(settings, fields, () => {
-    expect run_command("check settings template") == CommandResult { stdout, stderr }
-  })
+  expect_review(settings, fields, stdout, stderr)
 }
 
 test "the review lists requirements by line, and sections as headers first name them"
@@ -399,9 +358,7 @@ test "the review lists requirements by line, and sections as headers first name 
       holds in [pump]
 
     """
-  with_inputs(settings, fields, () => {
-    expect run_command("check settings template") == CommandResult { stdout }
-  })
+  expect_review(settings, fields, stdout)
 }
 
 test "a requirement is checked in a section that isn't exported" with scenarios {
@@ -643,9 +600,7 @@ test "a shared number doesn't count where the exact value differs" with scenario
       holds in [wells.w2]
 
     """
-  with_inputs(settings, fields, () => {
-    expect run_command("check settings template") == CommandResult { stdout }
-  })
+  expect_review(settings, fields, stdout)
 }
 
 test "a number doesn't count in a section around or beside its own" with scenarios {
@@ -690,9 +645,7 @@ test "a number doesn't count in a section around or beside its own" with scenari
       holds in [wells.w2]
 
     """
-  with_inputs(settings, fields, () => {
-    expect run_command("check settings template") == CommandResult { stdout }
-  })
+  expect_review(settings, fields, stdout)
 }
 
 test "a shared number can let a comparison pass, and a spare well is still skipped" with scenarios {
@@ -731,9 +684,7 @@ test "a shared number can let a comparison pass, and a spare well is still skipp
       skipped in [wells.spare]
 
     """
-  with_inputs(settings, fields, () => {
-    expect run_command("check settings template") == CommandResult { stdout }
-  })
+  expect_review(settings, fields, stdout)
 }
 
 test "a total takes in each direct subsection, with its own flow or the default" with scenarios {
@@ -767,9 +718,7 @@ test "a total takes in each direct subsection, with its own flow or the default"
       flow in [wells.w3]  30 kg/s  line 4, inherited from [wells]
 
     """
-  with_inputs(settings, fields, () => {
-    expect run_command("check settings template") == CommandResult { stdout }
-  })
+  expect_review(settings, fields, stdout)
 }
 
 test "min and max take a starred name, beside other values or alone" with scenarios {
@@ -805,9 +754,7 @@ test "min and max take a starred name, beside other values or alone" with scenar
       temp in [field.wells.w1]    240 degC  line 6
 
     """
-  with_inputs(settings, fields, () => {
-    expect run_command("check settings template") == CommandResult { stdout }
-  })
+  expect_review(settings, fields, stdout)
 }
 
 test "a total is of the wells' exact values, and is rounded once" with scenarios {
@@ -858,9 +805,7 @@ test "a total is of the wells' exact values, and is rounded once" with scenarios
       sum                  3.6 t/h      line 8
 
     """
-  with_inputs(settings, fields, () => {
-    expect run_command("check settings template") == CommandResult { stdout }
-  })
+  expect_review(settings, fields, stdout)
 }
 
 test "a well whose flow is misspelled isn't left out of a total" with scenarios {
@@ -1035,9 +980,7 @@ test "a group can have its own total, and a ratio can divide or be a limit" with
 
     """
   stderr = "settings:2: warning: no controller uses wells.flow\n"
-  with_inputs(settings, fields, () => {
-    expect run_command("check settings template") == CommandResult { stdout, stderr }
-  })
+  expect_review(settings, fields, stdout, stderr)
 }
 
 test "each rounding takes a negative tie its own way" with scenarios {
@@ -1065,9 +1008,7 @@ test "each rounding takes a negative tie its own way" with scenarios {
     F      offset   -4.5 delta_degF       -2.5        -3  delta_degC  away_from_zero  -    -    line 1
 
     """
-  with_inputs(settings, fields, () => {
-    expect run_command("check settings template") == CommandResult { stdout }
-  })
+  expect_review(settings, fields, stdout)
 }
 
 test "a value can round to within its limit, and a step alone isn't a unit" with scenarios {
@@ -1094,9 +1035,7 @@ test "a value can round to within its limit, and a step alone isn't a unit" with
       cap  100  line 3
 
     """
-  with_inputs(settings, fields, () => {
-    expect run_command("check settings template") == CommandResult { stdout }
-  })
+  expect_review(settings, fields, stdout)
 }
 
 test "a value within its limit is blocked if it rounds past it" with scenarios {
@@ -1162,9 +1101,7 @@ test "a well is still skipped if only its air pressure comes from a named settin
       skipped in [wells.w2]
 
     """
-  with_inputs(settings, fields, () => {
-    expect run_command("check settings template") == CommandResult { stdout }
-  })
+  expect_review(settings, fields, stdout)
 }
 
 test "a requirement uses a well's settings and its air only where it holds" with scenarios {
@@ -1204,15 +1141,13 @@ test "a requirement uses a well's settings and its air only where it holds" with
     """
   stderr = "settings:9: warning: no controller uses wells.spare.air_pressure\n"
     + "settings:10: warning: no controller uses wells.spare.trip\n"
-  with_inputs(settings, fields, () => {
-    expect run_command("check settings template") == CommandResult { stdout, stderr }
-  })
+  expect_review(settings, fields, stdout, stderr)
 }
 
 test "a folder that holds only my notes is left as it was" with scenarios {
   with_inputs("level = 55 %", "[tank]\nLEVEL = level in %", () => {
     write_file("out/notes.txt", "Load these on Monday.\n")
-    expect run_command(export_example) == CommandResult {
+    expect run_command(export_command) == CommandResult {
       exit_code: 3,
       stderr: "plantset: won't replace out, since no export wrote its notes.txt\n",
     }
@@ -1240,11 +1175,9 @@ test "damaged input never crashes or hangs" (is_template: Bool, position: u16, c
   })
 }
 
-const export_example = "export settings template --out out"
-
 test "export writes each controller's file and the review copy" with scenarios {
   with_example(() => {
-    expect run_command(export_example)
+    expect run_command(export_command)
       == CommandResult { stdout: "exported 4 controller files and review.txt to out\n" }
     expect read_file("out/wellhead-w1.conf") == "TRIP_PRESSURE=1347\nALARM_TEMP=2317\n"
     expect read_file("out/wellhead-w2.conf") == "TRIP_PRESSURE=1529\nALARM_TEMP=2239\n"
@@ -1257,7 +1190,7 @@ test "export writes each controller's file and the review copy" with scenarios {
 test "a well that's added to the example is in the separator's inflow" with scenarios {
   third_well = "[wells.w3]\ndesign_pressure = 15 barg\nflow = 5 kg/s"
   with_inputs(example_settings + third_well, example_template, () => {
-    expect run_command(export_example).exit_code == 0
+    expect run_command(export_command).exit_code == 0
     expect read_file("out/separator.conf") == "INFLOW=67.7\nSTEAM=18\n"
   })
 }
@@ -1274,20 +1207,17 @@ test "a blocked export writes nothing, and leaves the last one alone" with scena
 
     expect read_file("out/wellhead-w1.conf") is none
 
-    expect run_command(export_example).exit_code == 0
+    expect run_command(export_command).exit_code == 0
     expect run_command("export hot template --out out").exit_code == 1
     expect read_file("out/wellhead-w1.conf") == "TRIP_PRESSURE=1347\nALARM_TEMP=2317\n"
     expect read_file("out/review.txt") == example_review
   })
 }
 
-const other_template =
-  "[pump for pumps.reinjection]\nR = warm_up_rate in K/h\n[new]\nA = air_pressure in Paa"
-
 test "a new export leaves no file of the one before" with scenarios {
   with_example(() => {
     write_file("other", other_template)
-    expect run_command(export_example).exit_code == 0
+    expect run_command(export_command).exit_code == 0
     expect run_command("export settings other --out out").exit_code == 0
     expect read_file("out/pump.conf") == "R=120\n"
     expect read_file("out/separator.conf") is none
@@ -1297,9 +1227,9 @@ test "a new export leaves no file of the one before" with scenarios {
 test "a folder with someone else's file isn't replaced" with scenarios {
   name = each("notes.txt", "mine.conf", "review.txt")
   with_example(() => {
-    expect run_command(export_example).exit_code == 0
+    expect run_command(export_command).exit_code == 0
     write_file("out/{name}", "mine")
-    outcome = run_command(export_example)
+    outcome = run_command(export_command)
     expect outcome.exit_code == 3
     expect outcome.stderr.starts_with("plantset: won't replace out, since no export wrote its ")
     expect read_file("out/{name}") == "mine"
@@ -1314,7 +1244,7 @@ test "a folder that no export made isn't replaced, even if its names are an expo
       write_file("out/review.txt", "My notes\n\n== pump.conf, by hand\n")
     }
 
-    expect run_command(export_example) == CommandResult {
+    expect run_command(export_command) == CommandResult {
       exit_code: 3,
       stderr: "plantset: won't replace out, since no export wrote its pump.conf\n",
     }
@@ -1327,7 +1257,7 @@ test "a hand-written file is kept, even beside a review that names it" with scen
   with_example(() => {
     write_file("out/pump.conf", "FLOW=750\nWARM_UP=200\n")
     write_file("out/review.txt", run_command("check settings template").stdout)
-    expect run_command(export_example) == CommandResult { exit_code: 3, stderr: pump_differs }
+    expect run_command(export_command) == CommandResult { exit_code: 3, stderr: pump_differs }
     expect read_file("out/pump.conf") == "FLOW=750\nWARM_UP=200\n"
   })
 }
@@ -1342,15 +1272,12 @@ test "a note or a byte-order mark in the review is replaced" with scenarios {
     concat([example_review.replace("\nWARM_UP", "\nAgreed with the data sheet\nWARM_UP")]),
   )
   with_example(() => {
-    expect run_command(export_example).exit_code == 0
+    expect run_command(export_command).exit_code == 0
     write_file("out/review.txt", noted)
-    expect run_command(export_example).exit_code == 0
+    expect run_command(export_command).exit_code == 0
     expect read_file("out/review.txt") == example_review
   })
 }
-
-const pump_differs = "plantset: won't replace out, since its pump.conf differs from the review; "
-  + "remove that file to go on\n"
 
 test "among notes, only a file that was edited by hand stops an export" with scenarios {
   noted = """
@@ -1370,7 +1297,7 @@ test "among notes, only a file that was edited by hand stops an export" with sce
   with_inputs("flow = 25 kg/s\nlevel = 55 %", fields, () => {
     write_file("out/review.txt", noted)
     write_file("out/pump.conf", "FLOW=70\nLEVEL=55\n")
-    expect run_command(export_example) == CommandResult { exit_code: 3, stderr: pump_differs }
+    expect run_command(export_command) == CommandResult { exit_code: 3, stderr: pump_differs }
     expect read_file("out/pump.conf") == "FLOW=70\nLEVEL=55\n"
 
     if each(false, true) {
@@ -1381,7 +1308,7 @@ test "among notes, only a file that was edited by hand stops an export" with sce
       })
     }
 
-    expect run_command(export_example)
+    expect run_command(export_command)
       == CommandResult { stdout: "exported 1 controller file and review.txt to out\n" }
     expect read_file("out/pump.conf") == "FLOW=90\nLEVEL=55\n"
   })
@@ -1396,10 +1323,10 @@ test "a note can't make an edited file pass for an export's" with scenarios {
     ),
   )
   with_example(() => {
-    expect run_command(export_example).exit_code == 0
+    expect run_command(export_command).exit_code == 0
     write_file("out/review.txt", noted)
     write_file("out/pump.conf", edited)
-    expect run_command(export_example) == CommandResult { exit_code: 3, stderr: pump_differs }
+    expect run_command(export_command) == CommandResult { exit_code: 3, stderr: pump_differs }
     expect read_file("out/pump.conf") == edited
   })
 }
@@ -1458,7 +1385,7 @@ fn with_note(text: Str, position: Int, note: Str) -> Text {
 }
 
 fn expect_replaced_unless_edited(noted: Str, edits: Map<ExportedFile, Edit>) {
-  expect run_command(export_example).exit_code == 0
+  expect run_command(export_command).exit_code == 0
   exported = ExportedFile.all.map(file => file.text())
   write_file("out/review.txt", noted)
   for file, change in edits { write_file(file.path, change.apply(file.text())) }
@@ -1531,7 +1458,7 @@ fn expect_handwritten_files_kept(noted: Str) {
   for path in ["out/pump.conf", "out/mine.conf"] {
     for text in handwritten {
       write_file(path, text)
-      expect run_command(export_example).exit_code == 3
+      expect run_command(export_command).exit_code == 3
       expect read_file(path) == text
     }
 
@@ -1563,7 +1490,7 @@ test "no file that was cut short is lost to a note that breaks a row in two" wit
     write_file("out/pump.conf", "FLOW=72\n")
     for at in fresh.size - fresh.lines()[6].size..fresh.size {
       write_file("out/review.txt", "{fresh[..at]}\nNo longer used\n{fresh[at..]}")
-      expect run_command(export_example).exit_code == 3
+      expect run_command(export_command).exit_code == 3
     }
   })
 }
@@ -1571,9 +1498,9 @@ test "no file that was cut short is lost to a note that breaks a row in two" wit
 test "a note that imitates a row or a heading is refused by its line" with scenarios {
   note = each(flow_row, headings, "== mine.conf, for [w]\n\n{headings}")
   with_inputs("flow = 72\nlevel = 55", two_fields, () => {
-    expect run_command(export_example).exit_code == 0
+    expect run_command(export_command).exit_code == 0
     write_file("out/review.txt", run_command("check settings template").stdout + note)
-    expect run_command(export_example) == CommandResult {
+    expect run_command(export_command) == CommandResult {
       exit_code: 3,
       stderr: "plantset: won't replace out, since line 8 of its review.txt "
         + "looks like a row or a heading that was added or changed\n",
@@ -1585,7 +1512,7 @@ test "my own review.txt is kept, even if it quotes the title" with scenarios {
   mine = each("My notes\nReview copy from plantset\n", "Review copy from plantset is signed.\n")
   with_example(() => {
     write_file("out/review.txt", mine)
-    expect run_command(export_example).exit_code == 3
+    expect run_command(export_command).exit_code == 3
     expect read_file("out/review.txt") == mine
   })
 }
@@ -1603,7 +1530,7 @@ fn count_files_named(name: Str) -> Int { count_files(path => path.ends_with("/{n
 
 test "a file that's put in the folder while the new ones are written is kept" with scenarios {
   with_example(() => {
-    expect run_command(export_example).exit_code == 0
+    expect run_command(export_command).exit_code == 0
     (path, stderr) = each(
       ("out/notes.txt", "plantset: won't replace out, since no export wrote its notes.txt\n"),
       ("out/pump.conf", pump_differs),
@@ -1612,7 +1539,7 @@ test "a file that's put in the folder while the new ones are written is kept" wi
     (outcome, was_writing) = sim.pause_at_file_operation(
       operation,
       1m,
-      () => run_command(export_example),
+      () => run_command(export_command),
       _ => {
         write_file(path, "mine")
         count_files_named("review.txt") == 1  // The new review is written last.
@@ -1630,7 +1557,7 @@ test "a file that's put in the folder while the new ones are written is kept" wi
 
 test "an export never replaces its own input" with scenarios {
   with_example(() => {
-    expect run_command(export_example).exit_code == 0
+    expect run_command(export_command).exit_code == 0
     write_file("out/pump.conf", example_settings)
     expect run_command("export out/pump.conf template --out out") == CommandResult {
       exit_code: 3,
@@ -1645,7 +1572,7 @@ test "an export never replaces its own input" with scenarios {
 test "whatever fails, the folder holds the old export or the new one" with scenarios {
   with_example(() => {
     write_file("other", other_template)
-    if each(false, true) { expect run_command(export_example).exit_code == 0 }
+    if each(false, true) { expect run_command(export_command).exit_code == 0 }
     check_all_or_nothing("export settings other --out out")
   })
 }
@@ -1653,7 +1580,7 @@ test "whatever fails, the folder holds the old export or the new one" with scena
 test "two exports at once act as if one ran after the other" with scenarios {
   with_example(() => {
     write_file("other", other_template)
-    if each(false, true) { expect run_command(export_example).exit_code == 0 }
-    check_concurrent(export_example, "export settings other --out out", busy: ["it's busy"])
+    if each(false, true) { expect run_command(export_command).exit_code == 0 }
+    check_concurrent(export_command, "export settings other --out out", busy: ["it's busy"])
   })
 }
