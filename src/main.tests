@@ -1,4 +1,4 @@
-// These tests run the real main on a simulated machine.
+// What `check` prints, and inputs that it can't read. The other subjects are in end_to_end/.
 import sim
 import tasks
 import server/scenarios {
@@ -68,180 +68,6 @@ test "a file that can't be read is exit code 2" with scenarios {
     expect run_command("check settings latin1").exit_code == 2
     expect run_command("check settings").exit_code == 2
   })
-}
-
-test "an override that lowers an alarm lowers it" with scenarios {
-  settings = """
-    [wells]
-    max_t = 240 degC
-    alarm = max_t - 10 delta_degC
-    [wells.w1]
-    [wells.w2]
-    max_t = 200 degC
-    alarm = wells.alarm - 5 delta_degC
-    """
-  fields = "[well for wells.*]\nALARM = alarm in degC"
-  stdout = """
-    Review copy from plantset
-
-    == well-w1.conf, for [wells.w1]
-
-    Field  Setting  Original               Converted  Exported  Unit  Rounding  Min  Max  From
-    ALARM  alarm    max_t - 10 delta_degC        230       230  degC  -         -    -    line 3, inherited from [wells]
-
-    Using
-      max_t  240 degC  line 2, inherited from [wells]
-
-    == well-w2.conf, for [wells.w2]
-
-    Field  Setting  Original                    Converted  Exported  Unit  Rounding  Min  Max  From
-    ALARM  alarm    wells.alarm - 5 delta_degC        185       185  degC  -         -    -    line 7
-
-    Using
-      alarm  max_t - 10 delta_degC  line 3, inherited from [wells]
-      max_t  200 degC               line 6
-
-    """
-  expect_review(settings, fields, stdout)
-}
-
-test "a default takes the override's air, and another setting keeps its own" with scenarios {
-  settings = """
-    air_pressure = 1 bara
-    [wells]
-    p = 14 barg
-    header = 10 barg
-    [wells.w2]
-    air_pressure = 0.9 bara
-    p = wells.p + 1 bar
-    back = wells.header + 1 bar
-    """
-  fields = "[well for wells.w2]\nP = p in barg, decimals 1\n[valve for wells.w2]\nBACK = back in barg, decimals 1"
-  stdout = """
-    Review copy from plantset
-
-    == well.conf, for [wells.w2]
-
-    Field  Setting  Original         Converted  Exported  Unit  Rounding  Min  Max  From
-    P      p        wells.p + 1 bar         15      15.0  barg  -         -    -    line 7
-
-    Using
-      air_pressure  0.9 bara  line 6
-      p             14 barg   line 3, inherited from [wells]
-
-    == valve.conf, for [wells.w2]
-
-    Field  Setting  Original              Converted  Exported  Unit  Rounding  Min  Max  From
-    BACK   back     wells.header + 1 bar       11.1      11.1  barg  -         -    -    line 8
-
-    Using
-      air_pressure             0.9 bara  line 6
-      header in [wells]        10 barg   line 4
-      air_pressure in [wells]  1 bara    line 1, inherited from the top level
-
-    """
-  expect_review(settings, fields, stdout)
-}
-
-test "overrides stack, and each applies once" with scenarios {
-  settings = """
-    [wells]
-    trip = design - 1.5 bar
-    [wells.hill]
-    trip = wells.trip - 0.5 bar
-    [wells.hill.w1]
-    design = 14 barg
-    [wells.hill.w2]
-    design = 16 barg
-    trip = wells.hill.trip - 1 bar
-    """
-  fields = "[well for wells.hill.*]\nTRIP = trip in barg"
-  stdout = """
-    Review copy from plantset
-
-    == well-w1.conf, for [wells.hill.w1]
-
-    Field  Setting  Original              Converted  Exported  Unit  Rounding  Min  Max  From
-    TRIP   trip     wells.trip - 0.5 bar         12        12  barg  -         -    -    line 4, inherited from [wells.hill]
-
-    Using
-      trip    design - 1.5 bar  line 2, inherited from [wells]
-      design  14 barg           line 6
-
-    == well-w2.conf, for [wells.hill.w2]
-
-    Field  Setting  Original                 Converted  Exported  Unit  Rounding  Min  Max  From
-    TRIP   trip     wells.hill.trip - 1 bar         13        13  barg  -         -    -    line 9
-
-    Using
-      trip    wells.trip - 0.5 bar  line 4, inherited from [wells.hill]
-      trip    design - 1.5 bar      line 2, inherited from [wells]
-      design  16 barg               line 8
-
-    """
-  expect_review(settings, fields, stdout)
-}
-
-test "a circle through a default is an error" with scenarios {
-  settings = """
-    [wells]
-    design = 14 barg
-    trip = design - 2 bar
-    [wells.w1]
-    trip = wells.trip
-    design = trip + 3 bar
-    """
-  message = "settings:6: error: design: the formulas refer to themselves: "
-    + "wells.w1.trip -> wells.trip -> wells.w1.design -> wells.w1.trip"
-  expect_blocked(settings, "[well for wells.*]\nTRIP = trip in barg", message)
-}
-
-test "a number with a comma isn't taken for two values" with scenarios {
-  (settings, fields) = each(
-    ("opening = 80 %\nv = min(92,5 %, opening)", "[valve]\nV = v in %, decimals 1, min 0, max 100"),
-    ("x = 1200 ppm\ndose = min(1,500 ppm, x)", "[dosing]\nDOSE = dose in ppm"),
-  )
-  message = "settings:2: error: a comma between two digits is unclear; write a decimal point, "
-    + "leave out a thousands separator, or put a space after a comma between values"
-  expect_blocked(settings, fields, message)
-}
-
-test "a comma between values, or in a comment, is allowed" with scenarios {
-  settings = """
-    a = 1200 ppm   # It was 1,250 ppm.
-    b = 900 ppm
-    dose = min(a,b) * max(1, 2)
-    """
-  fields = "[dosing]\nDOSE = dose in ppm"
-  stdout = """
-    Review copy from plantset
-
-    == dosing.conf, for the top level
-
-    Field  Setting  Original              Converted  Exported  Unit  Rounding  Min  Max  From
-    DOSE   dose     min(a,b) * max(1, 2)       1800      1800  ppm   -         -    -    line 3
-
-    Using
-      a  1200 ppm  line 1
-      b  900 ppm   line 2
-
-    """
-  expect_review(settings, fields, stdout)
-}
-
-test "half a percent isn't exported as 5000 %" with scenarios {
-  settings = "trip = 14 barg\nalarm = trip - 1/2 % * (trip - 0 barg)"
-  message = "settings:2: error: this fraction is unclear; write a decimal, as in `0.5 %`, "
-    + "or use parentheses, as in `(1/2) * 1 %` or `1 / (2 %)`"
-  expect_blocked(settings, "[well]\nALARM = alarm in barg, decimals 2, max trip", message)
-}
-
-test "150 % doesn't pass a cap of 100" with scenarios {
-  settings = "full = 100\n[valve]\nceiling = full - 5\nopening = 150 %"
-  cap = each("full", "ceiling")
-  message = "template:2: error: OPENING for [valve]: "
-    + "the limit {cap} comes from bare numbers alone, but the field is in %; give {cap} a unit"
-  expect_blocked(settings, "[valve for valve]\nOPENING = opening in %, max {cap}", message)
 }
 
 test "a long row keeps its unit, its rounding, its limits and its line" with scenarios {
@@ -981,91 +807,6 @@ test "a group can have its own total, and a ratio can divide or be a limit" with
     """
   stderr = "settings:2: warning: no controller uses wells.flow\n"
   expect_review(settings, fields, stdout, stderr)
-}
-
-test "each rounding takes a negative tie its own way" with scenarios {
-  settings = "offset = -4.5 delta_degF"
-  fields = """
-    [trim]
-    A = offset in delta_degC, round nearest
-    B = offset in delta_degC, round nearest_even
-    C = offset in delta_degC, round floor
-    D = offset in delta_degC, round ceiling
-    E = offset in delta_degC, round toward_zero
-    F = offset in delta_degC, round away_from_zero
-    """
-  stdout = """
-    Review copy from plantset
-
-    == trim.conf, for the top level
-
-    Field  Setting  Original         Converted  Exported  Unit        Rounding        Min  Max  From
-    A      offset   -4.5 delta_degF       -2.5        -3  delta_degC  nearest         -    -    line 1
-    B      offset   -4.5 delta_degF       -2.5        -2  delta_degC  nearest_even    -    -    line 1
-    C      offset   -4.5 delta_degF       -2.5        -3  delta_degC  floor           -    -    line 1
-    D      offset   -4.5 delta_degF       -2.5        -2  delta_degC  ceiling         -    -    line 1
-    E      offset   -4.5 delta_degF       -2.5        -2  delta_degC  toward_zero     -    -    line 1
-    F      offset   -4.5 delta_degF       -2.5        -3  delta_degC  away_from_zero  -    -    line 1
-
-    """
-  expect_review(settings, fields, stdout)
-}
-
-test "a value can round to within its limit, and a step alone isn't a unit" with scenarios {
-  settings = """
-    opening = 100.4 %
-    gain = 50
-    cap = 100
-    """
-  fields = """
-    [valve]
-    OPENING = opening in %, round nearest, max 100
-    GAIN = gain in 0.1, max cap
-    """
-  stdout = """
-    Review copy from plantset
-
-    == valve.conf, for the top level
-
-    Field    Setting  Original  Converted  Exported  Unit  Rounding  Min  Max         From
-    OPENING  opening  100.4 %       100.4       100  %     nearest   -    100         line 1
-    GAIN     gain     50              500       500  0.1   -         -    1000 (cap)  line 2
-
-    Using
-      cap  100  line 3
-
-    """
-  expect_review(settings, fields, stdout)
-}
-
-test "a value within its limit is blocked if it rounds past it" with scenarios {
-  settings = "opening = 99.5 %"
-  fields = "[valve]\nOPENING = opening in %, round nearest, max 99.9"
-  message = "template:2: error: OPENING for the top level: "
-    + "99.5 rounds to 100, which is above the maximum of 99.9"
-  expect_blocked(settings, fields, message)
-}
-
-test "a value that doesn't fit is blocked if no rounding is declared" with scenarios {
-  settings = "alarm = 350 degF"
-  fields = "[well]\nALARM = alarm in degC, decimals 1"
-  message = "template:2: error: ALARM for the top level: "
-    + "176.66666... doesn't fit in 1 decimal, and no rounding is declared"
-  expect_blocked(settings, fields, message)
-}
-
-test "a well doesn't borrow its neighbor's air pressure" with scenarios {
-  settings = """
-    [wells]
-    trip = 12 barg
-    [wells.w1]
-    air_pressure = 1 bara
-    [wells.w2]
-    """
-  fields = "[well for wells.*]\nTRIP = trip in kPaa"
-  message = "template:2: error: TRIP for [wells.w2]: "
-    + "trip can't be converted, since its gauge pressure is from a section that has no air_pressure"
-  expect_blocked(settings, fields, message)
 }
 
 test "a well is still skipped if only its air pressure comes from a named setting" with scenarios {
