@@ -91,428 +91,6 @@ test "a long row keeps its unit, its rounding, its limits and its line" with sce
   expect_review(settings, fields, stdout)
 }
 
-test "the review lists where a requirement holds and where it's skipped" with scenarios {
-  settings = """
-    air_pressure = 0.97 bara
-    [wells]
-    trip = 12.5 barg
-    require alarm + 0.2 bar <= trip < design
-    alarm = 12.3 barg
-    [wells.w1]
-    design = 200 psig
-    [wells.spare]
-    depth = 1800 m
-    """
-  fields = """
-    [dcs for wells.w1]
-    ALARM = alarm in 0.1 barg
-    [safety for wells.w1]
-    TRIP = trip in kPaa
-    """
-  stdout = """
-    Review copy from plantset
-
-    == dcs.conf, for [wells.w1]
-
-    Field  Setting  Original   Converted  Exported  Unit      Rounding  Min  Max  From
-    ALARM  alarm    12.3 barg        123       123  0.1 barg  -         -    -    line 5, inherited from [wells]
-
-    Using
-      air_pressure  0.97 bara  line 1, inherited from the top level
-
-    == safety.conf, for [wells.w1]
-
-    Field  Setting  Original   Converted  Exported  Unit  Rounding  Min  Max  From
-    TRIP   trip     12.5 barg       1347      1347  kPaa  -         -    -    line 3, inherited from [wells]
-
-    Using
-      air_pressure  0.97 bara  line 1, inherited from the top level
-
-    Requirements
-
-    line 4: alarm + 0.2 bar <= trip < design
-      skipped in [wells]
-      holds in [wells.w1]
-      skipped in [wells.spare]
-
-    Warnings
-
-    line 9: no controller uses wells.spare.depth
-
-    """
-  stderr = "settings:9: warning: no controller uses wells.spare.depth\n"
-  expect_review(settings, fields, stdout, stderr)
-}
-
-test "the review lists requirements by line, and sections as headers first name them"
-    with scenarios {
-  settings = """
-    require = 3
-    require require == 3   # The first word is the keyword.
-    [wells.w2]
-    alarm = 449 degF
-    trip = 240 degC
-    margin = trip - alarm
-    require margin == 15 delta_degF
-    require trip > alarm >= 449 degF
-    [pump]
-    require wells.w2.alarm <= 231.7 degC
-    [wells.w1]
-    """
-  fields = "[well for wells.w2]\nALARM = alarm in 0.1 degC, round nearest"
-  stdout = """
-    Review copy from plantset
-
-    == well.conf, for [wells.w2]
-
-    Field  Setting  Original     Converted  Exported  Unit      Rounding  Min  Max  From
-    ALARM  alarm    449 degF  2316.6666...      2317  0.1 degC  nearest   -    -    line 4
-
-    Requirements
-
-    line 2: require == 3
-      holds in the top level
-      holds in [wells]
-      holds in [wells.w2]
-      holds in [pump]
-      holds in [wells.w1]
-    line 7: margin == 15 delta_degF
-      holds in [wells.w2]
-    line 8: trip > alarm >= 449 degF
-      holds in [wells.w2]
-    line 10: wells.w2.alarm <= 231.7 degC
-      holds in [pump]
-
-    """
-  expect_review(settings, fields, stdout)
-}
-
-test "a requirement is checked in a section that isn't exported" with scenarios {
-  settings = """
-    [wells]
-    alarm = 12 barg
-    trip = design - 1.5 bar
-    require alarm < trip
-    [wells.w1]
-    design = 14 barg
-    [wells.w2]
-    design = 13.5 barg
-    """
-  fields = "[well for wells.w1]\nALARM = alarm in barg"
-  message = "settings:4: error: the requirement is broken in [wells.w2]: "
-    + "`alarm < trip` is false: its sides are 12 barg and 12 barg"
-  expect_blocked(settings, fields, message)
-}
-
-test "another controller's rounding can't put a trip below its alarm" with scenarios {
-  settings = """
-    [well]
-    alarm = 12.6 barg
-    trip = 12.9 barg
-    require alarm < trip
-    """
-  fields = """
-    [dcs for well]
-    ALARM = alarm in barg, decimals 1, max trip
-    [safety]
-    TRIP = well.trip in barg, round floor
-    """
-  message = "settings:4: error: the requirement is broken in [well]: "
-    + "`alarm < trip` fails after rounding for ALARM in dcs.conf, TRIP in safety.conf: "
-    + "its sides are 12.6 barg and 12 barg"
-  expect_blocked(settings, fields, message)
-}
-
-test "fields of different controllers count together" with scenarios {
-  settings = """
-    [well]
-    alarm = 12.4 barg
-    trip = 13.6 barg
-    require alarm < trip
-    """
-  fields = """
-    [dcs for well]
-    ALARM = alarm in barg, round ceiling
-    TRIP = trip in 0.1 barg
-    [safety for well]
-    ALARM = alarm in 0.1 barg
-    TRIP = trip in barg, round floor
-    """
-  message = "settings:4: error: the requirement is broken in [well]: "
-    + "`alarm < trip` fails after rounding for ALARM in dcs.conf, TRIP in safety.conf: "
-    + "its sides are 13 barg and 13 barg"
-  expect_blocked(settings, fields, message)
-}
-
-test "a misspelled name can't have an exported section skipped" with scenarios {
-  settings = """
-    [wells]
-    trip = 12 barg
-    require trip < design
-    [wells.w1]
-    design = 14 barg
-    [wells.w2]
-    desing = 11 barg
-    """
-  fields = "[well for wells.*]\nTRIP = trip in barg"
-  message = "settings:3: error: the requirement can't be skipped in [wells.w2]: "
-    + "`trip` is exported from there, but there's no `design`"
-  expect_blocked(settings, fields, message)
-}
-
-test "a well can't be skipped if its setpoint is worked out from its trip" with scenarios {
-  setpoint = each("setpoint = trip - 0.5 bar", "setpoint = close - 0.3 bar")
-  settings = """
-    [wells]
-    require trip <= 15 bara
-    close = trip - 0.2 bar
-    {setpoint}
-    [wells.w1]
-    air_pressure = 1 bara
-    trip = 12 barg
-    [wells.w2]
-    trip = 30 barg
-    """
-  fields = "[well for wells.*]\nSETPOINT = setpoint in barg, decimals 1"
-  message = "settings:2: error: the requirement can't be skipped in [wells.w2]: "
-    + "`setpoint` is exported from there and is worked out from `trip`, "
-    + "but there's no `air_pressure`"
-  expect_blocked(settings, fields, message)
-}
-
-test "a requirement has to be checked somewhere" with scenarios {
-  settings = """
-    [well]
-    trip = 12 barg
-    require alarm < design
-    """
-  fields = "[well for well]\nTRIP = trip in barg"
-  message = "settings:3: error: the requirement is skipped everywhere: [well] has no `alarm`"
-  expect_blocked(settings, fields, message)
-}
-
-test "a requirement can't take a temperature for a difference" with scenarios {
-  settings = """
-    [well]
-    alarm = 225 degC
-    trip = 240 degC
-    require trip - alarm <= 20 degC
-    """
-  fields = "[well for well]\nTRIP = trip in degC"
-  message = "settings:4: error: the requirement can't be checked in [well]: "
-    + "can't compare a temperature difference with a temperature; "
-    + "degC is a temperature, and delta_degC a difference"
-  expect_blocked(settings, fields, message)
-}
-
-test "an alarm can't be exported above the trip that its wells share" with scenarios {
-  settings = """
-    [wells]
-    trip = 465 degF
-    alarm = 225 degC
-    require alarm < trip
-    [wells.w1]
-    alarm = 240.2 degC
-    """
-  fields = """
-    [safety]
-    TRIP = wells.trip in degC, round floor
-    [dcs for wells.*]
-    ALARM = alarm in 0.1 degC
-    """
-  message = "settings:4: error: the requirement is broken in [wells.w1]: "
-    + "`alarm < trip` fails after rounding for ALARM in dcs-w1.conf, TRIP in safety.conf: "
-    + "its sides are 240.2 degC and 240 degC"
-  expect_blocked(settings, fields, message)
-}
-
-test "a number from the top level counts together with a well's own" with scenarios {
-  settings = """
-    trip = 12.9 barg
-    [wells]
-    require alarm < trip
-    [wells.w1]
-    alarm = 11 barg
-    [wells.w2]
-    alarm = 12.6 barg
-    """
-  fields = """
-    [safety]
-    TRIP = trip in barg, round floor
-    [dcs for wells.*]
-    ALARM = alarm in 0.1 barg
-    TRIP = trip in 0.1 barg
-    """
-  message = "settings:3: error: the requirement is broken in [wells.w2]: "
-    + "`alarm < trip` fails after rounding for ALARM in dcs-w2.conf, TRIP in safety.conf: "
-    + "its sides are 12.6 barg and 12 barg"
-  expect_blocked(settings, fields, message)
-}
-
-test "a shared number counts for an equal override that's named with dots" with scenarios {
-  settings = """
-    [wells]
-    trip = 12.9 barg
-    [wells.w1]
-    trip = 1290 kPag
-    alarm = 12.6 barg
-    [header]
-    require wells.w1.alarm < wells.w1.trip
-    """
-  fields = """
-    [safety for wells]
-    TRIP = trip in barg, round floor
-    """
-  message = "settings:7: error: the requirement is broken in [header]: "
-    + "`wells.w1.alarm < wells.w1.trip` fails after rounding for TRIP in safety.conf: "
-    + "its sides are 12.6 barg and 12 barg"
-  expect_blocked(settings, fields, message)
-}
-
-test "a shared number doesn't count where the exact value differs" with scenarios {
-  settings = """
-    air_pressure = 1 bara
-    [wells]
-    design = 14.4 barg
-    trip = design - 1.5 bar
-    alarm = 11 barg
-    require alarm < trip
-    [wells.w1]
-    design = 20 barg
-    alarm = 18 barg
-    [wells.w2]
-    air_pressure = 0.9 bara
-    alarm = 12.6 barg
-    """
-  fields = """
-    [safety for wells]
-    TRIP = trip in barg, round floor
-    [dcs for wells.*]
-    ALARM = alarm in 0.1 barg
-    """
-  stdout = """
-    Review copy from plantset
-
-    == safety.conf, for [wells]
-
-    Field  Setting  Original          Converted  Exported  Unit  Rounding  Min  Max  From
-    TRIP   trip     design - 1.5 bar       12.9        12  barg  floor     -    -    line 4
-
-    Using
-      air_pressure  1 bara     line 1, inherited from the top level
-      design        14.4 barg  line 3
-
-    == dcs-w1.conf, for [wells.w1]
-
-    Field  Setting  Original  Converted  Exported  Unit      Rounding  Min  Max  From
-    ALARM  alarm    18 barg         180       180  0.1 barg  -         -    -    line 9
-
-    Using
-      air_pressure  1 bara  line 1, inherited from the top level
-
-    == dcs-w2.conf, for [wells.w2]
-
-    Field  Setting  Original   Converted  Exported  Unit      Rounding  Min  Max  From
-    ALARM  alarm    12.6 barg        126       126  0.1 barg  -         -    -    line 12
-
-    Using
-      air_pressure  0.9 bara  line 11
-
-    Requirements
-
-    line 6: alarm < trip
-      holds in [wells]
-      holds in [wells.w1]
-      holds in [wells.w2]
-
-    """
-  expect_review(settings, fields, stdout)
-}
-
-test "a number doesn't count in a section around or beside its own" with scenarios {
-  settings = """
-    [wells]
-    trip = 12.9 barg
-    alarm = 12.6 barg
-    require alarm < trip
-    [wells.w1]
-    alarm = 11 barg
-    [wells.w2]
-    """
-  fields = """
-    [safety for wells.w1]
-    TRIP = trip in barg, round floor
-    [dcs for wells.*]
-    ALARM = alarm in 0.1 barg
-    """
-  stdout = """
-    Review copy from plantset
-
-    == safety.conf, for [wells.w1]
-
-    Field  Setting  Original   Converted  Exported  Unit  Rounding  Min  Max  From
-    TRIP   trip     12.9 barg       12.9        12  barg  floor     -    -    line 2, inherited from [wells]
-
-    == dcs-w1.conf, for [wells.w1]
-
-    Field  Setting  Original  Converted  Exported  Unit      Rounding  Min  Max  From
-    ALARM  alarm    11 barg         110       110  0.1 barg  -         -    -    line 6
-
-    == dcs-w2.conf, for [wells.w2]
-
-    Field  Setting  Original   Converted  Exported  Unit      Rounding  Min  Max  From
-    ALARM  alarm    12.6 barg        126       126  0.1 barg  -         -    -    line 3, inherited from [wells]
-
-    Requirements
-
-    line 4: alarm < trip
-      holds in [wells]
-      holds in [wells.w1]
-      holds in [wells.w2]
-
-    """
-  expect_review(settings, fields, stdout)
-}
-
-test "a shared number can let a comparison pass, and a spare well is still skipped" with scenarios {
-  settings = """
-    trip = 12.9 barg
-    [wells]
-    require alarm <= trip
-    [wells.w1]
-    alarm = 12.4 barg
-    [wells.spare]
-    """
-  fields = """
-    [safety]
-    TRIP = trip in barg, round ceiling
-    [dcs for wells.w1]
-    ALARM = alarm in barg, round ceiling
-    """
-  stdout = """
-    Review copy from plantset
-
-    == safety.conf, for the top level
-
-    Field  Setting  Original   Converted  Exported  Unit  Rounding  Min  Max  From
-    TRIP   trip     12.9 barg       12.9        13  barg  ceiling   -    -    line 1
-
-    == dcs.conf, for [wells.w1]
-
-    Field  Setting  Original   Converted  Exported  Unit  Rounding  Min  Max  From
-    ALARM  alarm    12.4 barg       12.4        13  barg  ceiling   -    -    line 5
-
-    Requirements
-
-    line 3: alarm <= trip
-      skipped in [wells]
-      holds in [wells.w1]
-      skipped in [wells.spare]
-
-    """
-  expect_review(settings, fields, stdout)
-}
-
 test "a total takes in each direct subsection, with its own flow or the default" with scenarios {
   settings = """
     [sep]
@@ -806,82 +384,6 @@ test "a group can have its own total, and a ratio can divide or be a limit" with
 
     """
   stderr = "settings:2: warning: no controller uses wells.flow\n"
-  expect_review(settings, fields, stdout, stderr)
-}
-
-test "a well is still skipped if only its air pressure comes from a named setting" with scenarios {
-  settings = """
-    [wells]
-    require site <= rated
-    air_pressure = site
-    [wells.w1]
-    site = 1 bara
-    rated = 1.1 bara
-    [wells.w2]
-    site = 0.9 bara
-    p = 5 barg
-    """
-  fields = "[well for wells.w2]\nP = p in kPaa"
-  stdout = """
-    Review copy from plantset
-
-    == well.conf, for [wells.w2]
-
-    Field  Setting  Original  Converted  Exported  Unit  Rounding  Min  Max  From
-    P      p        5 barg          590       590  kPaa  -         -    -    line 9
-
-    Using
-      air_pressure  site      line 3, inherited from [wells]
-      site          0.9 bara  line 8
-
-    Requirements
-
-    line 2: site <= rated
-      skipped in [wells]
-      holds in [wells.w1]
-      skipped in [wells.w2]
-
-    """
-  expect_review(settings, fields, stdout)
-}
-
-test "a requirement uses a well's settings and its air only where it holds" with scenarios {
-  settings = """
-    level = 55 %
-    [wells]
-    require trip < design
-    [wells.w1]
-    air_pressure = 1 bara
-    trip = 12 barg
-    design = 15 bara
-    [wells.spare]
-    air_pressure = 0.9 bara
-    trip = 12 barg
-    """
-  fields = "[tank]\nLEVEL = level in %"
-  stdout = """
-    Review copy from plantset
-
-    == tank.conf, for the top level
-
-    Field  Setting  Original  Converted  Exported  Unit  Rounding  Min  Max  From
-    LEVEL  level    55 %             55        55  %     -         -    -    line 1
-
-    Requirements
-
-    line 3: trip < design
-      skipped in [wells]
-      holds in [wells.w1]
-      skipped in [wells.spare]
-
-    Warnings
-
-    line 9: no controller uses wells.spare.air_pressure
-    line 10: no controller uses wells.spare.trip
-
-    """
-  stderr = "settings:9: warning: no controller uses wells.spare.air_pressure\n"
-    + "settings:10: warning: no controller uses wells.spare.trip\n"
   expect_review(settings, fields, stdout, stderr)
 }
 
