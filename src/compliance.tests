@@ -1,12 +1,10 @@
+import ./parsed_inputs { parse_both }
 import ./plan
-import ./template
 
 // Lists where each requirement holds or is skipped, or else each problem. The text begins on line
 // 2, after a setting that gives the template something to export.
 fn outcome(settings_text: Str, fields: Str = "[plc]\nN = n") -> List<Text> {
-  (settings, unreadable) = plant.parse("n = 1\n{settings_text}")
-  (blocks, wrong) = template.parse(fields)
-  expect unreadable.is_empty() and wrong.is_empty()
+  (settings, blocks) = parse_both("n = 1\n{settings_text}", fields)
   made = plan.make(settings, blocks) catch blocked {
     return blocked.problems.map(
       problem => "{problem.line}: {problem.message.trim_prefix("the requirement ")}"
@@ -369,9 +367,7 @@ fn ModelPlant.comparison(self) -> Text {
 }
 
 fn ModelPlant.files(self, required: Str) -> List<Text> {
-  (settings, unreadable) = plant.parse("{required}\n{@settings_text()}")
-  (blocks, wrong) = template.parse(@template_text())
-  expect unreadable.is_empty() and wrong.is_empty()
+  (settings, blocks) = parse_both("{required}\n{@settings_text()}", @template_text())
   plan.make(settings, blocks).controllers.map(controller => controller.text())
 }
 
@@ -589,10 +585,9 @@ fn Links.text(self, trip_of_b: Int) -> Text {
 // The formulas only add, so a setting is worked out from the trip just if it changes with it.
 fn expect_skipped_unless_the_trip_shows(links: Links, sent: Link) {
   fields = "[plc for w.b]\nX = {sent.name}\n[other for w.a]\nX = third"
-  (blocks, _) = template.parse(fields)
   var files = List<Text>()
   for trip in [0, 1] {
-    (settings, _) = plant.parse(links.text(trip).replace("require", "#"))
+    (settings, blocks) = parse_both(links.text(trip).replace("require", "#"), fields)
     files.push(plan.make(settings, blocks).controllers[0].text())
   }
 

@@ -1,8 +1,8 @@
+import ./parsed_inputs { parse_both }
+
 // Gives the exported number, or else the message, for a field of a controller for [w].
 fn outcome(settings: Str, field: Str) -> Text {
-  (parsed, unreadable) = plant.parse("[w]\n{settings}")
-  (blocks, wrong) = template.parse("[plc]\nX = {field}")
-  expect unreadable.is_empty() and wrong.is_empty()
+  (parsed, blocks) = parse_both("[w]\n{settings}", "[plc]\nX = {field}")
   var values = Resolver(parsed)
   section = parsed.find_section("w") else panic("it's the first line")
   converted = convert(edit values, section, blocks[0].fields.values()[0]) catch failure {

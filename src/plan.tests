@@ -1,8 +1,8 @@
+import ./parsed_inputs { parse_both }
+
 // Lists each file and each warning, or else each problem.
 fn outcome(settings_text: Str, template_text: Str) -> List<Text> {
-  (settings, unreadable) = plant.parse(settings_text)
-  (blocks, wrong) = template.parse(template_text)
-  expect unreadable.is_empty() and wrong.is_empty()
+  (settings, blocks) = parse_both(settings_text, template_text)
   made = make(settings, blocks) catch blocked {
     return blocked.problems.map(
       problem => "{problem.source.name}:{problem.line}: {problem.message}"
@@ -126,9 +126,7 @@ fn exported(sections: [Lines; 5], target: Part, extra: (Part, Text)?) -> Text? {
     if extra is some((owner, line)) and owner == part { text.add("{line}\n") }
   }
 
-  (settings, unreadable) = plant.parse(text)
-  (blocks, wrong) = template.parse("[plc for {target.path}]\nP = p in kPag, round floor")
-  expect unreadable.is_empty() and wrong.is_empty()
+  (settings, blocks) = parse_both(text, "[plc for {target.path}]\nP = p in kPag, round floor")
   some(make(settings, blocks).controllers[0].text()) catch _ { none }
 }
 

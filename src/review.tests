@@ -2,7 +2,18 @@
 // say that a valid plant is accepted. So this goes from the inputs' text to the outputs', and
 // compares them with a model that shares no code with the program.
 import decimal
+import ./parsed_inputs { parse_both }
 import ./template
+
+fn review_of(settings_text: Str, template_text: Str) -> Text {
+  (settings, blocks) = parse_both(settings_text, template_text)
+  text(plan.make(settings, blocks))
+}
+
+// This doesn't use the program's reader or its gap, so that a slip in those can't hide here too.
+fn shown_cells(shown: Str) -> List<Str> {
+  shown.split_text("  ").map(cell => cell.trim()).filter(cell => not cell.is_empty())
+}
 
 table Mode       | round: Round {
   nearest        | :half_up
@@ -91,9 +102,7 @@ fn expect_as_modeled(models: [ModelField]) {
     model.write("p{index}", edit settings_text, edit template_text)
   }
 
-  (settings, unreadable) = plant.parse(settings_text)
-  (blocks, wrong) = template.parse(template_text)
-  expect unreadable.is_empty() and wrong.is_empty()
+  (settings, blocks) = parse_both(settings_text, template_text)
 
   invalid_count = models.count(model => not model.is_valid())
   made = plan.make(settings, blocks) catch blocked {
@@ -108,7 +117,7 @@ fn expect_as_modeled(models: [ModelField]) {
     number = decimal.text(model.count(), model.places)
     file.add("P{index}={number}\n")
     line = review.lines()[5 + index]
-    shown = line.split_text("  ").map(cell => cell.trim()).filter(cell => not cell.is_empty())
+    shown = shown_cells(line)
     expect shown[..3].join("|") == "P{index}|p{index}|{model.pascals_gauge} Pag"
     expect shown[3] == model.converted()
     expect shown[4..7].join("|") == "{number}|{model.unit.text}|{model.mode?.name else "-"}"
@@ -144,16 +153,9 @@ test "each rounding meets each form of limit, on a tie and at the very edge" {
 
 test "the review lists the air pressure, however a field comes to use it" {
   field = each("gauge in bara", "absolute in barg", "absolute in bara, max 9 barg")
-  (settings, _) = plant.parse("air_pressure = 1 bara\ngauge = 2 barg\nabsolute = 3 bara")
-  (blocks, _) = template.parse("[plc]\nP = {field}")
-  expect text(plan.make(settings, blocks)).contains("\nUsing\n  air_pressure  1 bara  line 1\n")
-}
-
-fn review_of(settings_text: Str, template_text: Str) -> Text {
-  (settings, unreadable) = plant.parse(settings_text)
-  (blocks, wrong) = template.parse(template_text)
-  expect unreadable.is_empty() and wrong.is_empty()
-  text(plan.make(settings, blocks))
+  settings = "air_pressure = 1 bara\ngauge = 2 barg\nabsolute = 3 bara"
+  expect review_of(settings, "[plc]\nP = {field}")
+    .contains("\nUsing\n  air_pressure  1 bara  line 1\n")
 }
 
 test "the review shows why 14 barg and 1 bar come to 15.1 barg" {
@@ -252,7 +254,7 @@ fn expect_cells_read_back(sizes: [List<CellSize>], aligned: [unicode.Align]) {
   lines = lay_out(rows, aligned).lines()
   expect lines.size == rows.size
   for at, line in lines {
-    shown = line.split_text("  ").map(cell => cell.trim()).filter(cell => not cell.is_empty())
+    shown = shown_cells(line)
     expect shown.join("|") == rows[at].join("|")
   }
 }
@@ -294,7 +296,7 @@ test "no input puts a control character in the review" {
 fn using_cells(settings_text: Str, template_text: Str) -> Text {
   review = review_of(settings_text, template_text)
   (_, some(using)) = review.cut_text("\nUsing\n") else panic("the controller has inputs")
-  using.split_text("  ").map(cell => cell.trim()).filter(cell => not cell.is_empty()).join("|")
+  shown_cells(using).join("|")
 }
 
 test "a starred name is listed under Using as its dotted names would be" {
