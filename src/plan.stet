@@ -9,6 +9,8 @@ import ./resolver { Fault, Resolver }
 import ./syntax { Mistake, Problem }
 import ./template { Block, Field }
 
+pub const file_extension = ".conf"
+
 pub data Row { field: read Field, converted: Conversion }
 
 pub data Controller { file_name: Text, section: SectionId, rows: List<Row> }
@@ -127,7 +129,7 @@ fn requests(settings: Plant, blocks: [Block], edit findings: Findings) -> List<R
       invariant every at in before.size..found.size { found[at].is_for(settings, block) }
       invariant every at in 0..added { found[before.size + at].section == named[at].1 }
 
-      file_name = "{name}.conf"
+      file_name = "{name}{file_extension}"
       if line_of_file.get(file_name.lower_ascii()) is some(first) {
         findings.add(block.line, "{file_name} clashes with a file from line {first}")
       }

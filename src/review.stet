@@ -10,14 +10,29 @@ import ./template { Field }
 
 pub const file_name = "review.txt"
 
+// The layout, which the writer here and the reader in review_reading.stet share. Changing it can
+// keep an export from replacing one that was made before the change.
 const title = "Review copy from plantset"
-
-const columns: List<Text> = [
-  "Field", "Setting", "Original", "Converted", "Exported", "Unit", "Rounding", "Min", "Max", "From",
-]
-
-const alignments: List<unicode.Align> = [:left, :left, :left, :right, :right]
+const heading_start = "== "  // A table's heading is as in `== pump.conf, for [pumps.p1]`.
+const heading_middle = ", for "
+const cell_gap = "  "
 const widest_cell = 100
+
+table Column | heading: Str | align: unicode.Align {
+  field      | "Field"      | :left
+  setting    | "Setting"    | :left
+  original   | "Original"   | :left
+  converted  | "Converted"  | :right
+  exported   | "Exported"   | :right
+  unit       | "Unit"       | :left
+  rounding   | "Rounding"   | :left
+  min        | "Min"        | :left
+  max        | "Max"        | :left
+  origin     | "From"       | :left
+}
+
+const columns: List<Text> = Column.all.map(column => "{column.heading}")
+const alignments: List<unicode.Align> = Column.all.map(column => column.align)
 
 pub fn text(made: Plan) -> Text {
   claim every controller in made.controllers { result.contains(table_text(made.plant, controller)) }
@@ -70,11 +85,11 @@ fn table_text(settings: Plant, controller: Controller) -> Text {
   claim result.starts_with("\n== {controller.file_name}, ")
   claim result.ends_with(lay_out(grid(settings, controller), alignments))
 
-  "\n== {controller.file_name}, for {settings.label(controller.section)}\n\n"
+  "\n{heading_start}{controller.file_name}{heading_middle}{settings.label(controller.section)}\n\n"
     + lay_out(grid(settings, controller), alignments)
 }
 
-fn is_wide(row: [Text]) -> Bool { row.any(cell => cell.size > widest_cell) }
+fn is_wide(row: [Str]) -> Bool { row.any(cell => cell.size > widest_cell) }
 
 // Lines up the rows, apart from any with a very long cell, to which all the rest would be padded.
 // Cells aren't escaped, since the parsers let no control character into them.
@@ -114,7 +129,7 @@ fn row_text(row: [Text], widths: [Int], aligned: [unicode.Align]) -> Text {
     (before, after) = if aligned.get(at) is some(:right) { (room, 0) } else { (0, room) }
     add_spaces(edit line, before)
     line.add(cell)
-    if at < row.size - 1 { add_spaces(edit line, after + 2) }
+    if at < row.size - 1 { add_spaces(edit line, after + cell_gap.size) }
   }
 
   line + "\n"

@@ -7,9 +7,21 @@ pub data Imitation { line: Int }
 type Table {
   file_name: Text,
   line: Int,
-  numbers_end: Int? = none,  // The column where the numbers end, once the headings have been read.
+  numbers_end: Int? = none,  // Where the numbers end on a line, which the columns' names show.
   numbers: Map<Text, Text> = Map(),
 }
+
+// What has been read so far.
+type Reading { has_title: Bool = false, tables: List<Table> = [] }
+
+// What a line looks like, whether or not an export wrote it.
+type Line =
+  | title
+  | heading(controller: Str)
+  | column_names(numbers_end: Int)
+  | row(field: Str, number: Str)
+  | broken_row  // It begins or ends like a row, but isn't a whole one.
+  | note        // Anything else, including the review's own lists.
 
 // Gives the name and the text of each controller's file that a review copy describes. Other text
 // describes none.
@@ -28,56 +40,84 @@ pub fn files_described(review: Str) -> Map<Text, Text> {
   files
 }
 
-// Only the next table ends one. If a note could, it would vouch for a file that was cut short.
 fn read_tables(lines: [Str]) -> List<Table> {
-  var tables = List<Table>(), has_title = false
-  for index, line in lines {
-    imitation = Imitation { line: index + 1 }
-    row = line.split_text("  ").map(cell => cell.trim()).filter(cell => not cell.is_empty())
-    if line == title {
-      if has_title { fail imitation }
-      has_title = true
-    } else if line.strip_prefix("== ")?.cut_text(".conf, for ") is some((name, some(_))) {
-      tables.push(Table { file_name: "{name}.conf", line: index + 1 })
-    } else if is_headings(row) {
-      edit current = tables.last() else fail imitation
-      if current.numbers_end is not none { fail imitation }
-      current.numbers_end = unicode.display_width(leading_text(line, row))
-    } else if edit tables.last() is some(current) and current.begins_like_row(line, row) {
-      is_whole = row.size >= columns.size and ends_like_row(row)
-      if not is_whole or current.numbers.has(row[0]) { fail imitation }
-      current.numbers[row[0]] = row[leading_count - 1]
-    } else if ends_like_row(row) {
-      fail imitation
-    }
+  var reading = Reading {}
+  for index, written in lines {
+    line = classify(written, reading.tables.last()?.numbers_end)
+    if not reading.can_go_on_with(line) { fail Imitation { line: index + 1 } }
+    reading.add(line, index + 1)
   }
 
-  tables
+  reading.tables
 }
 
-// A row's first cells go from its field to its exported number.
-const leading_count = 5
-
-fn is_headings(row: [Str]) -> Bool {
-  row.size >= leading_count
-    and row[..leading_count].join("  ") == columns[..leading_count].join("  ")
+// Whether an export, or a harmless note, could have put this line next.
+fn Reading.can_go_on_with(self, line: Line) -> Bool {
+  match line {
+    :title => not @has_title
+    :heading(_) | :note => true
+    :column_names(_) => @tables.last() is some(current) and current.numbers_end is none
+    :row(field, _) => @tables.last() is some(current) and not current.numbers.has(field)
+    :broken_row => false
+  }
 }
+
+fn Reading.add(edit self, line: Line, line_number: Int) {
+  match line {
+    :title => @has_title = true
+    :heading(name) =>
+      @tables.push(Table { file_name: name + plan.file_extension, line: line_number })
+    :column_names(end) => @current_table().numbers_end = end
+    :row(field, number) => @current_table().numbers[field] = number
+    :broken_row | :note => {}
+  }
+}
+
+// Only the next table ends one. If a note could, it would vouch for a file that was cut short.
+fn Reading.current_table(self) -> edit Table { @tables[@tables.size - 1] }
+
+const after_controller_name: Text = plan.file_extension + heading_middle
+
+// A row's leading cells go from its field to its exported number.
+const leading_count = Int(Column.exported) + 1
+
+fn classify(line: Str, numbers_end: Int?) -> Line {
+  if line == title { return :title }
+  if line.strip_prefix(heading_start)?.cut_text(after_controller_name) is some((name, some(_))) {
+    return :heading(name)
+  }
+
+  row = line.split_text(cell_gap).map(cell => cell.trim()).filter(cell => not cell.is_empty())
+  if row.size < leading_count { return :note }
+  if row[..leading_count].join(cell_gap) == columns[..leading_count].join(cell_gap) {
+    return :column_names(unicode.display_width(leading_text(line, row)))
+  }
+
+  // A row with a note inside it still begins or ends like one, so it isn't passed over as a note.
+  match (begins_like_row(line, row, numbers_end), ends_like_row(row)) {
+    (true, true) if row.size >= columns.size =>
+      :row(Column.field.cell(row), Column.exported.cell(row))
+    (false, false) => :note
+    else => :broken_row
+  }
+}
+
+fn Column.cell(self, row: [Str]) -> Str { row[Int(self)] }
 
 // Whether it has a field and a number, just where an export would have put them.
-fn Table.begins_like_row(self, line: Str, row: [Str]) -> Bool {
-  end = @numbers_end else return false
-  [field, _, _, _, number, ..] = row else return false
+fn begins_like_row(line: Str, row: [Str], numbers_end: Int?) -> Bool {
+  end = numbers_end else return false
   leading = leading_text(line, row)
   is_laid_out = unicode.display_width(leading) == end
-    or (row.any(cell => cell.size > widest_cell) and leading == row[..leading_count].join("  "))
+    or (is_wide(row) and leading == row[..leading_count].join(cell_gap))
   is_laid_out
-    and field.bytes.all(byte => byte.is_letter() or byte.is_digit() or byte == '_')
-    and number.bytes.all(byte => byte.is_digit() or byte is '-' | '.')
+    and Column.field.cell(row).bytes.all(byte => byte.is_letter() or byte.is_digit() or byte == '_')
+    and Column.exported.cell(row).bytes.all(byte => byte.is_digit() or byte is '-' | '.')
 }
 
-// A row with a note inside it still begins or ends like one, so it isn't passed over as a note.
+// Whether a cell after the leading ones gives a line's number, as a row's last does.
 fn ends_like_row(row: [Str]) -> Bool {
-  row.size > leading_count and row[leading_count..].any(cell => {
+  row[leading_count..].any(cell => {
     cell.split_text("line ")[1..].any(rest => rest.get(0) is some('0'..='9'))
   })
 }
