@@ -145,7 +145,8 @@ pub fn Plant.path(self, section: SectionId) -> Text {
     id = parent
   }
 
-  names.reversed().join(".")
+  names.reverse()
+  names.join(".")
 }
 
 // Names a section in a message or in the review.

@@ -89,7 +89,8 @@ fn table_text(settings: Plant, controller: Controller) -> Text {
     + lay_out(grid(settings, controller), alignments)
 }
 
-fn is_wide(row: [Str]) -> Bool { row.any(cell => cell.size > widest_cell) }
+// A row with such a cell isn't lined up with the rest.
+fn is_wide(cell: Str) -> Bool { cell.size > widest_cell }
 
 // Lines up the rows, apart from any with a very long cell, to which all the rest would be padded.
 // Cells aren't escaped, since the parsers let no control character into them.
@@ -100,7 +101,7 @@ fn lay_out(rows: [List<Text>], aligned: [unicode.Align]) -> Text {
   widths = column_widths(rows)
   var laid_out = ""
   for row in rows {
-    laid_out.add(row_text(row, if is_wide(row) { [] } else { widths }, aligned))
+    laid_out.add(row_text(row, if row.any(cell => is_wide(cell)) { [] } else { widths }, aligned))
   }
 
   laid_out
@@ -109,7 +110,7 @@ fn lay_out(rows: [List<Text>], aligned: [unicode.Align]) -> Text {
 fn column_widths(rows: [List<Text>]) -> List<Int> {
   var widths = List<Int>()
   for row in rows {
-    if is_wide(row) { continue }
+    if row.any(cell => is_wide(cell)) { continue }
     widths.grow_to(row.size, 0)
     for at, cell in row { widths[at] = max(widths[at], unicode.display_width(cell)) }
   }

@@ -109,7 +109,7 @@ fn begins_like_row(line: Str, row: [Str], numbers_end: Int?) -> Bool {
   end = numbers_end else return false
   leading = leading_text(line, row)
   is_laid_out = unicode.display_width(leading) == end
-    or (is_wide(row) and leading == row[..leading_count].join(cell_gap))
+    or (row.any(cell => is_wide(cell)) and leading == row[..leading_count].join(cell_gap))
   is_laid_out
     and Column.field.cell(row).bytes.all(byte => byte.is_letter() or byte.is_digit() or byte == '_')
     and Column.exported.cell(row).bytes.all(byte => byte.is_digit() or byte is '-' | '.')
