@@ -88,9 +88,10 @@ pub fn problems(settings: Plant, faults: [Fault]) -> List<Problem> {
   var found = List<Problem>()
   for (id, message), sections in spoiled {
     setting = settings.setting(id)
-    heirs = if sections.has(setting.section) { "" } else { name_heirs(settings, sections.keys()) }
+    is_local = sections.has(setting.section)
+    heirs = if is_local { "" } else { " in {settings.labels(sections.keys())}" }
     found.push(Problem {
-      source: :settings,
+      file: :settings,
       line: setting.line,
       message: "{setting.name}{heirs}: {message}",
     })
@@ -99,17 +100,10 @@ pub fn problems(settings: Plant, faults: [Fault]) -> List<Problem> {
   found
 }
 
-pub fn name_heirs(settings: Plant, sections: [SectionId]) -> Text {
-  in_file_order = sections.sorted_by(section => Int(section))
-  labels = in_file_order.first_items(3).map(section => settings.label(section))
-  more = if labels.size < sections.size { " and {sections.size - labels.size} more" } else { "" }
-  " in {labels.join(", ")}{more}"
-}
-
 // A misspelled override leaves the default in force, and shows only as a setting that's unused.
 pub fn unused(settings: Plant, used: Set<SettingId>) -> List<Problem> {
   settings.setting_ids().filter(id => not used.has(id)).map(id => Problem {
-    source: :settings,
+    file: :settings,
     line: settings.setting(id).line,
     message: "no controller uses {settings.full_name(id)}",
   })

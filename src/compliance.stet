@@ -2,7 +2,6 @@
 // rounding.
 part compliance_needs, compliance_rules
 
-import ./audit
 import ./choices { Combination, max_combinations }
 import ./dependencies { Reached }
 import ./exports { Exports, Input }
@@ -17,10 +16,10 @@ import ./unit { AirPressure }
 
 pub type Verdict =
   | holds
-  | skipped(Text)     // with the name that the section lacks
-  | unchecked(Text)   // with what it lacks, and why it can't be skipped
-  | broken(Text)      // with the comparison that fails, and its values
-  | unworkable(Text)  // with the mistake in working it out
+  | skipped(Text)      // with the name that the section lacks
+  | unskippable(Text)  // with what it lacks, and why it can't be skipped
+  | broken(Text)       // with the comparison that fails, and its values
+  | uncheckable(Text)  // with the mistake in working it out
 
 pub data Outcome { section: SectionId, verdict: Verdict }
 
@@ -93,7 +92,7 @@ fn judge(
     verdict = compare(edit values, exported, section, comparison) catch obstacle {
       match find_lack(values.plant, section, comparison, obstacle) {
         some(name) => return skip(values.plant, exported, section, required, name)
-        none => :unworkable(obstacle.message)
+        none => :uncheckable(obstacle.message)
       }
     }
 
@@ -112,9 +111,9 @@ fn skip(
   required: Requirement,
   lacking: Str,
 ) -> Verdict {
-  claim result is :unchecked(_)
+  claim result is :unskippable(_)
     or (result is :skipped(_) and every comparison in required.comparisons {
-      exports_no_plain_name(settings, exported, section, comparison)
+      exports_allow_skipping(settings, exported, section, comparison)
     })
 
   for comparison in required.comparisons {
@@ -123,7 +122,7 @@ fn skip(
           and settings.locate(section, name) is some(place)
           and exported.lineage.find_export(place) is some(sent) {
         how = if sent == place { "" } else { " and is worked out from `{name}`" }
-        return :unchecked(
+        return :unskippable(
           "`{settings.setting(sent.setting).name}` is exported from there{how}, "
             + "but there's no `{lacking}`"
         )
@@ -167,7 +166,7 @@ fn compare_rounded(exported: Exports, comparison: Comparison, inputs: Inputs) ->
   all_named = inputs.all_named()
   offered = exported.choices_for(all_named)
   places = offered.places()
-  count = offered.count_combinations(places) else return :unworkable(
+  count = offered.count_combinations(places) else return :uncheckable(
     "`{comparison.written}` has more than {max_combinations.with_commas()} combinations"
       + " of exported values"
   )
@@ -282,15 +281,15 @@ pub fn Checked.problems(self, settings: Plant) -> List<Problem> {
 
     match outcome.verdict {
       :holds | :skipped(_) => {}
-      :unchecked(why) =>
+      :unskippable(why) =>
         complaints.push("can't be skipped in {settings.label(outcome.section)}: {why}")
       :broken(how) => complaints.push("is broken in {settings.label(outcome.section)}: {how}")
-      :unworkable(why) => spoiled.get_or_insert(why, []).push(outcome.section)
+      :uncheckable(why) => spoiled.get_or_insert(why, []).push(outcome.section)
     }
   }
 
   for why, sections in spoiled {
-    complaints.push("can't be checked{audit.name_heirs(settings, sections)}: {why}")
+    complaints.push("can't be checked in {settings.labels(sections)}: {why}")
   }
 
   if @outcomes.all(outcome => outcome.verdict is :skipped(_)) {
@@ -300,7 +299,7 @@ pub fn Checked.problems(self, settings: Plant) -> List<Problem> {
   }
 
   complaints.map(complaint => Problem {
-    source: :settings,
+    file: :settings,
     line: @required.line,
     message: "the requirement {complaint}",
   })

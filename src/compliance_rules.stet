@@ -71,7 +71,7 @@ spec fn is_met(
 
 // Whether the section exports no setting that the comparison names without dots, and none that's
 // worked out from one.
-spec fn exports_no_plain_name(
+spec fn exports_allow_skipping(
   settings: Plant,
   exported: Exports,
   section: SectionId,
@@ -91,8 +91,8 @@ spec fn Outcome.is_sound(self, values: Resolver, exported: Exports, required: Re
   every comparison in required.comparisons {
     match @verdict {
       :holds => is_met(values, exported, @section, comparison)
-      :skipped(_) => exports_no_plain_name(values.plant, exported, @section, comparison)
-      :unchecked(_) | :broken(_) | :unworkable(_) => true
+      :skipped(_) => exports_allow_skipping(values.plant, exported, @section, comparison)
+      :unskippable(_) | :broken(_) | :uncheckable(_) => true
     }
   }
 }

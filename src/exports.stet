@@ -1,4 +1,6 @@
 // The values that the controllers get for each setting, after rounding, and where each one counts.
+// This is all that a requirement needs to know of an export, so it also has the lineage, which
+// tells what the exported settings are worked out from, and so whether a section may be skipped.
 import ./choices { Choices, Combination }
 import ./lineage { Lineage }
 import ./plan { Controller, Row }
@@ -9,27 +11,27 @@ import ./quantity { Quantity }
 pub data Input { place: Place, exact: Quantity }
 
 // A setting that's exported, with the exact value that it has in that section.
-data Source { section: SectionId, name: Text, exact: Quantity }
+data ExportedSetting { section: SectionId, name: Text, exact: Quantity }
 
 pub type Exports {
   settings: read Plant,
   pub readonly lineage: Lineage,
-  // For each source, its different values, each with the fields that export it.
-  by_source: Map<Source, Map<Quantity, List<Text>>> = Map(),
+  // For each setting, its different values, each with the fields that export it.
+  by_setting: Map<ExportedSetting, Map<Quantity, List<Text>>> = Map(),
 }
 
-spec fn Exports.sends(self, source: Source, value: Quantity) -> Bool {
-  @by_source.get(source) is some(values) and values.has(value)
+spec fn Exports.sends(self, setting: ExportedSetting, value: Quantity) -> Bool {
+  @by_setting.get(setting) is some(values) and values.has(value)
 }
 
-spec fn Source.is_of(self, settings: Plant, row: Row) -> Bool {
+spec fn ExportedSetting.is_of(self, settings: Plant, row: Row) -> Bool {
   @section == row.converted.place.section
     and settings.setting_at(row.converted.place.setting)?.name == @name
     and @exact == row.converted.value
 }
 
-// Whether the input has the source's name and exact value, in its section or any inside that one.
-spec fn Source.reaches(self, settings: Plant, input: Input) -> Bool {
+// Whether the input has this name and exact value, in this section or any inside it.
+spec fn ExportedSetting.reaches(self, settings: Plant, input: Input) -> Bool {
   settings.is_within(input.place.section, @section)
     and settings.setting_at(input.place.setting)?.name == @name
     and @exact == input.exact
@@ -44,17 +46,17 @@ pub spec fn Exports.is_from(self, settings: Plant, controllers: [Controller]) ->
     and (every controller in controllers {
       every row in controller.rows { @includes(row) }
     })
-    and every source: Source {
+    and every setting: ExportedSetting {
       every value: Quantity {
-        if @sends(source, value) { is_sent(settings, controllers, source, value) }
+        if @sends(setting, value) { is_sent(settings, controllers, setting, value) }
       }
     }
 }
 
 spec fn Exports.includes(self, row: Row) -> Bool {
-  @lineage.has(row.converted.place) and any source: Source {
+  @lineage.has(row.converted.place) and any setting: ExportedSetting {
     any value: Quantity {
-      @sends(source, value) and source.is_of(@settings, row) and row.converted.stands_for(value)
+      @sends(setting, value) and setting.is_of(@settings, row) and row.converted.stands_for(value)
     }
   }
 }
@@ -62,18 +64,18 @@ spec fn Exports.includes(self, row: Row) -> Bool {
 spec fn is_sent(
   settings: Plant,
   controllers: [Controller],
-  source: Source,
+  setting: ExportedSetting,
   value: Quantity,
 ) -> Bool {
   any controller in controllers {
     any row in controller.rows {
-      source.is_of(settings, row) and row.converted.stands_for(value)
+      setting.is_of(settings, row) and row.converted.stands_for(value)
     }
   }
 }
 
 spec fn Exports.counts(self, input: Input, value: Quantity) -> Bool {
-  any source: Source { source.reaches(@settings, input) and @sends(source, value) }
+  any setting: ExportedSetting { setting.reaches(@settings, input) and @sends(setting, value) }
 }
 
 // Whether it has one of the values that count for the input, or none if no value does.
@@ -96,9 +98,9 @@ pub fn Exports.new(settings: Plant, controllers: [Controller]) -> Exports {
       every row in controllers[at].rows { found.includes(row) }
     }
 
-    invariant every source: Source {
+    invariant every setting: ExportedSetting {
       every value: Quantity {
-        if found.sends(source, value) { is_sent(settings, controllers, source, value) }
+        if found.sends(setting, value) { is_sent(settings, controllers, setting, value) }
       }
     }
 
@@ -110,44 +112,49 @@ pub fn Exports.new(settings: Plant, controllers: [Controller]) -> Exports {
 
       invariant every at in 0..added { found.includes(controller.rows[at]) }
 
-      source = found.source_at(row.converted.place, row.converted.value)
-      found.add(source, row.converted.rounded_value(), "{row.field.name} in {controller.file_name}")
+      setting = found.setting_at(row.converted.place, row.converted.value)
+      found.add(
+        setting,
+        row.converted.rounded_value(),
+        "{row.field.name} in {controller.file_name}",
+      )
     }
   }
 
   found
 }
 
-fn Exports.source_at(self, place: Place, exact: Quantity) -> Source {
-  Source { section: place.section, name: @settings.setting(place.setting).name, exact }
+fn Exports.setting_at(self, place: Place, exact: Quantity) -> ExportedSetting {
+  ExportedSetting { section: place.section, name: @settings.setting(place.setting).name, exact }
 }
 
-fn Exports.add(edit self, source: Source, value: Quantity, take field: Text) {
-  claim @sends(source, value)
-  claim every other: Source {
+fn Exports.add(edit self, setting: ExportedSetting, value: Quantity, take field: Text) {
+  claim @sends(setting, value)
+  claim every other: ExportedSetting {
     every sent: Quantity {
-      @sends(other, sent) == ((old self).sends(other, sent) or (other == source and sent == value))
+      @sends(other, sent) == ((old self).sends(other, sent) or (other == setting and sent == value))
     }
   }
 
-  @by_source.get_or_insert(source, Map()).get_or_insert(value, []).push(field)
+  @by_setting.get_or_insert(setting, Map()).get_or_insert(value, []).push(field)
 }
 
-// Lists the sources whose numbers count for an input, nearest first.
-fn Exports.sources_for(self, input: Input) -> List<Source> {
-  claim every source: Source {
-    result.has(source) == (@by_source.has(source) and source.reaches(@settings, input))
+// Lists the exported settings whose numbers count for an input, nearest first.
+fn Exports.settings_counting_for(self, input: Input) -> List<ExportedSetting> {
+  claim every setting: ExportedSetting {
+    result.has(setting) == (@by_setting.has(setting) and setting.reaches(@settings, input))
   }
 
-  own = @source_at(input.place, input.exact)
-  sources = @settings.sections_around(own.section).map(section => Source { ..own, section })
-  sources.filter(source => @by_source.has(source))
+  own = @setting_at(input.place, input.exact)
+  candidates =
+    @settings.sections_around(own.section).map(section => ExportedSetting { ..own, section })
+  candidates.filter(setting => @by_setting.has(setting))
 }
 
 fn Exports.values_for(self, input: Input) -> List<Quantity> {
   claim every value: Quantity { result.has(value) == @counts(input, value) }
 
-  @sources_for(input).flat_map(source => @by_source[source].keys())
+  @settings_counting_for(input).flat_map(setting => @by_setting[setting].keys())
 }
 
 pub fn Exports.choices_for(self, inputs: [Input]) -> Choices {
@@ -187,8 +194,8 @@ pub fn Exports.choices_for(self, inputs: [Input]) -> Choices {
 pub fn Exports.name_fields(self, inputs: [Input], chosen: Combination) -> Text {
   var named = Set<Text>()
   for input in inputs {
-    for source in @sources_for(input) {
-      if @by_source[source].get(chosen[input.place]) is some(fields) { named.extend(fields) }
+    for setting in @settings_counting_for(input) {
+      if @by_setting[setting].get(chosen[input.place]) is some(fields) { named.extend(fields) }
     }
   }
 

@@ -1,4 +1,4 @@
-// Which settings are exported, and which others they're worked out from.
+// Which settings are exported, and which others they're worked out from, which are their ancestors.
 import ./dependencies { Reached }
 import ./plant { Place, Plant }
 
@@ -31,58 +31,62 @@ pub fn Lineage.new(settings: Plant, exported: [Place]) -> Lineage {
 // Whether the setting is exported from that very section.
 pub fn Lineage.has(self, place: Place) -> Bool { @exported.has(place) }
 
-// Whether a setting that's exported from the source's section is the source, or comes from it.
-pub spec fn Lineage.exposes(self, source: Place) -> Bool {
+// Whether the ancestor's own section exports it, or a setting that comes from it.
+pub spec fn Lineage.exposes(self, ancestor: Place) -> Bool {
   opaque
 
   any sent: Place {
     any steps: Int {
-      @has(sent) and sent.section == source.section and @settings.comes_from(sent, source, steps)
+      @has(sent)
+        and sent.section == ancestor.section
+        and @settings.comes_from(sent, ancestor, steps)
     }
   }
 }
 
-// Finds such a setting. This searches from the source, since many wells can export something from
+// Finds such a setting. This searches from the ancestor, since many wells can export something from
 // one large total, and a search from each of those would go through the whole plant.
-pub fn Lineage.find_export(self, source: Place) -> Place? {
-  claim if result is none { not @exposes(source) }
+pub fn Lineage.find_export(self, ancestor: Place) -> Place? {
+  claim if result is none { not @exposes(ancestor) }
 
-  if not @users.has(source) {
+  if not @users.has(ancestor) {
     prove every sent: Place {
       every steps: Int {
-        if @has(sent) { not @settings.comes_from(sent, source, steps) }
+        if @has(sent) { not @settings.comes_from(sent, ancestor, steps) }
       }
     } by {
-      users_lead_back(self, Set(), sent, source, steps)
+      users_lead_back(self, Set(), sent, ancestor, steps)
     }
 
     return none
   }
 
-  var found = Set.of([source]), next = 0
+  var found = Set.of([ancestor]), next = 0
   while next < found.size {
-    invariant found.has(source)
-    invariant every at in 0..next { @is_passed(found, source, found.key_at(at)) }
+    invariant found.has(ancestor)
+    invariant every at in 0..next { @is_searched(found, ancestor, found.key_at(at)) }
 
     place = found.key_at(next)
-    if place.section == source.section and @has(place) { return place }
+    if place.section == ancestor.section and @has(place) { return place }
     found.extend(@users[place])
     next += 1
   }
 
   prove every sent: Place {
     every steps: Int {
-      if @has(sent) and @settings.comes_from(sent, source, steps) { found.has(sent) }
+      if @has(sent) and @settings.comes_from(sent, ancestor, steps) { found.has(sent) }
     }
   } by {
-    users_lead_back(self, found, sent, source, steps)
+    users_lead_back(self, found, sent, ancestor, steps)
   }
 
   none
 }
 
-spec fn Lineage.is_passed(self, found: Set<Place>, source: Place, place: Place) -> Bool {
-  not (place.section == source.section and @has(place)) and @has_users_in(found, place)
+// Whether the search is done with a place: it isn't the export that's sought, and all that name it
+// have been found.
+spec fn Lineage.is_searched(self, found: Set<Place>, ancestor: Place, place: Place) -> Bool {
+  not (place.section == ancestor.section and @has(place)) and @has_users_in(found, place)
 }
 
 spec fn Lineage.has_users_in(self, found: Set<Place>, place: Place) -> Bool {
@@ -94,13 +98,13 @@ proof fn users_lead_back(
   lineage: Lineage,
   found: Set<Place>,
   sent: Place,
-  source: Place,
+  ancestor: Place,
   steps: Int,
 ) {
   require every place in found { lineage.has_users_in(found, place) }
   decreases max(steps, 0)
-  claim if lineage.has(sent) and lineage.settings.comes_from(sent, source, steps) {
-    lineage.users.has(source) and (found.has(sent) or not found.has(source))
+  claim if lineage.has(sent) and lineage.settings.comes_from(sent, ancestor, steps) {
+    lineage.users.has(ancestor) and (found.has(sent) or not found.has(ancestor))
   }
 
   if steps > 0 {

@@ -57,7 +57,7 @@ fn read_input(file: cli.File) -> Text {
 
 fn print_problems(inputs: Inputs, severity: Str, problems: [Problem]) {
   for problem in problems {
-    file = if problem.source is :settings { inputs.settings } else { inputs.template }
+    file = if problem.file is :settings { inputs.settings } else { inputs.template }
     message = printf.replace_control_chars(problem.message)  // It may quote the file.
     io.print_error("{file.path()}:{problem.line}: {severity}: {message}")
   }

@@ -39,7 +39,7 @@ type Filled {
 type Findings { problems: List<Problem> = [], faults: List<Fault> = [] }
 
 fn Findings.add(edit self, line: Int, take message: Text) {
-  @problems.push(Problem { source: :template, line, message })
+  @problems.push(Problem { file: :template, line, message })
 }
 
 pub fn make(settings: Plant, blocks: [Block]) -> Plan {

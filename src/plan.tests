@@ -4,9 +4,7 @@ import ./parsed_inputs { parse_both }
 fn outcome(settings_text: Str, template_text: Str) -> List<Text> {
   (settings, blocks) = parse_both(settings_text, template_text)
   made = make(settings, blocks) catch blocked {
-    return blocked.problems.map(
-      problem => "{problem.source.name}:{problem.line}: {problem.message}"
-    )
+    return blocked.problems.map(problem => "{problem.file.name}:{problem.line}: {problem.message}")
   }
 
   made.controllers.map(controller => "{controller.file_name}: {controller.text()}")

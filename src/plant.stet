@@ -154,6 +154,14 @@ pub fn Plant.label(self, section: SectionId) -> Text {
   if section == top { "the top level" } else { "[{@path(section)}]" }
 }
 
+// Names the first few of these sections, and counts the rest.
+pub fn Plant.labels(self, sections: [SectionId]) -> Text {
+  in_file_order = sections.sorted_by(section => Int(section))
+  shown = in_file_order.first_items(3).map(section => @label(section))
+  more = if shown.size < sections.size { " and {sections.size - shown.size} more" } else { "" }
+  "{shown.join(", ")}{more}"
+}
+
 pub fn Plant.full_name(self, id: SettingId) -> Text {
   setting = @setting(id)
   if setting.section == top { setting.name } else { "{@path(setting.section)}.{setting.name}" }

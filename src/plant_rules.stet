@@ -160,13 +160,14 @@ pub spec fn Plant.stands_for(self, place: Place, reference: Reference, input: Pl
   }
 }
 
-// Whether a place is the source, or is worked out from it through at most that many formulas.
-pub spec fn Plant.comes_from(self, place: Place, source: Place, steps: Int) -> Bool {
+// Whether a place is the ancestor, or is worked out from it through at most that many formulas.
+pub spec fn Plant.comes_from(self, place: Place, ancestor: Place, steps: Int) -> Bool {
   decreases max(steps, 0)
 
-  place == source
-    or (steps > 0
-      and any user: Place { @reads(user, source) and @comes_from(place, user, steps - 1) })
+  place == ancestor
+    or (steps > 0 and any user: Place {
+      @reads(user, ancestor) and @comes_from(place, user, steps - 1)
+    })
 }
 
 proof fn children_reach_all(plant: Plant, found: [SectionId], inner: SectionId, outer: SectionId) {

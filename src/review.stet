@@ -64,7 +64,7 @@ fn requirements_text(made: Plan) -> Text {
       word = match outcome.verdict {
         :holds => "holds"
         :skipped(_) => "skipped"
-        :unchecked(_) | :broken(_) | :unworkable(_) => panic("that blocks the plan")
+        :unskippable(_) | :broken(_) | :uncheckable(_) => panic("that blocks the plan")
       }
 
       listed.add("  {word} in {made.plant.label(outcome.section)}\n")

@@ -9,29 +9,29 @@ import ./quantity { Refusal }
 // What's wrong with one line.
 pub data Mistake { message: Text }
 
-pub type Source = settings | template
+pub type InputFile = settings | template
 
 // A mistake, and where it is.
-pub data Problem { source: Source, line: Int, message: Text }
+pub data Problem { file: InputFile, line: Int, message: Text }
 
 // Passes on each line that has more than a comment, with its number, and collects their mistakes.
 pub fn read_lines(
   text: Str,
-  source: Source,
+  file: InputFile,
   read_line: fn(edit Scanner, Int) fails Mistake,
 ) -> List<Problem> {
   var problems = List<Problem>()
   for index, line in text.trim_prefix("\u{feff}").lines() {
     if looks_like_two_lines(line) {
       message = "this line has a line break that isn't LF or CR LF"
-      problems.push(Problem { source, line: index + 1, message })
+      problems.push(Problem { file, line: index + 1, message })
     }
 
     (code, _) = line.cut('#')
     if code.is_blank() { continue }
     var input = scan.new(code)
     read_line(edit input, index + 1) catch found {
-      problems.push(Problem { source, line: index + 1, message: found.message })
+      problems.push(Problem { file, line: index + 1, message: found.message })
     }
   }
 

@@ -49,11 +49,11 @@ pub fn parse(text: Str) -> (List<Block>, List<Problem>) {
 // An empty file is more likely cut short than meant, and exporting it would wipe the last export.
 fn find_gaps(blocks: [Block]) -> List<Problem> {
   if blocks.is_empty() {
-    return [Problem { source: :template, line: 1, message: "there are no controllers" }]
+    return [Problem { file: :template, line: 1, message: "there are no controllers" }]
   }
 
   blocks.filter(block => block.fields.is_empty()).map(block => Problem {
-    source: :template,
+    file: :template,
     line: block.line,
     message: "{block.name} has no fields",
   })
