@@ -1,3 +1,5 @@
+import ./plant
+
 // Works out a formula that has no references, and gives its value in SI units and its kind.
 fn outcome(text: Str, air: AirPressure? = none) -> Text {
   var input = scan.new(text)
@@ -187,10 +189,11 @@ test "each two operators group as they should, on either side" {
   }
 }
 
+// Commas are checked once for a whole line of the settings.
+fn problems_as_setting(text: Str) -> List<syntax.Problem> { plant.parse("x = {text}").1 }
+
 fn is_refused_for_a_comma(text: Str) -> Bool {
-  var input = scan.new(text)
-  _ = read_formula(edit input) catch mistake { return mistake.message.contains("comma") }
-  false
+  problems_as_setting(text) is [only] and only.message.contains("comma")
 }
 
 test "no number can be written with a comma, anywhere in a formula" (left: Tree, right: Tree) {
@@ -216,9 +219,7 @@ test "a comma is refused just if it has a digit directly on each side" {
   for text in [
     "min(1, 2)", "min(1 ,2)", "min(a,b)", "min(p1,p2)", "min(a,2)", "min(1,-2)", "min(1 m,2 m)",
   ] {
-    var input = scan.new(text)
-    _ = read_formula(edit input)
-    expect input.is_at_end()
+    expect problems_as_setting(text).is_empty()
   }
 }
 

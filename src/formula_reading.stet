@@ -2,33 +2,12 @@
 part of formula
 
 pub fn read_formula(edit input: Scanner) -> Formula {
-  if has_comma_between_digits(input.rest) {
-    fail Mistake {
-      message: "a comma between two digits is unclear; write a decimal point, "
-        + "leave out a thousands separator, or put a space after a comma between values",
-    }
-  }
-
-  read_later_formula(edit input)
-}
-
-// Reads another formula on a line whose commas `read_formula` has already checked.
-pub fn read_later_formula(edit input: Scanner) -> Formula {
   var formula = Formula {}
   formula.read_sum(edit input) catch TooDeep(_) {
     fail Mistake { message: "the formula is nested too deeply" }
   }
 
   formula
-}
-
-// In sum, min or max, a number such as 92,5 or 1,500 would otherwise be read as two values.
-fn has_comma_between_digits(text: [u8]) -> Bool {
-  for at in 1..text.size - 1 {
-    if text[at] == ',' and text[at - 1].is_digit() and text[at + 1].is_digit() { return true }
-  }
-
-  false
 }
 
 fn Formula.read_sum(edit self, edit input: Scanner) {

@@ -59,7 +59,7 @@ pub fn read_comparisons(edit input: Scanner) -> List<Comparison> {
   loop {
     relation = read_relation(edit input)
     next_start = input.offset()
-    right = formula.read_later_formula(edit input)
+    right = formula.read_formula(edit input)
     written = syntax.written_since(input, start)
     comparisons.push(Comparison { left, relation, right, written })
     if input.skip_to_token() is none { return comparisons }

@@ -1,3 +1,5 @@
+import ./plant
+
 fn comparisons_in(text: Str) -> List<Comparison> {
   var input = scan.new(text)
   read_comparisons(edit input)
@@ -61,7 +63,8 @@ test "a requirement needs a relation between each two formulas" {
 
 test "a comma between digits is refused in any of the formulas" {
   text = each("min(1,5) < 2 < 3", "0 < min(1,5) < 3", "0 < 1 < min(2,5)")
-  expect refusal(text).starts_with("a comma between two digits")
+  (_, problems) = plant.parse("require {text}")
+  expect problems is [only] and only.message.starts_with("a comma between two digits")
 }
 
 test "sides that differ are never shown alike" {
