@@ -51,13 +51,6 @@ pub proof fn same_answers(a: Ratio, b: Ratio, like_a: Ratio, like_b: Ratio) {
   claim a.is_below(b) == like_a.is_below(like_b)
 }
 
-pub proof fn same_opposites(a: Ratio, like_a: Ratio) {
-  require a.is_same(like_a)
-  claim a.negated().is_same(like_a.negated())
-  claim (a.top == 0) == (like_a.top == 0)
-  claim if a.top != 0 { a.inverse().is_same(like_a.inverse()) }
-}
-
 pub proof fn same_powers(a: Ratio, like_a: Ratio, exponent: Int) {
   require a.is_same(like_a)
   decreases max(exponent, -exponent)
