@@ -3,7 +3,7 @@
 part compliance_needs, compliance_rules
 
 import ./choices { Combination, max_combinations }
-import ./dependencies { Reached }
+import ./dependencies
 import ./exports { Exports, Input }
 import ./formula { Values }
 import ./plan { Controller }

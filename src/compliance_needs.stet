@@ -14,7 +14,7 @@ fn find_lack(
 ) -> Text? {
   needed = all_needs(settings, section, comparison) catch lack { return lack.name }
   has_gauge_number = comparison.needs_air()
-    or needed.any((place, _) => settings.setting(place.setting).formula.needs_air())
+    or needed.any(place => settings.setting(place.setting).formula.needs_air())
 
   // Gauge pressures can be compared with one another, so having no air pressure isn't always a
   // lack.
@@ -23,7 +23,7 @@ fn find_lack(
 }
 
 // The settings of this section that a comparison needs, in any number of steps.
-fn all_needs(settings: Plant, section: SectionId, comparison: Comparison) -> Reached {
+fn all_needs(settings: Plant, section: SectionId, comparison: Comparison) -> List<Place> {
   direct = direct_needs(
     settings,
     section,
@@ -86,5 +86,5 @@ pub fn used_settings(settings: Plant, all_checked: [Checked]) -> Set<SettingId> 
   }
 
   used = dependencies.walk(starts.keys(), place => dependencies.named_and_air(settings, place))
-  Set.of(used.map((place, _) => place.setting))
+  Set.of(used.map(place => place.setting))
 }

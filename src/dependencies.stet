@@ -45,17 +45,27 @@ pub fn named_and_air(settings: Plant, place: Place) -> List<Place> {
   inputs
 }
 
-// The settings that a walk reached, nearest first, each with those that it's an input of.
+// Lists the starts, and then all that they're worked out from, nearest first. `follow` says which
+// of a setting's inputs count, and is asked once for each setting.
+pub fn walk<E>(starts: [Place], follow: fn(Place) -> List<Place> fails E) -> List<Place> {
+  reach(starts, follow, lists_users: false).keys()
+}
+
+// The settings that a walk reached, each with its users, which are those that it's an input of.
 pub type Reached = Map<Place, List<Place>>
 
-// Goes from the starts to all that they're worked out from. `follow` says which of a setting's
-// inputs count, and is asked once for each setting.
-pub fn walk<E>(starts: [Place], follow: fn(Place) -> List<Place> fails E) -> Reached {
+// The walk itself. Listing the users is a choice, since if every well names a total over all the
+// wells, those lists grow with the square of the plant.
+pub fn reach<E>(
+  starts: [Place],
+  follow: fn(Place) -> List<Place> fails E,
+  lists_users: Bool,
+) -> Reached {
   claim if succeeds {
     every place in starts { result.has(place) }
   }
 
-  claim if succeeds {
+  claim if succeeds and lists_users {
     every place, _ in result {
       if follow(place) returns inputs { lists_as_user(result, place, inputs) }
     }
@@ -67,11 +77,17 @@ pub fn walk<E>(starts: [Place], follow: fn(Place) -> List<Place> fails E) -> Rea
     invariant every place in starts { reached.has(place) }
     invariant every at in 0..next {
       done = reached.key_at(at)
-      if follow(done) returns inputs { lists_as_user(reached, done, inputs) }
+      if lists_users and follow(done) returns inputs { lists_as_user(reached, done, inputs) }
     }
 
     user = reached.key_at(next)
-    add_user(edit reached, user, follow(user))
+    found = follow(user)
+    if lists_users {
+      add_user(edit reached, user, found)
+    } else {
+      for input in found { _ = reached.get_or_insert(input, []) }
+    }
+
     next += 1
   }
 

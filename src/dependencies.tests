@@ -5,7 +5,7 @@ fn reached_from_low(follow: fn(Plant, Place) -> List<Place>) -> List<Text> {
   (settings, _) = plant.parse(plant_text)
   low = settings.locate(plant.top, "low") else panic("it's the last line")
   reached = walk([low, low], place => follow(settings, place))
-  reached.map((place, _) => settings.full_name(place.setting))
+  reached.map(place => settings.full_name(place.setting))
 }
 
 test "a walk reaches each setting once, nearest first, and the air only if it's told to" {

@@ -24,7 +24,8 @@ pub fn Lineage.new(settings: Plant, exported: [Place]) -> Lineage {
   claim every place: Place { result.has(place) == exported.has(place) }
 
   // Only names count, and not the air pressure behind a gauge number.
-  users = dependencies.walk(exported, place => dependencies.named(settings, place))
+  users =
+    dependencies.reach(exported, place => dependencies.named(settings, place), lists_users: true)
   Lineage { settings, exported: Set.of(exported), users }
 }
 

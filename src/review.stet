@@ -230,7 +230,7 @@ fn inputs(settings: Plant, controller: Controller) -> List<Place> {
     if dependencies.air(settings, place) is some(air) { [air] } else { [] }
   })
 
-  reached.keys()[exported.size..]  // The exported settings come first, and have their own rows.
+  reached[exported.size..]  // The exported settings come first, and have their own rows.
 }
 
 fn section_and_name(settings: Plant, place: Place) -> (SectionId, Text) {
