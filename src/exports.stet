@@ -112,7 +112,7 @@ pub fn Exports.new(settings: Plant, controllers: [Controller]) -> Exports {
 
       invariant every at in 0..added { found.includes(controller.rows[at]) }
 
-      setting = found.setting_at(row.converted.place, row.converted.value)
+      setting = found.as_exported(row.converted.place, row.converted.value)
       found.add(
         setting,
         row.converted.rounded_value(),
@@ -124,7 +124,7 @@ pub fn Exports.new(settings: Plant, controllers: [Controller]) -> Exports {
   found
 }
 
-fn Exports.setting_at(self, place: Place, exact: Quantity) -> ExportedSetting {
+fn Exports.as_exported(self, place: Place, exact: Quantity) -> ExportedSetting {
   ExportedSetting { section: place.section, name: @settings.setting(place.setting).name, exact }
 }
 
@@ -145,7 +145,7 @@ fn Exports.settings_counting_for(self, input: Input) -> List<ExportedSetting> {
     result.has(setting) == (@by_setting.has(setting) and setting.reaches(@settings, input))
   }
 
-  own = @setting_at(input.place, input.exact)
+  own = @as_exported(input.place, input.exact)
   candidates =
     @settings.sections_around(own.section).map(section => ExportedSetting { ..own, section })
   candidates.filter(setting => @by_setting.has(setting))
