@@ -85,7 +85,9 @@ pub fn reach<E>(
     if lists_users {
       add_user(edit reached, user, found)
     } else {
-      for input in found { _ = reached.get_or_insert(input, []) }
+      for input in found {
+        if not reached.has(input) { reached[input] = [] }
+      }
     }
 
     next += 1
