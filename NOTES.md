@@ -17,9 +17,9 @@
    It shows every cell of every row, in order, however long.
 7. An export is never half old and half new, and never destroys a file that it didn't write, whatever
    notes I add, within the limits that README.md gives for replacing an export.
-8. A number that can be read two ways is refused, and never exported as some other number. That's one
-   written with a comma, as in `92,5`, or a bare number divided directly by a number whose unit has
-   no dimension, as in `1/2 %`.
+8. A number written with a comma, as in `92,5`, is never exported as some other number. Nor is a bare
+   number that's divided directly by a number whose unit has no dimension, as in `1/2 %`. Both are
+   refused.
 9. No export breaks a requirement in a section that isn't skipped, either in my exact values or in
    the exported numbers that count for the settings that it names. A number counts in the section
    that it's exported from, and in those inside that share its exact value. A section isn't skipped
@@ -35,8 +35,8 @@
 - A name has ASCII letters, digits and underscores, doesn't start with a digit, and is
   case-sensitive. Two controller files can't differ only in case. Both inputs are UTF-8.
 - A setting can be named `sum`, `min`, `max` or `require`.
-- A line ends with LF or CR LF, and `#` begins a comment. Any other line break inside a line, such
-  as a lone CR or a form feed, is an error, since it could hide an override.
+- A line ends with LF or CR LF. Any other line break inside a line, such as a lone CR or a form
+  feed, is an error, since it could hide an override.
 - The order of lines and sections doesn't matter, but a section, a setting or a field can't be given
   twice.
 - Lines that can't be parsed are reported first, and the other checks wait until there are none.
@@ -68,8 +68,8 @@
   A gauge number counts from the exact air pressure, even if `air_pressure` is exported.
 - In `[wells.w1]`, `trip` and `wells.trip` are two settings, even if they share their numbers. So if
   two different numbers count for both, each setting takes each of them.
-- A shared number counts in a section even if one in between has another value. A gauge pressure
-  with no air pressure never has the same value as one with it, so they share no number.
+- A gauge pressure with no air pressure never has the same value as one with it, so they share no
+  number.
 - A message names every field that gives a failing value, from the nearest section outward.
 - A controller with a field that fails exports nothing, so its other numbers are only tried against
   the requirements once that field is mended.

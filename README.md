@@ -1,42 +1,59 @@
 # plantset
 
-Checks a geothermal station's settings, whose numbers carry units, and exports the plain numbers
-that each controller expects. It resolves defaults and formulas, checks dimensions, converts
-exactly, rounds as declared, and tests limits and requirements.
+plantset is a command for the engineers at a geothermal station. You keep the settings for wells,
+separators and pumps in one file, in whatever units you like, with shared defaults and formulas. A
+second file, the template, says which unit, rounding and limits each controller needs. plantset
+checks both, converts each value exactly, and writes the plain numbers that each controller expects.
+It also writes a review copy, which shows what you wrote beside each number. Any error blocks the
+whole export.
 
-Build it with `stet release -o out/plantset`. Then:
+## Try it
 
-    out/plantset check example/station.settings example/station.template
-    mkdir -p tmp
-    out/plantset export example/station.settings example/station.template --out tmp/export
+From the top of a fresh checkout, build the program and export the example station:
 
-`check` prints the review copy, which has each original beside its converted value, as in
-[example/review.txt](example/review.txt). `export` writes a folder with that review and a file of
-`FIELD=number` lines for each controller. Any error blocks the whole export. A setting that no
-controller uses, and no requirement needs where it holds, gets a warning, since it may be a
-misspelled override. A warning blocks nothing. And an override under a misspelled header, such as
-`[well.w1]`, gets none if a requirement at the top level uses it there.
+    stet build
+    tmp/main export example/station.settings example/station.template --out tmp/export
 
-An export replaces the one before it. A controller's file that differs from the review, as one that
-was edited by hand does, stops the export until you remove it. Notes added to review.txt are
-replaced, so keep signed copies elsewhere. They can be on lines of their own anywhere, or at the end
-of a line, and the file may begin with a byte-order mark. A note that imitates a row or a heading,
-or is inside one, may stop the export.
+The second command prints:
 
-The review is the only record of what an export wrote, and it has no checksum. So this can't catch an
-edited file if you also change the review's tables to match it, with lines that are laid out just as
-an export's would be.
+    exported 4 controller files and review.txt to tmp/export
 
-`--out` names a new folder in an existing one, an empty folder, or an earlier export. It's refused if
-it holds a file that its review doesn't name. The folder has to be your own, and neither it nor its
-files keep their permissions or their group. Nothing but plantset may write in it during an export,
-since a file that arrives then can be lost.
+Each controller gets a file of `FIELD=number` lines. This is tmp/export/wellhead-w1.conf, which has
+a pressure in absolute kilopascals and a temperature in tenths of a degree:
+
+    TRIP_PRESSURE=1347
+    ALARM_TEMP=2317
+
+To check everything and print the review copy without writing a file, run:
+
+    tmp/main check example/station.settings example/station.template
+
+That prints [example/review.txt](example/review.txt), which begins:
+
+    Review copy from plantset
+
+    == wellhead-w1.conf, for [wells.w1]
+
+    Field          Setting            Original                            Converted  Exported  Unit      Rounding  Min          Max                     From
+    TRIP_PRESSURE  trip_pressure      design_pressure - 1.5 bar                1347      1347  kPaa      floor     97 (0 barg)  1497 (design_pressure)  line 7, inherited from [wells]
+    ALARM_TEMP     alarm_temperature  max_temperature - 15 delta_degF  2316.6666...      2317  0.1 degC  nearest   0            2600 (260 degC)         line 6, inherited from [wells]
+
+    Using
+      air_pressure     0.97 bara  line 2, inherited from the top level
+      design_pressure  14 barg    line 10
+      max_temperature  240 degC   line 5, inherited from [wells]
 
 The exit code is 0 for success, 1 for errors in the settings or the template, 2 for a wrong command
 line or an unreadable file, and 3 if the folder, or the review that `check` prints, couldn't be
 written.
 
+For use at the station, build it with `stet release -o out/plantset`, which also runs the proofs and
+the tests. The last section says [what's proved and what's tested](#whats-proved-and-whats-tested).
+
 ## Settings
+
+Each line of the settings gives a name a value, or begins a section. A `#` begins a comment. These
+lines are from [example/station.settings](example/station.settings):
 
     air_pressure = 0.97 bara
 
@@ -52,13 +69,10 @@ A section inherits from the sections around it, and an inherited formula uses th
 section that inherits it. A dotted name, such as `wells.w1.design_pressure`, starts from the top.
 Formulas have `+ - * /`, whole powers with `^`, parentheses, `sum(…)`, `min(…)` and `max(…)`.
 
-In a formula, a comma directly between two digits is an error. Write `92.5` and `1500`, and put a
-space after a comma between values: `min(1,2)` is refused, while `min(1, 2)` and `min(a,b)` are fine.
+A setting that no controller uses, and no requirement needs where it holds, gets a warning, since it
+may be a misspelled override. A warning blocks nothing.
 
-A `/` is an error too if it has a bare number just before it and, just after it, a number whose unit
-has no dimension, such as `%`, `ppm` or `mg/kg`. Spaces and signs make no difference. In place of
-`1/2 %`, write `0.5 %`, or `1 / (2 %)` if you mean that. `flow / 80 %` and `x^2 / 80 %` are fine. So
-this can't catch `n/2 %` or `(1)/2 %`, which divide by 2 %.
+### Units
 
 A unit follows its number and has no spaces, as in `4.2 kJ/(kg*K)`. So put a space before an
 operator that follows one: `8 m/h` is a speed, and `8 m / h` divides by a setting named `h`.
@@ -75,11 +89,38 @@ operator that follows one: `8 m/h` is a speed, and `8 m / h` divides by a settin
 | Force, energy and power | `N` `kN` `kgf` `J` `kJ` `MJ` `kWh` `MWh` `Btu` `W` `kW` `MW` |
 | Others | `mA` `A` `V` `kV` `%` `ppm` |
 
+Plain `bar` is a difference, so a pressure has to say `bara` or `barg`. `K` is a temperature, so a
+difference has to say `delta_K`.
+
 A difference can be added to a temperature or a pressure, and two of those can be subtracted. They
 can't be added or multiplied, so 10 % above a gauge pressure is `p + 10 % * (p - 0 barg)`. Gauge and
 absolute pressures convert only in a section that sets or inherits `air_pressure`.
 
-### Building on a default
+## Template
+
+The template lists each controller's fields. This block of
+[example/station.template](example/station.template) makes the file that's shown above:
+
+    [wellhead for wells.*]
+    TRIP_PRESSURE = trip_pressure in kPaa, round floor, min 0 barg, max design_pressure
+    ALARM_TEMP = alarm_temperature in 0.1 degC, round nearest, min 0, max 260 degC
+
+`[name for a.b]` writes name.conf from one section, `[name for a.*]` writes a file for each direct
+subsection, and `[name]` reads from the top level. After a field's setting, everything is optional:
+
+| Write | For |
+|-|-|
+| `in UNIT` | The controller's unit. With a step, as in `0.1 degC`, the number counts those steps |
+| `, decimals N` | The digits after the point. Without it, the number is whole |
+| `, round MODE` | `nearest` (a tie goes away from zero), `nearest_even`, `floor`, `ceiling`, `toward_zero` or `away_from_zero`. Without it, a value that doesn't fit exactly is an error |
+| `, min X` `, max X` | Inclusive limits on the number after rounding. X is a number with a unit, a setting, or a bare number as it would appear in the controller's file |
+
+So with `max 100`, a value of 100.4 that rounds to 100 is exported, and with `max 99.9`, a value of
+99.5 that rounds to 100 is not.
+
+## Building on a default
+
+A section can adjust a default without repeating its formula:
 
     [wells]
     max_t = 240 degC
@@ -100,7 +141,9 @@ Any other dotted name, and every one in the template, has the value that it has 
 it names. In w2, `spare = wells.alarm` would be 230 degC, and a gauge pressure that's named that way
 keeps its absolute pressure.
 
-### A total over all the wells
+## A total over all the wells
+
+A formula can take in every well without naming each one:
 
     [separators.s1]
     inflow = sum(wells.*.flow)
@@ -131,46 +174,6 @@ group of wells its own total:
     [wells.north.w3]
     flow = 30 kg/s
 
-This can't catch:
-
-- **A group that has a value of its own.** That value is taken, whatever its wells have.
-- **A group in which no section sets the setting.** It counts as one well, even if its wells set what
-  an inherited formula is worked out from.
-- **A misspelled header that makes a whole subsection,** such as `[wells.W1]`, which adds a well, or
-  `[well.w4]`, which is left out. A well with a misspelled `flwo` is totaled at its default.
-
-The template's `*` makes none of these checks.
-
-## Template
-
-    [wellhead for wells.*]
-    TRIP_PRESSURE = trip_pressure in kPaa, round floor, min 0 barg, max design_pressure
-    ALARM_TEMP = alarm_temperature in 0.1 degC, round nearest, min 0, max 260 degC
-
-With the settings above, that writes wellhead-w1.conf:
-
-    TRIP_PRESSURE=1347
-    ALARM_TEMP=2317
-
-`[name for a.b]` writes name.conf from one section, `[name for a.*]` writes a file for each direct
-subsection, and `[name]` reads from the top level. After a field's setting, everything is optional:
-
-| Write | For |
-|-|-|
-| `in UNIT` | The controller's unit. With a step, as in `0.1 degC`, the number counts those steps |
-| `, decimals N` | The digits after the point. Without it, the number is whole |
-| `, round MODE` | `nearest` (a tie goes away from zero), `nearest_even`, `floor`, `ceiling`, `toward_zero` or `away_from_zero`. Without it, a value that doesn't fit exactly is an error |
-| `, min X` `, max X` | Inclusive limits on the number after rounding. X is a number with a unit, a setting, or a bare number as it would appear in the controller's file |
-
-If a field has a unit, its `min` or `max` can't name a setting that comes from bare numbers alone,
-however it's worked out, since `cap = 100` would mean 10000 % in a field that's `in %`. Write
-`cap = 100 %`. A ratio of two flows is fine, and so is any plain number if the field has no unit. A
-step alone, as in `in 0.1`, isn't a unit.
-
-One unit anywhere behind the setting is enough, so this can't catch `cap = 100 - 5 %`, which is
-9995 %. Nor does it look at the field's own setting, or at requirements: `opening = 50` is exported
-`in %` as 5000, and a field that leaves out `in %` takes 18 % as 0.18.
-
 ## Requirements
 
 A line in the settings can say how they have to relate, even if different controllers get them:
@@ -194,13 +197,7 @@ skipped.
 
 A section can't be skipped if it exports one of its settings that the requirement names without
 dots, or a setting that's worked out from one in any number of steps, as `setpoint = trip - 0.5 bar`
-is. That's an error, and so is a requirement that's skipped everywhere. Only names in formulas count,
-and not a field's limits or the air pressure behind a gauge number. So a spare well that exports
-nothing is skipped, and so are these, with no warning but the review's list:
-
-- A well that exports only what a named setting is worked out from. With `margin = trip - alarm`,
-  `require margin >= 0.2 bar` skips a well that exports its trip and has no alarm.
-- A well whose trip reaches only another section's export, as through `min(wells.*.trip)`.
+is. That's an error, and so is a requirement that's skipped everywhere.
 
 Each comparison has to be true of the exact values, and again with each exported setting that it
 names replaced by what its number stands for. A field exports a setting from its controller's
@@ -220,7 +217,74 @@ A starred name counts as naming each subsection's setting with dots. So
 `require sum(wells.*.flow) <= 80 kg/s` also has to be true of the flows that are exported from the
 wells' own sections.
 
-There are four limits:
+## Replacing an export
+
+An export replaces the one before it. A controller's file that differs from the review, as one that
+was edited by hand does, stops the export until you remove it. Notes added to review.txt are
+replaced, so keep signed copies elsewhere. They can be on lines of their own anywhere, or at the end
+of a line, and the file may begin with a byte-order mark. A note that imitates a row or a heading,
+or is inside one, may stop the export.
+
+`--out` names a new folder in an existing one, an empty folder, or an earlier export. It's refused if
+it holds a file that its review doesn't name. The folder has to be your own, and neither it nor its
+files keep their permissions or their group. Nothing but plantset may write in it during an export,
+since a file that arrives then can be lost.
+
+The review is the only record of what an export wrote, and it has no checksum. So this can't catch an
+edited file if you also change the review's tables to match it, with lines that are laid out just as
+an export's would be.
+
+## Fine points, and what it can't catch
+
+### Numbers that can be read two ways
+
+In a formula, a comma directly between two digits is an error. Write `92.5` and `1500`, and put a
+space after a comma between values: `min(1,2)` is refused, while `min(1, 2)` and `min(a,b)` are fine.
+
+A `/` is an error too if it has a bare number just before it and, just after it, a number whose unit
+has no dimension, such as `%`, `ppm` or `mg/kg`. Spaces and signs make no difference. In place of
+`1/2 %`, write `0.5 %`, or `1 / (2 %)` if you mean that. `flow / 80 %` and `x^2 / 80 %` are fine. So
+this can't catch `n/2 %` or `(1)/2 %`, which divide by 2 %.
+
+### Plain numbers and percentages
+
+If a field has a unit, its `min` or `max` can't name a setting that comes from bare numbers alone,
+however it's worked out, since `cap = 100` would mean 10000 % in a field that's `in %`. Write
+`cap = 100 %`. A ratio of two flows is fine, and so is any plain number if the field has no unit. A
+step alone, as in `in 0.1`, isn't a unit.
+
+One unit anywhere behind the setting is enough, so this can't catch `cap = 100 - 5 %`, which is
+9995 %. Nor does it look at the field's own setting, or at requirements: `opening = 50` is exported
+`in %` as 5000, and a field that leaves out `in %` takes 18 % as 0.18.
+
+### Misspelled headers and groups of wells
+
+An override under a misspelled header, such as `[well.w1]`, gets no warning if a requirement at the
+top level uses it there.
+
+The checks on a starred name can't catch these:
+
+- **A group that has a value of its own.** That value is taken, whatever its wells have.
+- **A group in which no section sets the setting.** It counts as one well, even if its wells set what
+  an inherited formula is worked out from.
+- **A misspelled header that makes a whole subsection,** such as `[wells.W1]`, which adds a well, or
+  `[well.w4]`, which is left out. A well with a misspelled `flwo` is totaled at its default.
+
+The template's `*` makes none of these checks.
+
+### Sections that a requirement skips
+
+When plantset asks whether an exported setting is worked out from one that a requirement names, only
+names in formulas count, and not a field's limits or the air pressure behind a gauge number. So a
+spare well that exports nothing is skipped, and so are these, with no warning but the review's list:
+
+- A well that exports only what a named setting is worked out from. With `margin = trip - alarm`,
+  `require margin >= 0.2 bar` skips a well that exports its trip and has no alarm.
+- A well whose trip reaches only another section's export, as through `min(wells.*.trip)`.
+
+### Requirements after rounding
+
+The check of a requirement against the exported numbers has four limits:
 
 - **Numbers that are exported from sections beside each other aren't compared.** Under
   `require alarm < trip`, a controller for `[wells.w1.panel]` can get `ALARM=12` while one for
@@ -243,7 +307,7 @@ The proofs start from the settings and the template as they were read, and end a
 handed over to be saved. They take each unit's definition as given, so a fact such as how many
 pascals make a psi is only tested. They're about runs that finish, and don't rule out a crash.
 
-Proved:
+These are proved:
 
 - **Inheritance.** A section's own setting wins, and then the nearest default. An inherited formula
   takes its plain names and its air pressure from the section that inherits it. So does a default
@@ -284,7 +348,7 @@ Proved:
 - **Layout.** Lining up the review's tables and "Using" lists changes only spaces. Each row is one
   line, with every cell, in order, however long. A field's row has a cell for each heading.
 
-Only tested:
+These are only tested:
 
 - Reading both files, including the numbers, the operators' precedence, the units' kinds, sizes and
   zeros, the refusal of a comma in a number and of `1/2 %`, where a starred name may stand, and the
@@ -300,12 +364,17 @@ Only tested:
   "Using" and in what order, the warnings and the messages.
 - Saving. Kills, power cuts, failing disks and two exports at once are simulated, to test that the
   folder holds one whole export. Other people's files in it are kept, and so are controllers' files
-  that were edited by hand, within the limits given at the top. Notes in the review are replaced.
+  that were edited by hand, within the limits under "Replacing an export". Notes in the review are
+  replaced.
 
 Generated plants, fields, totals and requirements are compared with independent models, and
 generated formulas are written out and read back.
 
-Checked at run time: that reducing a fraction leaves no remainder, and that each step of a formula
-has its operands.
+As it runs, the program checks that reducing a fraction leaves no remainder, and that each step of a
+formula has its operands.
+
+`stet prove --thorough` runs the proofs, and `stet test --thorough --scripts` runs the tests. Each
+module's tests are beside it, and those of the whole command are in src/main.tests and, by subject,
+in src/end_to_end/.
 
 [NOTES.md](NOTES.md) has the rules that must always hold, and the finer ones.
