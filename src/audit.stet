@@ -23,7 +23,15 @@ pub fn find_faults(edit values: Resolver) -> List<Fault> {
   }
 
   var faults = List<Fault>()
-  for setting in values.plant.setting_ids() {
+  for done, setting in values.plant.setting_ids() {
+    // Without these, the proof takes a long search.
+    invariant values.extends(old values)
+    invariant if faults.is_empty() {
+      every at in 0..done {
+        works_somewhere(values, SettingId(at)) or values.plant.restates_default(SettingId(at))
+      }
+    }
+
     if find_fault(edit values, setting) is some(fault) { faults.push(fault) }
   }
 

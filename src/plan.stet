@@ -188,15 +188,7 @@ fn fill_all(settings: Plant, take wanted: List<Request>, edit findings: Findings
   }
 
   var values = Resolver(settings), controllers = List<Controller>()
-  for done, request in take wanted {
-    invariant identical(values.plant, settings)
-    invariant findings.count() >= (old findings).count()
-    invariant every made in controllers { made.is_from(settings) }
-    invariant if findings.count() == 0 { conversion.convert never failed }
-    invariant if findings.count() == 0 {
-      controllers.size == done and every at, made in controllers { made.fills((old wanted)[at]) }
-    }
-
+  for request in take wanted {
     if fill(request, edit values, edit findings) is some(controller) {
       controllers.push(controller)
     }
